@@ -1,0 +1,39 @@
+test "a chapter is a text file with a numbered name" {
+  expect is_chapter(
+    each("01-arrival.md", "7.txt", "Chapter 12.TXT", "ch03_storm.markdown", "07-field-notes.md")
+  )
+  expect is_chapter(each("Prologue.md", "epilogue - after.txt", "2026-the-end.md"))
+}
+
+test "the agent's other files aren't chapters" {
+  expect not is_chapter(each("contract.txt", "characters.md", "01-arrival.docx", "01", "", ".md"))
+  expect not is_chapter(each("01.md~", ".01.md", "2026-11-03 call.txt", "01-arrival.notes.md"))
+}
+
+test "a note names its chapter" {
+  expect parse_note("03-storm.notes.md") == NoteName { stem: "03-storm", suffix: ".notes.md" }
+  expect parse_note("3. Été.Notes") == NoteName { stem: "3. Été", suffix: ".Notes" }
+  expect parse_note(each("notes.md", "03.notestand.md", ".03-storm.notes.md.swp")) is none
+}
+
+test "any name can be read, and a note's parts make up its name" (start: Text, end: Text) {
+  name = start + each("", ".notes.", "1.md") + end
+  if parse_note(name) is some(note) { expect note.stem + note.suffix == name }
+  if is_chapter(name) { _ = reading_order(name) }
+}
+
+test "chapters are read in the order of their numbers" {
+  book: List<Text> = [
+    "prologue.md",
+    "00.md",
+    "Chapter 2.txt",
+    "3.2.md",
+    "3.10.md",
+    "04-b.md",
+    "4a.md",
+    "10-a.md",
+    "99999999999999999999999.md",
+    "epilogue.md",
+  ]
+  expect book.reversed().sorted_by(name => reading_order(name)) == book
+}
