@@ -1,0 +1,56 @@
+// Splits a chapter into paragraphs, and reduces each to its wording, so that it's still recognized
+// after a trip through another editor.
+import unicode
+
+// Editors wrap text at a narrower width than this, so a longer line is a whole paragraph.
+const widest_wrapped_line = 120
+
+// Reads UTF-16 that has a byte-order mark, UTF-8, or else Latin-1. The last also serves for
+// Windows-1252, which differs mostly in punctuation.
+fn decode(bytes: [u8]) -> Text {
+  match bytes.be16(0) {
+    some(0xfeff) => Text.from_utf16(bytes.chunks(2).filter_map(unit => unit.be16(0)))
+    some(0xfffe) => Text.from_utf16(bytes.chunks(2).filter_map(unit => unit.le16(0)))
+    else => if bytes.utf8() is some(text) { text } else { Text.from_latin1(bytes) }
+  }
+}
+
+// Drops case, spacing and punctuation.
+fn wording(line: Str) -> Text {
+  var letters = ""
+  for char in line.chars {
+    is_wording = unicode.is_printable(char) and not unicode.is_punctuation_or_symbol(char)
+    if is_wording and char != ' ' { letters.push_char(char) }
+  }
+
+  unicode.name_key(letters)
+}
+
+fn is_heading(line: Str) -> Bool { line.starts_with("#") }
+
+fn indent(line: Str) -> Int { line.size - line.trim_start().size }
+
+// Returns the wording of each paragraph, in order. Markdown headings and scene breaks are left out.
+pub fn split(bytes: [u8]) -> List<Text> {
+  text = decode(bytes)
+  lines = text.lines()
+  blocks = lines
+    .split_where(line => line.is_blank() or is_heading(line))
+    .filter(block => not block.is_empty())
+
+  var paragraphs = List<Text>()
+  for block in blocks {
+    // A text with no blank line in it can only be separating its paragraphs by line breaks.
+    is_wrapped = blocks.size > 1 and block.all(line => line.char_count() <= widest_wrapped_line)
+    for at, line in block {
+      if is_wrapped and at > 0 and indent(line) <= indent(block[at - 1]) {
+        paragraphs[paragraphs.size - 1].add(wording(line))
+      } else {
+        paragraphs.push(wording(line))
+      }
+    }
+  }
+
+  paragraphs.retain(paragraph => not paragraph.is_empty())
+  paragraphs
+}

@@ -1,0 +1,38 @@
+test "wrapping, quotes, case and line endings don't change a paragraph" {
+  text = each(
+    "\"It's late,\" she said.\n\nRain fell.\n",
+    "“It’s late,”\r\nshe said.\r\n \r\nRAIN\r\n*fell*…",
+    "\u{feff}It's late -- she said.\nRain\u{a0}fell.",
+    "  It's late,\nshe said.\n  Rain\nfell.\n\n* * *",
+  )
+  expect split(text) == ["itslateshesaid", "rainfell"]
+}
+
+test "titles and scene breaks aren't paragraphs" {
+  expect split("# One\nRain.\n\n* * *\n\n## Later\n\nSun.") == ["rain", "sun"]
+  expect split(each("", "\n\n", "# Only a title")).is_empty()
+}
+
+test "long lines are paragraphs, even with no blank line between them" {
+  long = "a".repeat(121)
+  expect split("Title\n\n{long}\nYes.\nNo.") == ["title", long, "yes", "no"]
+}
+
+test "the encoding doesn't change a paragraph" {
+  expected = split("Café")
+  expect split("Cafe\u{301}") == expected
+  expect split([0x93, 'C', 'a', 'f', 0xe9, 0x94]) == expected
+  expect split([0xff, 0xfe, 'C', 0, 'a', 0, 'f', 0, 0xe9, 0]) == expected
+  expect split([0xfe, 0xff, 0, 'C', 0, 'a', 0, 'f', 0, 0xe9]) == expected
+  expect split("Cafe") != expected
+}
+
+test "other scripts have wording too" {
+  expect split("雨が降る。\n\nДождь!") == split("雨が降る\nдождь")
+  expect split("雨が降る。") != split("雪が降る。")
+}
+
+test "any bytes can be split" (bytes: List<u8>) {
+  expect split(bytes).all(paragraph => not paragraph.is_empty())
+  expect split(concat([[0xff, 0xfe], bytes])).all(paragraph => not paragraph.is_empty())
+}
