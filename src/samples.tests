@@ -1,0 +1,17 @@
+// Sample chapters for other tests.
+import ./matching { Chapter }
+
+// Returns a text with one paragraph for each letter. The paragraphs all have the same length.
+pub fn prose(letters: Str) -> Text {
+  letters.char_list().map(letter => "This is paragraph {letter}.\n").join("\n")
+}
+
+// "abc def" is 1.md with the paragraphs a, b and c, and 2.md with d, e and f.
+pub fn book(outline: Str) -> List<Chapter> {
+  var chapters = List<Chapter>()
+  for letters in outline.words() {
+    chapters.push(Chapter("{chapters.size + 1}.md", prose(letters).into_bytes()))
+  }
+
+  chapters
+}
