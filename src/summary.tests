@@ -1,0 +1,41 @@
+import ./samples { book }
+
+test "the summary names each kind of change" {
+  changes = Comparison(book("abc def ghi jkl mnop"), book("ghi abc dex mn op uvw"))
+  expect of_chapters(changes) == """
+    6 chapters, 2 with unchanged text.
+
+    Added:
+      6.md
+
+    Cut:
+      4.md
+
+    Moved:
+      1.md, from position 3 to 1
+
+    Revised:
+      3.md (1 paragraph new, 1 gone)
+
+    Renamed:
+      1.md -> 2.md
+      2.md -> 3.md
+      3.md -> 1.md
+
+    Uncertain:
+      5.md shares paragraphs with 4.md, 5.md
+
+    """
+}
+
+test "an identical submission has no changes" {
+  expect of_chapters(Comparison(book("a b"), book("a b"))) == "2 chapters, 2 with unchanged text.\n"
+}
+
+test "reordering a chapter's paragraphs revises it" {
+  expect of_chapters(Comparison(book("ab"), book("ba"))).contains("1.md (no paragraph reworded)")
+}
+
+test "a name can't add a line to the summary" {
+  expect of_chapters(Comparison([], [Chapter("1\nCut:.md", [])])).ends_with("  1\u{fffd}Cut:.md\n")
+}
