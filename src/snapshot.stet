@@ -1,0 +1,23 @@
+// An open folder, and everything that was in it when it was listed.
+import io
+import ./matching { Chapter }
+import ./names
+
+pub type Snapshot {
+  pub readonly folder: io.Folder,
+  pub readonly entries: List<io.Entry>,  // at every depth, sorted by path
+}
+
+pub fn Snapshot.new(take folder: io.Folder) -> Snapshot {
+  entries = folder.walk(enter: _ => true)
+  Snapshot { folder, entries }
+}
+
+// Reads the chapters, in reading order.
+pub fn Snapshot.read_chapters(self) -> List<Chapter> {
+  @entries
+    .filter(entry => entry.stat.kind is :file and not entry.name.has('/'))
+    .filter(entry => names.is_chapter(entry.name))
+    .sorted_by(entry => names.reading_order(entry.name))
+    .map(entry => Chapter(entry.name, @folder.read(entry.name)))
+}
