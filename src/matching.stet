@@ -1,15 +1,16 @@
 // Decides which chapter of the revision each old chapter has become. Throughout, `before` is about
 // the submission in the folder, and `after` is about the revision.
+import ./names
 import ./paragraphs
 
 // A paragraph that's in more chapters of one submission than this is a refrain or a header. It says
 // nothing about which chapter is which.
 const max_chapters_per_paragraph = 2
 
-pub data Chapter { name: Text, bytes: List<u8>, paragraphs: Set<Text> }
+pub data Chapter { name: Text, stem: Text, bytes: List<u8>, paragraphs: Set<Text> }
 
 pub fn Chapter.new(name: Str, take bytes: List<u8>) -> Chapter {
-  Chapter { name, paragraphs: Set.of(paragraphs.split(bytes)), bytes }
+  Chapter { name, stem: names.stem(name), paragraphs: Set.of(paragraphs.split(bytes)), bytes }
 }
 
 // Paragraphs count by their length, so that a shared "Yes." means little.

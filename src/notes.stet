@@ -1,0 +1,69 @@
+// Decides where each of the agent's notes belongs once the revision is in.
+import ./comparison { Comparison }
+import ./matching { Chapter }
+
+// Why a note is kept separately.
+pub table Reason | explanation: Str {
+  cut            | "its chapter was cut"
+  uncertain      | "its chapter's match is uncertain"
+  shared_stem    | "two chapters' names differ only in their extensions"
+  stem_taken     | "it was on no chapter, and a chapter has now taken its name"
+}
+
+// `follows` holds a position in the revision. A note that's on no chapter `stays`.
+pub type Verdict = follows(Size) | set_aside(Reason) | stays
+
+spec fn is_only_owner(chapters: [Chapter], at: Int, stem: Str) -> Bool {
+  0 <= at < chapters.size
+    and every other, chapter in chapters { (chapter.stem == stem) == (other == at) }
+}
+
+fn only_owner(chapters: [Chapter], stem: Str) -> Size? {
+  claim every at in 0..chapters.size { (result == at) == is_only_owner(chapters, at, stem) }
+
+  first = try chapters.find_where(chapter => chapter.stem == stem)
+  if chapters.find_last_where(chapter => chapter.stem == stem) == first { first } else { none }
+}
+
+pub fn place(stem: Str, changes: Comparison) -> Verdict {
+  // A note only follows the match of its own chapter, and its new name fits no other chapter.
+  claim if result is :follows(target) {
+    is_only_owner(changes.after, target, changes.after[target].stem)
+      and any source, fate in changes.fates {
+        is_only_owner(changes.before, source, stem) and fate == :matched(target)
+      }
+  }
+
+  // It does follow whenever that's so.
+  claim every source, fate in changes.fates {
+    if fate is :matched(target)
+        and is_only_owner(changes.before, source, stem)
+        and is_only_owner(changes.after, target, changes.after[target].stem) {
+      result == :follows(target)
+    }
+  }
+
+  // A note on a cut or uncertain chapter is kept separately.
+  claim every source, fate in changes.fates {
+    if changes.before[source].stem == stem and fate is not :matched(_) { result is :set_aside(_) }
+  }
+
+  // A note that keeps its place can't be mistaken for a note on one of the new chapters.
+  claim if result is :stays {
+    every chapter in changes.after { chapter.stem != stem }
+  }
+
+  if not changes.before.any(chapter => chapter.stem == stem) {
+    is_taken = changes.after.any(chapter => chapter.stem == stem)
+    return if is_taken { :set_aside(:stem_taken) } else { :stays }
+  }
+
+  source = only_owner(changes.before, stem) else return :set_aside(:shared_stem)
+  match changes.fates[source] {
+    :cut => :set_aside(:cut)
+    :uncertain(_) => :set_aside(:uncertain)
+    :matched(target) if only_owner(changes.after, changes.after[target].stem) == target =>
+      :follows(target)
+    :matched(_) => :set_aside(:shared_stem)
+  }
+}

@@ -1,0 +1,20 @@
+import ./samples { book, prose }
+
+test "a note follows its chapter's text, and not its name" {
+  changes = Comparison(book("abc defg hij"), book("de xyz abc fg"))
+  expect place("1", changes) == :follows(2)
+  expect place("2", changes) == :set_aside(:uncertain)
+  expect place("3", changes) == :set_aside(:cut)
+}
+
+test "a note on no chapter stays, unless a new chapter would inherit it" {
+  changes = Comparison(book("abc"), book("abc def"))
+  expect place("general", changes) == :stays
+  expect place("2", changes) == :set_aside(:stem_taken)
+}
+
+test "a note whose name would fit two chapters is kept separately" {
+  twins = book("abc") + [Chapter("1.txt", prose("def").into_bytes())]
+  expect place("1", Comparison(twins, book("abc def"))) == :set_aside(:shared_stem)
+  expect place("2", Comparison(book("abc def"), twins)) == :set_aside(:shared_stem)
+}
