@@ -1,6 +1,7 @@
 // Each command returns the text to print.
 import io
 import ./comparison { Comparison }
+import ./plan { Item }
 import ./refusal { Refusal }
 import ./snapshot { Snapshot }
 import ./summary
@@ -19,13 +20,17 @@ fn open_revision(path: Path) -> Snapshot {
   revision
 }
 
-fn compare(current: Snapshot, revision: Snapshot) -> Comparison {
+data Proposal { items: List<Item>, summary: Text }
+
+fn propose(current: Snapshot, revision: Snapshot) -> Proposal {
   chapters = revision.read_chapters()
   if chapters.is_empty() { fail Refusal.no_chapters(revision.folder.name) }
-  Comparison(current.read_chapters(), chapters)
+  changes = Comparison(current.read_chapters(), chapters)
+  items = plan.make(changes, current.listing())
+  Proposal { summary: summary.of_save(changes, items), items }
 }
 
-pub fn preview(folder: Path, revision: Path) -> Text {
+pub fn preview(folder: Path, revision: Path) -> Text uses files.read {
   check_apart(folder, revision)
-  summary.of_chapters(compare(Snapshot(io.Folder.open_to_read(folder)), open_revision(revision)))
+  propose(Snapshot(io.Folder.open_to_read(folder)), open_revision(revision)).summary
 }

@@ -27,7 +27,7 @@ fn expect_refusal(arguments: Str, message: Str) {
   expect result.exit_code == 1 and result.stdout == "" and result.stderr.contains(message)
 }
 
-const chapter_summary = """
+const novel_summary = """
   4 chapters, 2 with unchanged text.
 
   Added:
@@ -47,11 +47,20 @@ const chapter_summary = """
     2-storm.md -> 3-gale.md
     4-ferry.md -> 1-crossing.md
 
+  Notes that followed their chapters:
+    2-storm.notes.md -> 3-gale.notes.md
+
+  Notes kept separately:
+    3-dream.notes.md -> unplaced-notes/3-dream.notes.md (its chapter was cut)
+
+  Carried over unchanged:
+    legal
+
   """
 
 test "a preview prints the summary" with scenarios {
   with_novel(() => {
-    expect run_command("preview novel inbox") == CommandResult { stdout: chapter_summary }
+    expect run_command("preview novel inbox") == CommandResult { stdout: novel_summary }
   })
 }
 

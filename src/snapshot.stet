@@ -2,6 +2,7 @@
 import io
 import ./matching { Chapter }
 import ./names
+import ./plan { Listing }
 
 pub type Snapshot {
   pub readonly folder: io.Folder,
@@ -20,4 +21,8 @@ pub fn Snapshot.read_chapters(self) -> List<Chapter> {
     .filter(entry => names.is_chapter(entry.name))
     .sorted_by(entry => names.reading_order(entry.name))
     .map(entry => Chapter(entry.name, @folder.read(entry.name)))
+}
+
+pub fn Snapshot.listing(self) -> Listing {
+  Map.of(@entries, entry => (entry.name, entry.stat.kind))
 }

@@ -2,6 +2,7 @@
 import printf
 import ./comparison { Comparison }
 import ./matching { Chapter }
+import ./plan { Item }
 
 // The author chooses the names, so they mustn't be able to add a line or control the terminal.
 fn section(title: Str, lines: [Text]) -> Text {
@@ -16,7 +17,7 @@ fn describe_revision(before: Chapter, after: Chapter) -> Text {
   "{new.with_noun("paragraph")} new, {gone.with_commas()} gone"
 }
 
-pub fn of_chapters(changes: Comparison) -> Text {
+fn of_chapters(changes: Comparison) -> Text {
   var added = List<Text>(), cut = List<Text>(), moved = List<Text>(), revised = List<Text>()
   var renamed = List<Text>(), uncertain = List<Text>(), unchanged = 0
   for target, after in changes.after {
@@ -56,4 +57,27 @@ pub fn of_chapters(changes: Comparison) -> Text {
     section("Renamed", renamed),
     section("Uncertain", uncertain),
   ].join("")
+}
+
+fn of_other_files(items: [Item]) -> Text {
+  var followed = List<Text>(), set_aside = List<Text>(), unrecognized = List<Text>()
+  for item in items {
+    move = "{item.from} -> {item.to}"
+    match item.role {
+      :note(:set_aside(reason)) => set_aside.push("{move} ({reason.explanation})")
+      :note(_) => if item.from != item.to { followed.push(move) }
+      :unrecognized => unrecognized.push(item.to)
+      :new_chapter | :reused_chapter => {}
+    }
+  }
+
+  [
+    section("Notes that followed their chapters", followed),
+    section("Notes kept separately", set_aside),
+    section("Carried over unchanged", unrecognized),
+  ].join("")
+}
+
+pub fn of_save(changes: Comparison, items: [Item]) -> Text {
+  of_chapters(changes) + of_other_files(items)
 }

@@ -1,0 +1,119 @@
+// Lists what goes into the replacement folder, and where each thing comes from.
+import system { FileKind }
+import ./comparison { Comparison }
+import ./matching { Chapter }
+import ./names
+import ./notes { Verdict }
+import ./refusal { Refusal }
+
+// A shelf is a subfolder for things that have no place at the top.
+const notes_shelf = "unplaced-notes"
+
+// Every path in the agent's folder, at any depth.
+pub type Listing = Map<Text, FileKind>
+
+pub type Role = new_chapter | reused_chapter | note(Verdict) | unrecognized
+
+// A file, or a folder with all that's in it. `from` is its name at the top of the revision or of
+// the agent's folder, and `to` is its path in the replacement.
+pub data Item { role: Role, from: Text, to: Text }
+
+pub fn Item.is_from_revision(self) -> Bool { @role is :new_chapter }
+
+// Only the chapter's own match is reused, so that two identical chapters never become one file.
+fn chapter_item(changes: Comparison, target: Size) -> Item {
+  require target < changes.after.size
+  claim supplies(result, changes.after[target], changes.before)
+
+  chapter = changes.after[target]
+  if changes.fates.find(:matched(target)) is some(source)
+      and changes.before[source].bytes == chapter.bytes {
+    return Item { role: :reused_chapter, from: changes.before[source].name, to: chapter.name }
+  }
+
+  Item { role: :new_chapter, from: chapter.name, to: chapter.name }
+}
+
+// Returns the path of an entry on a shelf. Later attempts are numbered, as in "map (2).png".
+fn shelf_path(shelf: Str, name: Str, attempt: Int) -> Text {
+  stem = names.stem(name)
+  if attempt == 1 { "{shelf}/{name}" } else { "{shelf}/{stem} ({attempt}){name[stem.size..]}" }
+}
+
+fn reserve_on_shelf(shelf: Str, name: Str, edit taken: Listing) -> Text {
+  // Nothing that's already on the shelf is displaced.
+  claim if succeeds { not (old taken).has(result) and taken.has(result) }
+
+  if taken.get(shelf) is some(kind) and kind is not :folder { fail Refusal.in_the_way(shelf) }
+  var attempt = 1
+  loop {
+    path = shelf_path(shelf, name, attempt)
+    if not taken.has(path) {
+      taken[path] = :file
+      return path
+    }
+
+    attempt += 1
+  }
+}
+
+// Plans for one of the agent's own files.
+fn carried_item(name: Str, changes: Comparison, edit taken: Listing) -> Item {
+  claim if succeeds { carries(result, name) }
+
+  note = names.parse_note(name) else {
+    if changes.after.any(chapter => chapter.name == name) { fail Refusal.in_the_way(name) }
+    return Item { role: :unrecognized, from: name, to: name }
+  }
+
+  verdict = notes.place(note.stem, changes)
+  to: Text = match verdict {
+    :follows(target) => changes.after[target].stem + note.suffix
+    :set_aside(_) => reserve_on_shelf(notes_shelf, name, edit taken)
+    :stays => name
+  }
+
+  Item { role: :note(verdict), from: name, to }
+}
+
+spec fn carries(item: Item, name: Str) -> Bool {
+  item.from == name and (item.role is :note(_) or (item.role is :unrecognized and item.to == name))
+}
+
+spec fn supplies(item: Item, chapter: Chapter, before: [Chapter]) -> Bool {
+  item.to == chapter.name and match item.role {
+    :new_chapter => item.from == chapter.name
+    :reused_chapter => any other in before {
+      other.name == item.from and other.bytes == chapter.bytes
+    }
+    else => false
+  }
+}
+
+pub fn make(changes: Comparison, listing: Listing) -> List<Item> {
+  // Each of the revision's chapters is included, and an old file only stands in for identical
+  // bytes.
+  claim if succeeds {
+    every chapter in changes.after {
+      any item in result { supplies(item, chapter, changes.before) }
+    }
+  }
+
+  // Nothing but the old chapters is left behind, and only a note can change its name.
+  claim if succeeds {
+    every name, _ in listing {
+      name.has('/')
+        or changes.before.any(chapter => chapter.name == name)
+        or any item in result { carries(item, name) }
+    }
+  }
+
+  var items = List.filled_by(changes.after.size, target => chapter_item(changes, target))
+  var taken = copy listing
+  for name, _ in listing {
+    if name.has('/') or changes.before.any(chapter => chapter.name == name) { continue }
+    items.push(carried_item(name, changes, edit taken))
+  }
+
+  items
+}

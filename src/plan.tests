@@ -1,0 +1,32 @@
+import ./samples { book }
+
+// A path that ends in a slash is a folder.
+fn moves(before: Str, after: Str, paths: [Text]) -> List<Text> {
+  changes = Comparison(book(before), book(after))
+  var listing = Listing()
+  for path in changes.before.map(chapter => chapter.name) + paths {
+    listing[path.trim_suffix("/")] = if path.ends_with("/") { :folder } else { :file }
+  }
+
+  make(changes, listing)
+    .map(item => if item.is_from_revision() { "new {item.to}" } else { "{item.from}>{item.to}" })
+}
+
+test "unchanged chapters are reused, and the agent's files are carried over" {
+  expect moves("abc def", "dex abc", ["1.notes", "2.notes.pdf", "legal/", "legal/1.notes"])
+    == ["new 1.md", "1.md>2.md", "1.notes>2.notes", "2.notes.pdf>1.notes.pdf", "legal>legal"]
+}
+
+test "two identical chapters don't become one file" {
+  expect moves("abc", "abc abc", []) == ["1.md>1.md", "new 2.md"]
+}
+
+test "a note that's set aside doesn't replace an earlier one" {
+  paths: List<Text> = ["1.notes.md", "unplaced-notes/", "unplaced-notes/1.notes.md"]
+  expect moves("abc", "xyz", paths).has("1.notes.md>unplaced-notes/1.notes (2).md")
+}
+
+test "an unrecognized file isn't moved out of the way" {
+  expect moves("a", "a b", ["2.md/"]) fails Refusal.in_the_way("2.md")
+  expect moves("a", "b", ["1.notes", "unplaced-notes"]) fails Refusal.in_the_way("unplaced-notes")
+}
