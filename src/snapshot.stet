@@ -26,3 +26,9 @@ pub fn Snapshot.read_chapters(self) -> List<Chapter> {
 pub fn Snapshot.listing(self) -> Listing {
   Map.of(@entries, entry => (entry.name, entry.stat.kind))
 }
+
+// Returns the entry at `path` and all that's below it, with each folder before its contents.
+pub fn Snapshot.tree(self, path: Str) -> List<io.Entry> {
+  prefix = "{path}/"
+  @entries.filter(entry => entry.name == path or entry.name.starts_with(prefix))
+}

@@ -1,0 +1,67 @@
+// Builds the replacement folder from a plan. It changes nothing in the folders that it reads.
+import io
+import ./copying
+import ./plan { Item }
+import ./snapshot { Snapshot }
+
+// `current` is the folder `name` in `parent`, and the replacement is made at `at`, which is below
+// `parent` too. Nothing is synced.
+pub fn build(
+  parent: io.Folder,
+  name: Str,
+  at: Str,
+  items: [Item],
+  current: Snapshot,
+  revision: Snapshot,
+) {
+  // The top gets its details first, so that new files inherit its group and default ACL.
+  parent.make_folders(at, mode: 0o700, durable: false)
+  copying.copy_folder_details(parent, name, at)
+
+  // An existing shelf is carried over before anything is added to it.
+  for item in items.sorted_by(item => item.to.has('/')) {
+    if item.to.cut('/') is (shelf, some(_)) { parent.make_folders("{at}/{shelf}", durable: false) }
+    if item.is_from_revision() {
+      receive(revision, item, parent, at)
+    } else {
+      carry(current, item, parent, name, at)
+    }
+  }
+}
+
+fn destination(at: Str, item: Item, entry: io.Entry) -> Text {
+  "{at}/{item.to}{entry.name[item.from.size..]}"
+}
+
+fn receive(revision: Snapshot, item: Item, parent: io.Folder, at: Str) {
+  for entry in revision.tree(item.from) {
+    to = destination(at, item, entry)
+    if entry.stat.kind is :folder {
+      parent.make_folders(to, durable: false)
+    } else {
+      copying.receive(revision.folder.open(entry.name), parent, to)
+    }
+  }
+}
+
+fn carry(current: Snapshot, item: Item, parent: io.Folder, name: Str, at: Str) {
+  entries = current.tree(item.from)
+  for entry in entries {
+    from = "{name}/{entry.name}"
+    to = destination(at, item, entry)
+    match entry.stat.kind {
+      :folder => parent.make_folders(to, mode: 0o700, durable: false)
+      // She goes on editing her notes, and through a link that would edit the old ones too.
+      :file if item.role is :note(_) => copying.duplicate(parent, from, to)
+      else => copying.link_or_duplicate(parent, from, to)
+    }
+  }
+
+  // A folder gets its details once it's full, since it may be read-only, and filling it sets its
+  // time.
+  for entry in reverse entries {
+    if entry.stat.kind is :folder {
+      copying.copy_folder_details(parent, "{name}/{entry.name}", destination(at, item, entry))
+    }
+  }
+}

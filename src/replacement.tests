@@ -1,0 +1,67 @@
+import file_details
+import system { FakeDisk, FileTime }
+import unix { Metadata }
+
+fn sample_disk() -> FakeDisk {
+  var disk = FakeDisk.new()
+  for path in ["novel/1.md", "novel/1.notes", "novel/legal/contract", "inbox/1.md"] {
+    disk.write_file(path, path)
+  }
+
+  disk
+}
+
+with Fs, Disk, FileInfo, FileControl = sample_disk()
+
+fn build_sample() {
+  items = [
+    Item { role: :new_chapter, from: "1.md", to: "1.md" },
+    Item { role: :reused_chapter, from: "1.md", to: "2.md" },
+    Item { role: :note(:set_aside(:cut)), from: "1.notes", to: "shelf/1.notes" },
+    Item { role: :unrecognized, from: "legal", to: "legal" },
+  ]
+  parent = io.Folder.open_to_edit(".")
+  build(
+    parent,
+    "novel",
+    "new",
+    items,
+    Snapshot(parent.subfolder("novel")),
+    Snapshot(parent.subfolder("inbox")),
+  )
+}
+
+fn details(path: Path) -> Metadata {
+  file_details.metadata(path, follow: false) else panic("it's missing")
+}
+
+test "each item gets to its place, whether or not the disk has hard links" {
+  has_links = each(true, false)
+  Fs.supports_links = has_links
+  build_sample()
+  expect io.read_text("new/1.md") == "inbox/1.md"
+  expect io.read_text("new/2.md") == "novel/1.md"
+  expect io.read_text("new/shelf/1.notes") == "novel/1.notes"
+  expect io.read_text("new/legal/contract") == "novel/legal/contract"
+  expect io.is_same_file("new/2.md", "novel/1.md") == has_links
+  expect not io.is_same_file("new/shelf/1.notes", "novel/1.notes")
+}
+
+test "permissions, times, links and empty folders are kept" {
+  io.make_folders("novel/legal/empty")
+  file_details.make_symlink("nowhere", "novel/legal/link")
+  time = FileTime.from_seconds(1_000_000)
+  file_details.set_times("novel/legal", time, time)
+  file_details.set_times("novel/1.notes", time, time)
+  file_details.chmod("novel", 0o750)
+  file_details.chmod("novel/legal", 0o500)
+  file_details.chmod("novel/1.notes", 0o440)
+
+  build_sample()
+  expect details("new").mode == 0o750
+  expect details("new/legal").mode == 0o500 and details("new/legal").modified == time
+  expect details("new/shelf/1.notes").mode == 0o440
+    and details("new/shelf/1.notes").modified == time
+  expect details("new/legal/empty").kind is :folder
+  expect file_details.link_target("new/legal/link") == "nowhere".bytes
+}
