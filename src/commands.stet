@@ -1,12 +1,13 @@
-// Each command returns the text to print.
+// Each command adds what it has to say to `output`, which is printed even if it then fails.
 import io
+import ./bundle { Bundle }
 import ./comparison { Comparison }
 import ./plan { Item }
 import ./refusal { Refusal }
 import ./snapshot { Snapshot }
 import ./summary
 
-fn check_apart(folder: Path, revision: Path) {
+pub fn check_apart(folder: Path, revision: Path) {
   if io.is_within(folder, revision) or io.is_within(revision, folder) { fail Refusal.overlapping }
 }
 
@@ -27,10 +28,14 @@ fn propose(current: Snapshot, revision: Snapshot) -> Proposal {
   if chapters.is_empty() { fail Refusal.no_chapters(revision.folder.name) }
   changes = Comparison(current.read_chapters(), chapters)
   items = plan.make(changes, current.listing())
-  Proposal { summary: summary.of_save(changes, items), items }
+  Proposal { summary: summary.of_plan(changes, items), items }
 }
 
-pub fn preview(folder: Path, revision: Path) -> Text uses files.read {
-  check_apart(folder, revision)
-  propose(Snapshot(io.Folder.open_to_read(folder)), open_revision(revision)).summary
+pub fn preview(bundle: Bundle, revision: Path, edit output: Text) uses files.read {
+  if bundle.needs_recovery() { fail Refusal.needs_recovery }
+  output += propose(Snapshot(bundle.parent.subfolder(bundle.name)), open_revision(revision)).summary
+}
+
+pub fn recover(bundle: Bundle, edit output: Text) {
+  output += summary.of_recovery(bundle.recover())
 }

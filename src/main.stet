@@ -1,25 +1,41 @@
 import cli
 import io
+import ./bundle { Bundle }
 import ./commands
 
 // Swaps a revised submission into a folder of chapters, and carries your notes over.
 type Command =
   | preview(folder: cli.File, revision: cli.File)  // show what a save would change
+  | recover(folder: cli.File)                      // finish or undo a save that was interrupted
 
 Command is cli.Cli
 
-fn run(command: Command) -> Text {
+fn parent(folder: cli.File) -> Path { "{folder.setting().parent_folder()}" }
+
+fn run(command: Command, edit output: Text) {
   match command {
-    :preview(folder, revision) => commands.preview(folder.path(), revision.path())
+    :preview(folder, revision) => {
+      commands.check_apart(folder.path(), revision.path())
+      commands.preview(
+        Bundle.open_to_read(parent(folder), folder.path()),
+        revision.path(),
+        edit output,
+      )
+    }
+    :recover(folder) =>
+      commands.recover(Bundle.open_to_edit(parent(folder), folder.path()), edit output)
   }
 }
 
 fn main() -> u8 {
   command = cli.read<Command>("manuscript") catch e { return cli.report(e) }
-  output = run(command) catch e { return io.report(1, "manuscript: {e}") }
+  var output = "", exit_code: u8 = 0
+  run(command, edit output) catch e { exit_code = io.report(1, "manuscript: {e}") }
+
+  // By now the lock is released, so a slow reader holds up no other run.
   io.with_stdout(add => add(output)) catch e {
-    return io.report(3, "manuscript: the work is done, but its output was lost: {e}")
+    return io.report(if exit_code == 0 { 3 } else { exit_code }, "manuscript: output was lost: {e}")
   }
 
-  0
+  exit_code
 }

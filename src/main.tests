@@ -1,6 +1,8 @@
 // These tests run the real main on a simulated machine.
 import file_details
-import server/scenarios { CommandResult, main_host, run_command, start_command, write_file }
+import server/scenarios {
+  CommandResult, main_host, read_file, run_command, start_command, write_file,
+}
 import ./samples { prose }
 
 // The author has moved the ferry to the front, revised the storm, cut the dream and added an
@@ -19,6 +21,21 @@ fn with_novel(scene: fn()) {
     write_file("inbox/3-gale.md", prose("dex"))
     write_file("inbox/4-home.md", prose("mno"))
     scene()
+  })
+}
+
+// Returns the contents of each file below a folder, and "/" for each folder.
+fn tree(path: Path) -> Map<Text, Text> {
+  main_host().run_function(() => {
+    Map.of(
+      io.walk(path, enter: _ => true),
+      entry => (
+        entry.name,
+        if entry.stat.kind is :folder { Text("/") } else { io.read_text(entry.path) },
+      ),
+    ) catch e {
+      panic("{e}")
+    }
   })
 }
 
@@ -77,6 +94,60 @@ test "an unsuitable revision is refused" with scenarios {
     })
 
     expect_refusal("preview novel inbox", "is a link")
+  })
+}
+
+test "recovery undoes a save that was still building" with scenarios {
+  with_novel(() => {
+    before = tree("novel")
+    write_file("novel.versions/1-replacement/1-crossing.md", "This is par")
+    expect_refusal("preview novel inbox", "run `manuscript recover`")
+    expect run_command("recover novel").stdout.starts_with("Cleared away")
+    expect tree("novel") == before and tree("novel.versions").is_empty()
+    expect run_command("recover novel") == CommandResult { stdout: "There's nothing to recover.\n" }
+  })
+}
+
+fn leave_gap() {
+  write_file("poems.versions/7/1.md", "Old.")
+  write_file("poems.versions/7-replacement/1.md", "New.")
+  write_file("poems.versions/7-summary.txt", "1 chapter.\n")
+}
+
+test "recovery finishes a save that stopped between its renames" with scenarios {
+  with_novel(() => {
+    leave_gap()
+    is_recreated_empty = each(false, true)
+    if is_recreated_empty {
+      main_host().edit_disk(disk => { disk.folders["poems"] = true })
+    }
+
+    expect run_command("recover poems/").stdout
+      == "Finished an interrupted save.\n1 chapter.\n\nThe previous submission is in poems.versions/7\n"
+    expect read_file("poems/1.md") == "New." and read_file("poems.versions/7/1.md") == "Old."
+  })
+}
+
+test "recovery touches nothing if someone else has made or removed the folder" with scenarios {
+  with_novel(() => {
+    leave_gap()
+    write_file("poems/1.notes", "Saved by an editor during the gap.")
+    write_file("essays.versions/1-replacement/1.md", "The only copy.")
+    before = tree(".")
+    expect_refusal("recover poems", "has appeared")
+    expect_refusal("recover essays", "has been moved")
+    expect_refusal("recover nowhere", "no such file or folder")
+    expect tree(".") == before
+  })
+}
+
+test "the folder has to be given by its own name" with scenarios {
+  with_novel(() => {
+    main_host().run_function(() => {
+      file_details.make_symlink("novel", "link") catch e { panic("{e}") }
+    })
+
+    expect_refusal("recover {each("link", "link/", ".", "novel/legal/..")}", "by its own name")
   })
 }
 

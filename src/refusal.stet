@@ -5,6 +5,10 @@ pub type Refusal =
   | no_chapters(folder: Text)
   | special_file(path: Text)
   | in_the_way(name: Text)
+  | indirect_name
+  | needs_recovery
+  | folder_recreated(name: Text)
+  | folder_removed(name: Text, replacement: Text)
 
 pub Refusal is Shown {
   fn text(self) -> LogLine {
@@ -13,6 +17,12 @@ pub Refusal is Shown {
       :no_chapters(folder) => "{folder} has no chapters, which have names like 01-arrival.md"
       :special_file(path) => "{path} is a link or a special file, which a revision can't include"
       :in_the_way(name) => "the save needs the name {name} in your folder, so rename what has it"
+      :indirect_name => "give the folder by its own name, and not by a link, . or .."
+      :needs_recovery => "a save was interrupted, so run `manuscript recover` first"
+      :folder_recreated(name) =>
+        "another {name} has appeared since a save was interrupted: rename it, and recover again"
+      :folder_removed(name, replacement) =>
+        "{name} has been moved since a save was interrupted, and {replacement} may be incomplete"
     }
   }
 }

@@ -1,4 +1,5 @@
 // Builds the replacement folder from a plan. It changes nothing in the folders that it reads.
+import file_details
 import io
 import ./copying
 import ./plan { Item }
@@ -63,5 +64,14 @@ fn carry(current: Snapshot, item: Item, parent: io.Folder, name: Str, at: Str) {
     if entry.stat.kind is :folder {
       copying.copy_folder_details(parent, "{name}/{entry.name}", destination(at, item, entry))
     }
+  }
+}
+
+// Opens up any read-only folders in a replacement. Its files are left alone, since they may be
+// links to the agent's.
+pub fn make_removable(top: io.Folder) {
+  file_details.set_metadata(top, mode: 0o700)
+  for entry in top.walk(enter: _ => true) {
+    if entry.stat.kind is :folder { file_details.set_metadata(top, entry.name, mode: 0o700) }
   }
 }

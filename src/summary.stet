@@ -1,5 +1,6 @@
 // Words the summary that the agent reads.
 import printf
+import ./bundle { Recovery, Saved }
 import ./comparison { Comparison }
 import ./matching { Chapter }
 import ./plan { Item }
@@ -78,6 +79,18 @@ fn of_other_files(items: [Item]) -> Text {
   ].join("")
 }
 
-pub fn of_save(changes: Comparison, items: [Item]) -> Text {
+pub fn of_plan(changes: Comparison, items: [Item]) -> Text {
   of_chapters(changes) + of_other_files(items)
+}
+
+pub fn of_save(saved: Saved) -> Text {
+  "{saved.summary}\nThe previous submission is in {printf.replace_control_chars(saved.previous)}\n"
+}
+
+pub fn of_recovery(recovery: Recovery) -> Text {
+  match recovery {
+    :not_needed => "There's nothing to recover.\n"
+    :undone => "Cleared away an interrupted save, which hadn't changed the folder.\n"
+    :finished(saved) => "Finished an interrupted save.\n{of_save(saved)}"
+  }
 }

@@ -1,0 +1,121 @@
+// A manuscript's folder, and its earlier versions. Save number 3 of `novel` goes like this:
+//
+//     build and sync  novel.versions/3-replacement and novel.versions/3-summary.txt
+//     rename          novel to novel.versions/3
+//     rename          novel.versions/3-replacement to novel
+//
+// There's no journal. A replacement shows that a save is unfinished, and the other two names show
+// how far it got.
+import io
+import system
+import ./refusal { Refusal }
+import ./replacement
+
+// The lock is on the parent, since the folder itself is replaced.
+pub type Bundle { pub readonly parent: io.Folder, pub readonly name: Text, lock: io.Lock }
+
+// The paths that one save uses, from the parent.
+data Save { replacement: Text, previous: Text, summary: Text }
+
+pub data Saved { previous: Text, summary: Text }
+pub type Recovery = not_needed | undone | finished(Saved)
+
+// How far an unfinished save got. Only another program can cause the last two.
+type Stage = building | gap | folder_recreated | folder_removed
+
+table stage_of(has_folder: Bool, has_previous: Bool) -> Stage {
+  true  | false => :building
+  false | true  => :gap
+  true  | true  => :folder_recreated
+  false | false => :folder_removed
+}
+
+fn Bundle.locked(take parent: io.Folder, folder: Path, is_shared: Bool) -> Bundle {
+  last = folder.name() else fail Refusal.indirect_name
+  name = system.decode_file_name(last.bytes)
+  lock = parent.lock(shared: is_shared)
+  if parent.stat(name)?.kind == :link { fail Refusal.indirect_name }
+  Bundle { parent, name, lock }
+}
+
+pub fn Bundle.open_to_read(parent: Path, folder: Path) -> Bundle {
+  Bundle.locked(io.Folder.open_to_read(parent), folder, is_shared: true)
+}
+
+pub fn Bundle.open_to_edit(parent: Path, folder: Path) -> Bundle {
+  Bundle.locked(io.Folder.open_to_edit(parent), folder, is_shared: false)
+}
+
+fn Bundle.versions(self) -> Text { "{@name}.versions" }
+
+fn Bundle.version_names(self) -> List<Text> {
+  @parent.list_names(@versions()) catch io.Error { reason: :missing, .. } { [] }
+}
+
+fn Bundle.numbered_save(self, number: Int) -> Save {
+  previous = "{@versions()}/{number}"
+  Save { replacement: "{previous}-replacement", summary: "{previous}-summary.txt", previous }
+}
+
+fn number_of(name: Str) -> Int? { name.cut('-').0.to_int() }
+
+fn Bundle.unfinished_save(self) -> Save? {
+  for name in @version_names() {
+    if number_of(name) is some(number) and name == "{number}-replacement" {
+      return @numbered_save(number)
+    }
+  }
+
+  none
+}
+
+pub fn Bundle.needs_recovery(self) -> Bool { @unfinished_save() is not none }
+
+fn Bundle.stage(self, save: Save) -> Stage {
+  stage_of(@parent.exists(@name), @parent.exists(save.previous))
+}
+
+// A run that was killed may have left a rename that's visible but isn't on the disk yet.
+fn Bundle.sync_names(self) {
+  @parent.sync(@versions())
+  @parent.sync()
+}
+
+// The replacement goes last, since it's what marks the save as unfinished.
+fn Bundle.discard(self, save: Save) {
+  @parent.remove(save.summary)
+  if not @parent.exists(save.replacement) { return }
+  replacement.make_removable(@parent.subfolder(save.replacement))
+  @parent.remove_tree(save.replacement)
+}
+
+fn Bundle.finish(self, save: Save) -> Saved {
+  summary = @parent.read_text(save.summary) catch io.Error { reason: :missing, .. } {
+    "Its summary has been removed.\n"
+  }
+
+  @parent.rename_new(save.replacement, @name)
+  Saved { previous: save.previous, summary }
+}
+
+// Undoes a save that hadn't reached its first rename, and finishes one that had.
+pub fn Bundle.recover(self) -> Recovery {
+  @sync_names()
+  save = @unfinished_save() else {
+    _ = @parent.subfolder(@name)  // A mistyped name mustn't pass for a healthy folder.
+    return :not_needed
+  }
+
+  match @stage(save) {
+    :building => {
+      @discard(save)
+      :undone
+    }
+    :gap => :finished(@finish(save))
+    :folder_recreated => {
+      if not @parent.remove_folder_if_empty(@name) { fail Refusal.folder_recreated(@name) }
+      :finished(@finish(save))
+    }
+    :folder_removed => fail Refusal.folder_removed(@name, save.replacement)
+  }
+}
