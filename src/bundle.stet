@@ -6,10 +6,11 @@
 //
 // There's no journal. A replacement shows that a save is unfinished, and the other two names show
 // how far it got.
+import file_details
 import io
 import system
 import ./refusal { Refusal }
-import ./replacement
+import ./replacement { Proposal }
 
 // The lock is on the parent, since the folder itself is replaced.
 pub type Bundle { pub readonly parent: io.Folder, pub readonly name: Text, lock: io.Lock }
@@ -19,6 +20,15 @@ data Save { replacement: Text, previous: Text, summary: Text }
 
 pub data Saved { previous: Text, summary: Text }
 pub type Recovery = not_needed | undone | finished(Saved)
+
+// The failure of a save that couldn't be backed out.
+pub data Interrupted { cause: io.Error }
+
+pub Interrupted is Shown {
+  fn text(self) -> LogLine {
+    "{@cause}. The save was interrupted, so run `manuscript recover`"
+  }
+}
 
 // How far an unfinished save got. Only another program can cause the last two.
 type Stage = building | gap | folder_recreated | folder_removed
@@ -117,5 +127,49 @@ pub fn Bundle.recover(self) -> Recovery {
       :finished(@finish(save))
     }
     :folder_removed => fail Refusal.folder_removed(@name, save.replacement)
+  }
+}
+
+fn Bundle.next_save(self) -> Save {
+  last = @version_names().filter_map(name => number_of(name)).max() else 0
+  number = last.checked_add(1) else fail @parent.error(@versions(), :too_large)
+  @numbered_save(number)
+}
+
+fn Bundle.prepare(self, save: Save, proposal: Proposal) {
+  // The summaries name her files, so they're as private as the folder is.
+  mode = file_details.metadata_of(proposal.current.folder).mode
+  @parent.make_folders(@versions(), mode: (mode & 0o077) | 0o700)
+
+  replacement.build(proposal, @parent, @name, save.replacement)
+  @parent.sync_tree(save.replacement)
+  @parent.sync(@versions())
+
+  summary = @parent.create_new(save.summary, replacing: none)
+  summary.add(proposal.summary)
+  summary.sync()
+  @parent.sync(@versions())
+}
+
+// Puts things back as they were before a save that has failed. Returns false if it's too late.
+fn Bundle.back_out(self, save: Save) -> Bool {
+  if @stage(save) is :gap { @parent.rename_new(save.previous, @name) }
+  if @stage(save) is not :building { return false }
+  @discard(save)
+  true
+}
+
+// Call `recover` first.
+pub fn Bundle.replace(self, proposal: Proposal) -> Saved {
+  save = @next_save()
+  {
+    @prepare(save, proposal)
+    @parent.rename_new(@name, save.previous)
+    @finish(save)
+  } catch cause {
+    // If backing out fails too, the first failure is the one to report, and recovery does the rest.
+    is_backed_out = @back_out(save) catch _ { false }
+    if is_backed_out { fail cause }
+    fail Interrupted { cause }
   }
 }

@@ -2,8 +2,9 @@
 import io
 import ./bundle { Bundle }
 import ./comparison { Comparison }
-import ./plan { Item }
+import ./plan
 import ./refusal { Refusal }
+import ./replacement { Proposal }
 import ./snapshot { Snapshot }
 import ./summary
 
@@ -21,19 +22,31 @@ fn open_revision(path: Path) -> Snapshot {
   revision
 }
 
-data Proposal { items: List<Item>, summary: Text }
-
-fn propose(current: Snapshot, revision: Snapshot) -> Proposal {
+fn propose(bundle: Bundle, revision_path: Path) -> Proposal {
+  current = Snapshot(bundle.parent.subfolder(bundle.name))
+  revision = open_revision(revision_path)
   chapters = revision.read_chapters()
   if chapters.is_empty() { fail Refusal.no_chapters(revision.folder.name) }
   changes = Comparison(current.read_chapters(), chapters)
   items = plan.make(changes, current.listing())
-  Proposal { summary: summary.of_plan(changes, items), items }
+  Proposal { summary: summary.of_plan(changes, items), current, revision, items }
 }
 
 pub fn preview(bundle: Bundle, revision: Path, edit output: Text) uses files.read {
   if bundle.needs_recovery() { fail Refusal.needs_recovery }
-  output += propose(Snapshot(bundle.parent.subfolder(bundle.name)), open_revision(revision)).summary
+  output += propose(bundle, revision).summary
+}
+
+pub fn save(bundle: Bundle, revision: Path, edit output: Text) {
+  recovery = bundle.recover()
+  if recovery is not :not_needed { output += summary.of_recovery(recovery) + "\n" }
+
+  proposal = propose(bundle, revision)
+  if proposal.changes_nothing() {
+    output += "The folder already holds this revision.\n"
+  } else {
+    output += summary.of_save(bundle.replace(proposal))
+  }
 }
 
 pub fn recover(bundle: Bundle, edit output: Text) {

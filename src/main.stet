@@ -6,7 +6,9 @@ import ./commands
 // Swaps a revised submission into a folder of chapters, and carries your notes over.
 type Command =
   | preview(folder: cli.File, revision: cli.File)  // show what a save would change
-  | recover(folder: cli.File)                      // finish or undo a save that was interrupted
+  // swap the revision in, and keep the previous submission
+  | save(folder: cli.File, revision: cli.File)
+  | recover(folder: cli.File)  // finish or undo a save that was interrupted
 
 Command is cli.Cli
 
@@ -18,6 +20,14 @@ fn run(command: Command, edit output: Text) {
       commands.check_apart(folder.path(), revision.path())
       commands.preview(
         Bundle.open_to_read(parent(folder), folder.path()),
+        revision.path(),
+        edit output,
+      )
+    }
+    :save(folder, revision) => {
+      commands.check_apart(folder.path(), revision.path())
+      commands.save(
+        Bundle.open_to_edit(parent(folder), folder.path()),
         revision.path(),
         edit output,
       )

@@ -1,7 +1,9 @@
 // These tests run the real main on a simulated machine.
 import file_details
+import sim
 import server/scenarios {
-  CommandResult, main_host, read_file, run_command, start_command, write_file,
+  CommandResult, check_concurrent, power_loss, main_host, read_file, run_command, start_command,
+  write_file,
 }
 import ./samples { prose }
 
@@ -78,6 +80,119 @@ const novel_summary = """
 test "a preview prints the summary" with scenarios {
   with_novel(() => {
     expect run_command("preview novel inbox") == CommandResult { stdout: novel_summary }
+  })
+}
+
+fn revised_novel() -> Map<Text, Text> {
+  Map.of_pairs([
+    ("1-crossing.md", prose("jkl")),
+    ("2-arrival.md", prose("abc")),
+    ("3-gale.md", prose("dex")),
+    ("3-gale.notes.md", "Too long."),
+    ("4-home.md", prose("mno")),
+    ("legal", "/"),
+    ("legal/contract.pdf", "15%"),
+    ("unplaced-notes", "/"),
+    ("unplaced-notes/3-dream.notes.md", "Cut this?"),
+  ])
+}
+
+test "a save swaps the revision in, and keeps the previous submission" with scenarios {
+  with_novel(() => {
+    (before, inbox) = (tree("novel"), tree("inbox"))
+    expect run_command("save novel/ inbox/") == CommandResult {
+      stdout: "{novel_summary}\nThe previous submission is in novel.versions/1\n",
+    }
+
+    expect tree("novel") == revised_novel() and tree("novel.versions/1") == before
+    expect tree("inbox") == inbox
+    expect read_file("novel.versions/1-summary.txt") == novel_summary
+
+    saved = tree(".")
+    expect run_command("save novel inbox").stdout == "The folder already holds this revision.\n"
+    expect tree(".") == saved
+  })
+}
+
+test "a revision that only cuts a chapter is saved as the next version" with scenarios {
+  with_novel(() => {
+    before = tree("novel")
+    expect run_command("save novel inbox").exit_code == 0
+    scenarios.remove_file("inbox/4-home.md")
+    expect run_command("save novel inbox").stdout.contains("Cut:\n  4-home.md\n")
+    expect read_file("novel/4-home.md") is none
+    expect tree("novel.versions/1") == before and tree("novel.versions/2") == revised_novel()
+  })
+}
+
+test "a save that runs out of room changes nothing" with scenarios {
+  with_novel(() => {
+    before = tree("novel")
+    main_host().edit_disk(disk => { disk.free_bytes = 80 })
+    expect_refusal("save novel inbox", "full")
+    expect tree("novel") == before and tree("novel.versions").is_empty()
+  })
+}
+
+// Recovers, and checks that the folder holds one whole submission, and that a save can still
+// finish.
+fn expect_recoverable(before: Map<Text, Text>) {
+  expect run_command("recover novel").exit_code == 0
+  if tree("novel") != before {
+    expect tree("novel") == revised_novel() and tree("novel.versions/1") == before
+  }
+
+  expect run_command("save novel inbox").exit_code == 0
+  power_loss()
+  expect tree("novel") == revised_novel() and tree("novel.versions/1") == before
+  expect read_file("novel.versions/1-summary.txt") == novel_summary
+  expect tree("novel.versions").size == before.size + 2
+}
+
+test "whatever fails in a save or its recovery, one whole submission is left" with scenarios {
+  set_time_limit(120s)
+  with_novel(() => {
+    before = tree("novel")
+    exit_code = simulate(() => {
+      result = run_command("save novel inbox")
+      if result.exit_code != 0 { _ = run_command("recover novel") }
+      result.exit_code
+    })
+
+    if exit_code == 0 { expect tree("novel") == revised_novel() }
+    expect_recoverable(before)
+  })
+}
+
+// More than a save of the sample makes.
+const max_file_operations = 300
+
+test "a kill or a power cut at any file operation leaves one whole submission" with scenarios {
+  set_time_limit(120s)
+  with_novel(() => {
+    before = tree("novel")
+    operation = each(1..=max_file_operations)
+    loses_power = each(false, true)
+    (_, crash) = sim.pause_at_file_operation(
+      operation,
+      1m,
+      () => run_command("save novel inbox"),
+      _ => if loses_power { power_loss() } else { scenarios.kill() },
+    )
+
+    if operation == max_file_operations { expect crash is none }
+    expect_recoverable(before)
+  })
+}
+
+test "two commands at once act as if one ran after the other" with scenarios {
+  set_time_limit(120s)
+  with_novel(() => {
+    write_file("other/1-storm.md", prose("def"))
+    check_concurrent(
+      "save novel inbox",
+      each("save novel other", "recover novel", "preview novel other"),
+    )
   })
 }
 

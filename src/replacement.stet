@@ -5,27 +5,29 @@ import ./copying
 import ./plan { Item }
 import ./snapshot { Snapshot }
 
-// `current` is the folder `name` in `parent`, and the replacement is made at `at`, which is below
+// The plan for a replacement, and the folders that it was made from.
+pub data Proposal { current: Snapshot, revision: Snapshot, items: List<Item>, summary: Text }
+
+// True if the replacement would be the same as the folder.
+pub fn Proposal.changes_nothing(self) -> Bool {
+  @items.size == @current.entries.count(entry => not entry.name.has('/'))
+    and @items.all(item => not item.is_from_revision() and item.from == item.to)
+}
+
+// The agent's folder is `name` in `parent`, and the replacement is made at `at`, which is below
 // `parent` too. Nothing is synced.
-pub fn build(
-  parent: io.Folder,
-  name: Str,
-  at: Str,
-  items: [Item],
-  current: Snapshot,
-  revision: Snapshot,
-) {
+pub fn build(proposal: Proposal, parent: io.Folder, name: Str, at: Str) {
   // The top gets its details first, so that new files inherit its group and default ACL.
   parent.make_folders(at, mode: 0o700, durable: false)
   copying.copy_folder_details(parent, name, at)
 
   // An existing shelf is carried over before anything is added to it.
-  for item in items.sorted_by(item => item.to.has('/')) {
+  for item in proposal.items.sorted_by(item => item.to.has('/')) {
     if item.to.cut('/') is (shelf, some(_)) { parent.make_folders("{at}/{shelf}", durable: false) }
     if item.is_from_revision() {
-      receive(revision, item, parent, at)
+      receive(proposal.revision, item, parent, at)
     } else {
-      carry(current, item, parent, name, at)
+      carry(proposal.current, item, parent, name, at)
     }
   }
 }

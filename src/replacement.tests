@@ -14,21 +14,16 @@ fn sample_disk() -> FakeDisk {
 with Fs, Disk, FileInfo, FileControl = sample_disk()
 
 fn build_sample() {
-  items = [
+  items: List<Item> = [
     Item { role: :new_chapter, from: "1.md", to: "1.md" },
     Item { role: :reused_chapter, from: "1.md", to: "2.md" },
     Item { role: :note(:set_aside(:cut)), from: "1.notes", to: "shelf/1.notes" },
     Item { role: :unrecognized, from: "legal", to: "legal" },
   ]
   parent = io.Folder.open_to_edit(".")
-  build(
-    parent,
-    "novel",
-    "new",
-    items,
-    Snapshot(parent.subfolder("novel")),
-    Snapshot(parent.subfolder("inbox")),
-  )
+  current = Snapshot(parent.subfolder("novel"))
+  revision = Snapshot(parent.subfolder("inbox"))
+  build(Proposal { current, revision, items, summary: "" }, parent, "novel", "new")
 }
 
 fn details(path: Path) -> Metadata {
