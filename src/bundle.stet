@@ -164,7 +164,13 @@ pub fn Bundle.replace(self, proposal: Proposal) -> Saved {
   save = @next_save()
   {
     @prepare(save, proposal)
+    proposal.revision.check_unchanged()
+
+    // Her editor ignores the lock. The first check covers a crash in the gap, and the second sees
+    // whatever was saved up to the moment when the folder lost its name.
+    proposal.current.check_unchanged()
     @parent.rename_new(@name, save.previous)
+    proposal.current.check_unchanged()
     @finish(save)
   } catch cause {
     // If backing out fails too, the first failure is the one to report, and recovery does the rest.

@@ -185,6 +185,56 @@ test "a kill or a power cut at any file operation leaves one whole submission" w
   })
 }
 
+test "a file that she saves during a save is never left behind" with scenarios {
+  set_time_limit(120s)
+  with_novel(() => {
+    operation = each(1..=max_file_operations)
+    path = each("novel/2-storm.notes.md", "novel/legal/offer.txt")
+    (result, expected_path) = sim.pause_at_file_operation(
+      operation,
+      1m,
+      () => run_command("save novel inbox"),
+      _ => {
+        // In the gap, her editor finds no folder to save in, and tells her so.
+        if read_file("novel/legal/contract.pdf") is none { return none }
+        write_file(path, "A second thought.")
+
+        // Only a note that's saved before the swap can follow its chapter.
+        is_swapped = read_file("novel/3-gale.md") is not none
+        some(if is_swapped { Text(path) } else { path.replace("2-storm", "3-gale") })
+      },
+    )
+
+    if operation == max_file_operations { expect expected_path is none }
+    if result.exit_code != 0 {
+      expect result.stderr.contains("changed") and tree("novel.versions").is_empty()
+      expect run_command("save novel inbox").exit_code == 0
+    }
+
+    if expected_path is some(some(place)) { expect read_file(place) == "A second thought." }
+  })
+}
+
+test "a revision that's still arriving is never saved as a mix" with scenarios {
+  set_time_limit(120s)
+  with_novel(() => {
+    before = tree("novel")
+    (result, _) = sim.pause_at_file_operation(
+      each(1..=max_file_operations),
+      1m,
+      () => run_command("save novel inbox"),
+      _ => for name in ["1-crossing.md", "4-home.md"] { write_file("inbox/{name}", "Later.") },
+    )
+
+    if result.exit_code == 0 {
+      expect (read_file("novel/1-crossing.md") == "Later.")
+        == (read_file("novel/4-home.md") == "Later.")
+    } else {
+      expect tree("novel") == before
+    }
+  })
+}
+
 test "two commands at once act as if one ran after the other" with scenarios {
   set_time_limit(120s)
   with_novel(() => {

@@ -32,3 +32,9 @@ pub fn Snapshot.tree(self, path: Str) -> List<io.Entry> {
   prefix = "{path}/"
   @entries.filter(entry => entry.name == path or entry.name.starts_with(prefix))
 }
+
+// Fails if anything has been added, removed or edited since the listing. It follows the folder
+// through a rename.
+pub fn Snapshot.check_unchanged(self) {
+  if @folder.walk(enter: _ => true) != @entries { fail @folder.error("", :changed) }
+}
