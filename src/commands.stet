@@ -28,7 +28,14 @@ fn propose(bundle: Bundle, revision_path: Path) -> Proposal {
   chapters = revision.read_chapters()
   if chapters.is_empty() { fail Refusal.no_chapters(revision.folder.name) }
   changes = Comparison(current.read_chapters(), chapters)
-  items = plan.make(changes, current.listing())
+  listing = current.listing()
+  extras = plan.extras(
+    changes,
+    listing,
+    revision.listing(),
+    (name, path) => revision.is_copy_of(name, current, path),
+  )
+  items = plan.make(changes, listing) + extras
   Proposal { summary: summary.of_plan(changes, items), current, revision, items }
 }
 

@@ -125,6 +125,77 @@ test "a revision that only cuts a chapter is saved as the next version" with sce
   })
 }
 
+test "the author's other files arrive once, and never displace or pass for hers" with scenarios {
+  with_novel(() => {
+    write_file("novel/synopsis.txt", "First.")
+    write_file("inbox/synopsis.txt", "Second.")
+    write_file("inbox/maps/island.png", "PNG")
+    write_file("inbox/legal/contract.pdf", "15%")
+    write_file("inbox/3-gale.notes.md", "The author's own.")
+    write_file("inbox/.envrc", "Planted.")
+    expect run_command("save novel inbox").stdout
+      .contains("synopsis.txt -> from-revision/synopsis.txt")
+
+    var expected = revised_novel()
+    expected["synopsis.txt"] = "First."
+    expected["maps"] = "/"
+    expected["maps/island.png"] = "PNG"
+    expected["from-revision"] = "/"
+    expected["from-revision/synopsis.txt"] = "Second."
+    expected["from-revision/3-gale.notes.md"] = "The author's own."
+    expected["from-revision/.envrc"] = "Planted."
+    expect tree("novel") == expected
+    expect run_command("save novel inbox").stdout == "The folder already holds this revision.\n"
+
+    write_file("inbox/synopsis.txt", "Third.")
+    expected["from-revision/synopsis (2).txt"] = "Third."
+    expect run_command("save novel inbox").exit_code == 0 and tree("novel") == expected
+  })
+}
+
+type Edit = keep | revise | split | cut
+
+// The test plays the author, so it knows where each note belongs without matching anything.
+test "notes end up where the author's edits say" (edits: [(Edit, u8); 5]) with scenarios {
+  scenarios.run(main, autostart: false, () => {
+    var revision = Map<Text, Text>(), expected = Map<Text, Text>()
+    for number, (change, position) in edits {
+      start = "Rain {number}.\n\nWind {number}.\n\n"
+      end = "Calm {number}.\n"
+      write_file("novel/{number}.md", start + end)
+      write_file("novel/{number}.notes", "On {number}.")
+
+      stem = "{Int(position) * 5 + (number + 1) % 5}"
+      match change {
+        :keep => revision["{stem}.md"] = start + end
+        :revise => revision["{stem}.md"] = "# A new title\n\n{start}Snow {number}."
+        :split => {
+          revision["{stem}.md"] = start
+          revision["{stem}b.md"] = end
+        }
+        :cut => {}
+      }
+
+      if change is :keep | :revise {
+        expected["{stem}.notes"] = "On {number}."
+      } else {
+        expected["unplaced-notes"] = "/"
+        expected["unplaced-notes/{number}.notes"] = "On {number}."
+      }
+    }
+
+    revision["epilogue.md"] = "The end."
+    for name, text in revision {
+      write_file("inbox/{name}", text)
+      expected[name] = text
+    }
+
+    before = tree("novel")
+    expect run_command("save novel inbox").exit_code == 0
+    expect tree("novel") == expected and tree("novel.versions/1") == before
+  })
+}
+
 test "a save that runs out of room changes nothing" with scenarios {
   with_novel(() => {
     before = tree("novel")

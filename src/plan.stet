@@ -8,17 +8,19 @@ import ./refusal { Refusal }
 
 // A shelf is a subfolder for things that have no place at the top.
 const notes_shelf = "unplaced-notes"
+const extras_shelf = "from-revision"
 
 // Every path in the agent's folder, at any depth.
 pub type Listing = Map<Text, FileKind>
 
-pub type Role = new_chapter | reused_chapter | note(Verdict) | unrecognized
+// An `extra` is anything in the revision that isn't a chapter, such as a cover letter.
+pub type Role = new_chapter | reused_chapter | note(Verdict) | unrecognized | extra
 
 // A file, or a folder with all that's in it. `from` is its name at the top of the revision or of
 // the agent's folder, and `to` is its path in the replacement.
 pub data Item { role: Role, from: Text, to: Text }
 
-pub fn Item.is_from_revision(self) -> Bool { @role is :new_chapter }
+pub fn Item.is_from_revision(self) -> Bool { @role is :new_chapter | :extra }
 
 // Only the chapter's own match is reused, so that two identical chapters never become one file.
 fn chapter_item(changes: Comparison, target: Size) -> Item {
@@ -113,6 +115,56 @@ pub fn make(changes: Comparison, listing: Listing) -> List<Item> {
   for name, _ in listing {
     if name.has('/') or changes.before.any(chapter => chapter.name == name) { continue }
     items.push(carried_item(name, changes, edit taken))
+  }
+
+  items
+}
+
+// At the top of the folder, these would pass for the agent's own notes, settings or shelves.
+fn is_reserved(name: Str) -> Bool {
+  names.is_hidden(name)
+    or names.is_chapter(name)
+    or names.parse_note(name) is not none
+    or name == notes_shelf
+    or name == extras_shelf
+}
+
+// Returns the paths at which an earlier copy of an extra may be, and would be carried over.
+fn earlier_places(name: Str, listing: Listing) -> List<Text> {
+  var places = List<Text>(), attempt = 1
+  if listing.has(name) and names.parse_note(name) is none { places.push(name) }
+  while listing.has(shelf_path(extras_shelf, name, attempt)) {
+    places.push(shelf_path(extras_shelf, name, attempt))
+    attempt += 1
+  }
+
+  places
+}
+
+// Plans for the extras that the folder doesn't have yet. `is_copy` says whether a name in the
+// revision has the same contents as a path in the folder.
+pub fn extras<E>(
+  changes: Comparison,
+  listing: Listing,
+  revision: Listing,
+  is_copy: fn(Str, Str) -> Bool fails E,
+) -> List<Item> fails E | Refusal {
+  // The author's files never take the place of the agent's.
+  claim if succeeds {
+    every item in result { not listing.has(item.to) }
+  }
+
+  var items = List<Item>(), taken = copy listing
+  for name, _ in revision {
+    if name.has('/') or changes.after.any(chapter => chapter.name == name) { continue }
+    if earlier_places(name, listing).any(path => is_copy(name, path)) { continue }
+    to: Text = if listing.has(name) or is_reserved(name) {
+      reserve_on_shelf(extras_shelf, name, edit taken)
+    } else {
+      name
+    }
+
+    items.push(Item { role: :extra, from: name, to })
   }
 
   items

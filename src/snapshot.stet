@@ -1,5 +1,6 @@
 // An open folder, and everything that was in it when it was listed.
 import io
+import sha256
 import ./matching { Chapter }
 import ./names
 import ./plan { Listing }
@@ -37,4 +38,24 @@ pub fn Snapshot.tree(self, path: Str) -> List<io.Entry> {
 // through a rename.
 pub fn Snapshot.check_unchanged(self) {
   if @folder.walk(enter: _ => true) != @entries { fail @folder.error("", :changed) }
+}
+
+fn Snapshot.digest(self, path: Str) -> [u8; 32] {
+  var hash = sha256.Sha256()
+  @folder.open(path).read_with(chunk => hash.add(chunk))
+  hash.digest()
+}
+
+// True if the file or folder at `path` has the same contents as the one at `other_path`.
+pub fn Snapshot.is_copy_of(self, path: Str, other: Snapshot, other_path: Str) -> Bool {
+  (ours, theirs) = (@tree(path), other.tree(other_path))
+  if ours.size != theirs.size { return false }
+  for at, entry in ours {
+    twin = theirs[at]
+    if entry.name[path.size..] != twin.name[other_path.size..] { return false }
+    if entry.stat.kind != twin.stat.kind { return false }
+    if entry.stat.kind is :file and @digest(entry.name) != other.digest(twin.name) { return false }
+  }
+
+  true
 }

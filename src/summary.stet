@@ -62,12 +62,14 @@ fn of_chapters(changes: Comparison) -> Text {
 
 fn of_other_files(items: [Item]) -> Text {
   var followed = List<Text>(), set_aside = List<Text>(), unrecognized = List<Text>()
+  var extras = List<Text>()
   for item in items {
     move = "{item.from} -> {item.to}"
     match item.role {
       :note(:set_aside(reason)) => set_aside.push("{move} ({reason.explanation})")
       :note(_) => if item.from != item.to { followed.push(move) }
       :unrecognized => unrecognized.push(item.to)
+      :extra => extras.push(if item.from == item.to { item.to } else { move })
       :new_chapter | :reused_chapter => {}
     }
   }
@@ -75,6 +77,7 @@ fn of_other_files(items: [Item]) -> Text {
   [
     section("Notes that followed their chapters", followed),
     section("Notes kept separately", set_aside),
+    section("Other files from the revision", extras),
     section("Carried over unchanged", unrecognized),
   ].join("")
 }
