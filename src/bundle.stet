@@ -40,6 +40,9 @@ table stage_of(has_folder: Bool, has_previous: Bool) -> Stage {
   false | false => :folder_removed
 }
 
+// The stage at which a replacement is thrown away is never one at which it may be all that she has.
+claim every has_previous: Bool { stage_of(false, has_previous) is not :building }
+
 fn Bundle.locked(take parent: io.Folder, folder: Path, is_shared: Bool) -> Bundle {
   last = folder.name() else fail Refusal.indirect_name
   name = system.decode_file_name(last.bytes)
@@ -110,6 +113,13 @@ fn Bundle.finish(self, save: Save) -> Saved {
 
 // Undoes a save that hadn't reached its first rename, and finishes one that had.
 pub fn Bundle.recover(self) -> Recovery {
+  // A replacement that may be incomplete is never put in place, and no other is thrown away.
+  claim before Bundle.finish(_, ready) {
+    last Bundle.stage(save: ready) returned :gap | :folder_recreated
+  }
+
+  claim before Bundle.discard(_, unwanted) { last Bundle.stage(save: unwanted) returned :building }
+
   @sync_names()
   save = @unfinished_save() else {
     _ = @parent.subfolder(@name)  // A mistyped name mustn't pass for a healthy folder.
@@ -151,8 +161,13 @@ fn Bundle.prepare(self, save: Save, proposal: Proposal) {
   @parent.sync(@versions())
 }
 
+// The first rename. From here until `finish`, there's no folder.
+fn Bundle.open_gap(self, save: Save) { @parent.rename_new(@name, save.previous) }
+
 // Puts things back as they were before a save that has failed. Returns false if it's too late.
 fn Bundle.back_out(self, save: Save) -> Bool {
+  claim before Bundle.discard(_, unwanted) { last Bundle.stage(save: unwanted) returned :building }
+
   if @stage(save) is :gap { @parent.rename_new(save.previous, @name) }
   if @stage(save) is not :building { return false }
   @discard(save)
@@ -161,6 +176,12 @@ fn Bundle.back_out(self, save: Save) -> Bool {
 
 // Call `recover` first.
 pub fn Bundle.replace(self, proposal: Proposal) -> Saved {
+  // The folder is only moved once its replacement has been built, and then synced.
+  claim before io.Folder.sync_tree(_, path) { replacement.build(at: path) returned _ }
+  claim before Bundle.open_gap(_, ready) { io.Folder.sync_tree(path: ready.replacement) returned _ }
+  claim before Bundle.finish(_, ready) { Bundle.open_gap(save: ready) returned _ }
+  claim if succeeds { Bundle.finish returned _ }
+
   save = @next_save()
   {
     @prepare(save, proposal)
@@ -169,7 +190,7 @@ pub fn Bundle.replace(self, proposal: Proposal) -> Saved {
     // Her editor ignores the lock. The first check covers a crash in the gap, and the second sees
     // whatever was saved up to the moment when the folder lost its name.
     proposal.current.check_unchanged()
-    @parent.rename_new(@name, save.previous)
+    @open_gap(save)
     proposal.current.check_unchanged()
     @finish(save)
   } catch cause {

@@ -25,6 +25,13 @@ fn fate_of(source: Size, sure: [Pair], related: [Pair]) -> Fate {
 }
 
 pub fn Comparison.new(take before: List<Chapter>, take after: List<Chapter>) -> Comparison {
+  // No two old chapters are matched with the same new one.
+  claim every first, fate in result.fates {
+    every second, other in result.fates {
+      if fate is :matched(_) and other == fate { first == second }
+    }
+  }
+
   related = matching.related_pairs(before, after)
   sure = matching.sure_pairs(related)
   fates = List.filled_by(before.size, source => fate_of(source, sure, related))

@@ -12,6 +12,11 @@ type Command =
 
 Command is cli.Cli
 
+// Files are only removed when an unfinished save is cleared away, and no rename replaces anything.
+claim never uses io.Folder.remove except [Bundle.discard]
+claim never uses io.Folder.remove_tree except [Bundle.discard]
+claim never uses io.Folder.rename
+
 fn parent(folder: cli.File) -> Path { "{folder.setting().parent_folder()}" }
 
 fn run(command: Command, edit output: Text) {

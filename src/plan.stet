@@ -45,6 +45,7 @@ fn shelf_path(shelf: Str, name: Str, attempt: Int) -> Text {
 fn reserve_on_shelf(shelf: Str, name: Str, edit taken: Listing) -> Text {
   // Nothing that's already on the shelf is displaced.
   claim if succeeds { not (old taken).has(result) and taken.has(result) }
+  claim every path, _ in old taken { taken.has(path) }
 
   if taken.get(shelf) is some(kind) and kind is not :folder { fail Refusal.in_the_way(shelf) }
   var attempt = 1
@@ -156,6 +157,9 @@ pub fn extras<E>(
 
   var items = List<Item>(), taken = copy listing
   for name, _ in revision {
+    invariant every path, _ in listing { taken.has(path) }
+    invariant every item in items { not listing.has(item.to) }
+
     if name.has('/') or changes.after.any(chapter => chapter.name == name) { continue }
     if earlier_places(name, listing).any(path => is_copy(name, path)) { continue }
     to: Text = if listing.has(name) or is_reserved(name) {

@@ -2,8 +2,42 @@
 # Runs the built program, $PROGRAM, on a real disk. It starts in an empty folder.
 set -e
 
-mkdir novel inbox
+mkdir -p novel/legal/empty inbox
 printf 'Rain fell.\n\nShe left.\n' > novel/1-storm.md
+printf 'He dreamed.\n' > novel/2-dream.md
+echo 'Too long.' > novel/1-storm.notes.md
+echo 'Cut this?' > novel/2-dream.notes.md
+printf 'They met.\n' > inbox/1-arrival.md
 cp novel/1-storm.md inbox/2-gale.md
+
+not_utf8=$(printf 'caf\351')
+echo '15%' > "novel/legal/$not_utf8"
+ln -s /no/such/file novel/shortcut
+mkfifo novel/pipe
+chmod 640 novel/1-storm.notes.md
+chmod 2750 novel
+touch -d '2020-01-02 03:04:05' novel/1-storm.notes.md novel/legal
+
+details() { stat -c '%F %a %u %g %y' "$@"; }
+details novel/1-storm.notes.md novel/legal novel/legal/* novel/shortcut novel/pipe > before
+inode=$(stat -c %i novel/1-storm.md)
+
 "$PROGRAM" preview novel inbox > out
 grep -qx '  1-storm.md -> 2-gale.md' out
+[ ! -e novel.versions ]
+
+"$PROGRAM" save "$PWD/novel/" inbox > /dev/null
+cmp out novel.versions/1-summary.txt
+cmp inbox/1-arrival.md novel/1-arrival.md
+[ "$(stat -c %i novel/2-gale.md)" = "$inode" ]
+[ "$(stat -c %a novel)" = 2750 ]
+details novel/2-gale.notes.md novel/legal novel/legal/* novel/shortcut novel/pipe | diff before -
+[ "$(readlink novel/shortcut)" = /no/such/file ]
+grep -qx '15%' "novel/legal/$not_utf8"
+grep -qx 'Cut this?' novel/unplaced-notes/2-dream.notes.md
+grep -qx 'He dreamed.' novel.versions/1/2-dream.md
+[ ! -e novel/2-dream.md ]
+
+# Adding to a note leaves the previous version of it alone.
+echo 'Better.' >> novel/2-gale.notes.md
+[ "$(cat novel.versions/1/1-storm.notes.md)" = 'Too long.' ]
