@@ -63,12 +63,14 @@ fn of_chapters(changes: Comparison) -> Text {
 fn of_other_files(items: [Item]) -> Text {
   var followed = List<Text>(), set_aside = List<Text>(), unrecognized = List<Text>()
   var extras = List<Text>()
+  shelves_in_use =
+    Set.of(items.filter(item => item.to.has('/')).map(item => Text(item.to.cut('/').0)))
   for item in items {
     move = "{item.from} -> {item.to}"
     match item.role {
       :note(:set_aside(reason)) => set_aside.push("{move} ({reason.explanation})")
       :note(_) => if item.from != item.to { followed.push(move) }
-      :unrecognized => unrecognized.push(item.to)
+      :unrecognized => if not shelves_in_use.has(item.to) { unrecognized.push(item.to) }
       :extra => extras.push(if item.from == item.to { item.to } else { move })
       :new_chapter | :reused_chapter => {}
     }

@@ -39,3 +39,10 @@ test "reordering a chapter's paragraphs revises it" {
 test "a name can't add a line to the summary" {
   expect of_chapters(Comparison([], [Chapter("1\nCut:.md", [])])).ends_with("  1\u{fffd}Cut:.md\n")
 }
+
+test "a shelf that gains a note isn't called unchanged" {
+  shelf = Item { role: :unrecognized, from: "shelf", to: "shelf" }
+  note = Item { role: :note(:set_aside(:cut)), from: "1.notes", to: "shelf/1.notes" }
+  expect of_other_files([shelf]) == "\nCarried over unchanged:\n  shelf\n"
+  expect not of_other_files([shelf, note]).contains("unchanged")
+}
