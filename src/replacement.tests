@@ -60,3 +60,20 @@ test "permissions, times, links and empty folders are kept" {
   expect details("new/legal/empty").kind is :folder
   expect file_details.link_target("new/legal/link") == "nowhere".bytes
 }
+
+test "a replacement with a read-only folder can be removed, and her files keep their modes" {
+  file_details.chmod("novel/legal/contract", 0o400)
+  file_details.chmod("novel/legal", 0o500)
+  build_sample()
+  make_removable(io.Folder.open_to_edit("new"))
+  io.remove_tree("new")
+  expect details("novel/legal").mode == 0o500 and details("novel/legal/contract").mode == 0o400
+}
+
+test "a note keeps its extended attributes" {
+  expect unix.FileControl.set_attribute(io.open_to_write("novel/1.notes").handle, "user.tag", "red")
+    is :done
+  build_sample()
+  expect unix.FileInfo.get_attribute(io.open("new/shelf/1.notes").handle, "user.tag") is :ok(tag)
+    and tag == "red".bytes
+}
