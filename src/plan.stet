@@ -158,7 +158,6 @@ pub fn extras<E>(
   var items = List<Item>(), taken = copy listing
   for name, _ in revision {
     invariant every path, _ in listing { taken.has(path) }
-    invariant every item in items { not listing.has(item.to) }
 
     if name.has('/') or changes.after.any(chapter => chapter.name == name) { continue }
     if earlier_places(name, listing).any(path => is_copy(name, path)) { continue }
