@@ -40,12 +40,13 @@ replacement away. If it stopped between the two, `novel` is missing, and recover
 **Proved,** for every input:
 - No two old chapters are matched with the same new one. Of the pairs that were found to be related,
   one that shares only a part is never matched, and a reworded one is matched exactly when it has no
-  rival. Finding and weighing those pairs is only tested.
+  rival. Finding and weighing those pairs, and passing the answer on, are only tested.
 - A note is assigned only to its own chapter's match, and one on a cut or uncertain chapter is marked
   to be kept separately. Reading its name and giving it the new one are only tested.
 - The plan for the replacement includes every chapter that was read from the revision, and reuses an
   old one only if the bytes are identical. It includes everything else that was listed at the top of
-  your folder, and renames only notes. It gives none of the author's other files a path that you use.
+  your folder, and renames only what it took for a note. It gives none of the author's other files a
+  path that you use.
 - A save moves your folder only after building and then syncing the replacement have succeeded.
 - Recovery discards a replacement only if it judged the save to be still building, which it never
   does when it finds the folder missing. It installs one only if it judged the first rename done.

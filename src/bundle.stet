@@ -85,6 +85,11 @@ fn Bundle.unfinished_save(self) -> Save? {
 pub fn Bundle.needs_recovery(self) -> Bool { @unfinished_save() is not none }
 
 fn Bundle.stage(self, save: Save) -> Stage {
+  claim if succeeds and result is :building { io.Folder.exists(path: @name) returned true }
+  claim if succeeds and result is :gap | :folder_recreated {
+    io.Folder.exists(path: save.previous) returned true
+  }
+
   stage_of(@parent.exists(@name), @parent.exists(save.previous))
 }
 
