@@ -153,6 +153,39 @@ test "the author's other files arrive once, and never displace or pass for hers"
   })
 }
 
+const boat = "The boat came in at dawn.\n\nNobody was aboard.\n"
+const storm = "The storm broke over the harbour.\n\nMara lit the lamp.\n"
+
+fn expect_first_save(summary: Str) {
+  expect run_command("save novel inbox")
+    == CommandResult { stdout: "{summary}\nThe previous submission is in novel.versions/1\n" }
+}
+
+test "writing over a reused chapter leaves the previous submission alone" with scenarios {
+  scenarios.run(main, autostart: false, () => {
+    write_file("novel/1.md", boat)
+    write_file("novel/2.md", storm)
+    write_file("inbox/1.md", boat)
+    write_file("inbox/2.md", "{storm}\nIt went out.\n")
+    summary = "2 chapters, 1 with unchanged text.\n\nRevised:\n  2.md (1 paragraph new, 0 gone)\n"
+    expect_first_save(summary)
+
+    main_host().run_function(() => {
+      {
+        file = io.open_to_write("novel/1.md")
+        file.resize(0)
+        file.add("mine\n")
+      } catch e {
+        panic("{e}")
+      }
+    })
+
+    expect read_file("novel/1.md") == "mine\n"
+    expect tree("novel.versions/1")["1.md"] == boat
+    expect run_command("preview novel.versions/1 inbox") == CommandResult { stdout: summary }
+  })
+}
+
 type Edit = keep | revise | split | cut
 
 // The test plays the author, so it knows where each note belongs without matching anything.
