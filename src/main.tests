@@ -41,6 +41,20 @@ fn tree(path: Path) -> Map<Text, Text> {
   })
 }
 
+// Works on the simulated machine's files, as the agent would.
+fn on_machine(work: fn() fails io.Error) {
+  main_host().run_function(() => {
+    work() catch e { panic("{e}") }
+  })
+}
+
+// Writes in place, as `echo text > path` does.
+fn overwrite(path: Path, text: Str) {
+  file = io.open_to_write(path)
+  file.resize(0)
+  file.add(text)
+}
+
 fn expect_refusal(arguments: Str, message: Str) {
   result = run_command(arguments)
   expect result.exit_code == 1 and result.stdout == "" and result.stderr.contains(message)
@@ -170,19 +184,73 @@ test "writing over a reused chapter leaves the previous submission alone" with s
     summary = "2 chapters, 1 with unchanged text.\n\nRevised:\n  2.md (1 paragraph new, 0 gone)\n"
     expect_first_save(summary)
 
-    main_host().run_function(() => {
-      {
-        file = io.open_to_write("novel/1.md")
-        file.resize(0)
-        file.add("mine\n")
-      } catch e {
-        panic("{e}")
-      }
-    })
-
+    on_machine(() => overwrite("novel/1.md", "mine\n"))
     expect read_file("novel/1.md") == "mine\n"
     expect tree("novel.versions/1")["1.md"] == boat
     expect run_command("preview novel.versions/1 inbox") == CommandResult { stdout: summary }
+  })
+}
+
+fn modes(path: Path) -> List<Int?> {
+  main_host().run_function(() => {
+    io
+        .walk(path, enter: _ => true)
+        .map(entry => file_details.metadata(entry.path, follow: false)?.mode) catch e {
+      panic("{e}")
+    }
+  })
+}
+
+table Place    | prefix: Str {
+  top          | ""
+  nested       | "research/maps/"
+  notes_shelf  | "unplaced-notes/"
+  extras_shelf | "from-revision/"
+}
+
+table Kind     | file: Str {
+  chapter      | "9.md"
+  note         | "9.notes"
+  unrecognized | "log.csv"
+  hidden       | ".settings"
+}
+
+type Holder = agent | author | both
+
+test "no edit to one submission reaches another" (
+  files: [(Place, Kind, Holder); 4],
+  is_recovered: Bool,
+) with scenarios {
+  set_time_limit(120s)
+  with_novel(() => {
+    for (place, kind, holder) in files {
+      path = place.prefix + kind.file
+      if holder is :agent | :both { write_file("novel/{path}", path) }
+      if holder is :author | :both { write_file("inbox/{path}", path) }
+    }
+
+    expect run_command("save novel inbox").exit_code == 0
+    write_file("inbox/epilogue.md", "The end.")
+    expect run_command("save novel inbox").exit_code == 0
+    if is_recovered {
+      on_machine(() => io.rename("novel", "novel.versions/2-replacement"))  // back into the gap
+      expect run_command("recover novel").stdout.starts_with("Finished")
+    }
+
+    submissions: List<Path> = ["novel", "novel.versions/1", "novel.versions/2"]
+    for edited, folder in submissions {
+      before = submissions.map(path => (tree(path), modes(path)))
+      on_machine(
+        () => for entry in io.walk(folder, enter: _ => true) {
+          if entry.stat.kind is :file { overwrite(entry.path, "Edit {edited}.") }
+          file_details.chmod(entry.path, 0o700 + edited)
+        }
+      )
+
+      for at, path in submissions {
+        if at != edited { expect (tree(path), modes(path)) == before[at] }
+      }
+    }
   })
 }
 
