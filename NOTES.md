@@ -1,16 +1,8 @@
 # Notes
 
 ## Open questions about the spec
-- **What is a chapter file?** I chose a plain-text or Markdown file with a numbered name, since the
-  order has to come from somewhere. Word files aren't read, so they count as unrecognized. A file of
-  her own that's named like a chapter, such as `10 editors.txt` or `03-storm-notes.md`, is taken for
-  one: it's listed as cut, and stays in the previous submission.
-- **How does a note say which chapter it's on?** I chose its name: `03-storm.notes.md` is on
-  `03-storm.md`. A note is moved whole, and its text is never rewritten.
-- **How long does the previous submission stay available?** I chose until she deletes it.
-- **What does reusing a chapter mean?** I chose a hard link, so an edit in place shows in both versions.
-- **Is a revised synopsis part of the submission, or an unrecognized file?** The old one can't be told
-  from her own files, so it stays, and the new one goes in `from-revision/`.
+- **Should recovery repair a save that a release with hard links left between its renames?** I took
+  it for one of the older versions that needn't be repaired. The next save separates the folder.
 
 ## Rules that must always hold
 1. Whenever the power fails, after recovery my folder holds one whole submission, never a mix.
@@ -20,6 +12,7 @@
    kept separately.
 5. Files that the program doesn't recognize come through unchanged.
 6. The summary accounts for every chapter that was added, cut, moved or revised.
+7. Nothing that I later do to the files in my folder changes an earlier submission.
 
 ## Other rules
 - A name that starts like a date, `2026-11…`, isn't a chapter. Nor is a link, a folder or a hidden file.
@@ -43,4 +36,7 @@
 - The folder has to be given by its own name, not as `.` or by a link. It may be empty.
 - If a new folder of that name appears between the renames, recovery replaces it only if it's empty.
 - Commands on folders that have the same parent wait for each other.
-- Where hard links aren't possible, files are copied.
+- A note is moved whole, and its text is never rewritten.
+- Two names for one file in the folder become two files. Another user's file becomes hers if she
+  can't keep its owner.
+- A first save that fails may leave an empty `FOLDER.versions/`.

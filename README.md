@@ -26,8 +26,14 @@ was done but its summary couldn't be printed.
 | `novel.versions/1/` | The whole folder as it was before save 1. Delete it when you no longer want it |
 | `novel.versions/1-summary.txt` | That save's summary |
 
-Unchanged chapters and unrecognized files are shared with earlier versions by hard links, so an
-editor that writes in place changes those too. Notes are copied.
+Each version has its own copy of every file, so changing a file's contents or permissions in one
+leaves the others as they were. Unchanged chapters, notes and unrecognized files keep the bytes,
+permissions, modification time and extended attributes of your copy. If there isn't the room or the
+permission for that, the save fails and changes nothing. Only symbolic links and special files, such
+as pipes, are shared between versions, by hard links.
+
+A save renames the old folder, so a shell that's inside it, or a program that holds one of its files
+open, is then working in the previous submission. Enter the folder or open the file again.
 
 ## After a crash
 

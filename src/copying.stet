@@ -3,31 +3,41 @@ import file_details
 import io
 import unix { FileControl, FileInfo }
 
-fn copy_attributes(from: io.File, to: io.File) {
-  raw_names = file_details.attributes(from) catch io.Error { reason: :unsupported, .. } { return }
-  for raw_name in raw_names {
-    name = raw_name.utf8() else fail from.error(:not_utf8)
+fn attribute_names(file: io.File) -> List<Text> {
+  raw_names = file_details.attributes(file) catch io.Error { reason: :unsupported, .. } { [] }
+  raw_names.map(raw_name => Text(raw_name.utf8() else fail file.error(:not_utf8)))
+}
 
-    // The rest are the system's to set, apart from the ACL that goes with the permissions.
-    if not name.starts_with("user.") and name != "system.posix_acl_default" { continue }
-    value = match FileInfo.get_attribute(from.handle, name) {
-      :ok(bytes) => bytes
-      :failed(reason) => fail from.error(reason)
-    }
+fn copy_attribute(from: io.File, to: io.File, name: Str) {
+  value = match FileInfo.get_attribute(from.handle, name) {
+    :ok(bytes) => bytes
+    :failed(reason) => fail from.error(reason)
+  }
 
-    if FileControl.set_attribute(to.handle, name, value) is :failed(reason) {
-      fail to.error(reason)
-    }
+  // The system may have given the copy the same security label, which this user may not set.
+  if FileInfo.get_attribute(to.handle, name) is :ok(present) and present == value { return }
+  if FileControl.set_attribute(to.handle, name, value) is :failed(reason) {
+    fail from.error(reason)
   }
 }
 
 // Copies the extended attributes, owner, permissions and times.
 fn copy_details(from: io.File, to: io.File) {
   details = file_details.metadata_of(from)
-  copy_attributes(from, to)
+  attributes = attribute_names(from)
+
+  // A user's attributes can only be set while the copy is writable. The rest come after its owner,
+  // since a change of owner clears a file's capabilities.
+  for name in attributes {
+    if name.starts_with("user.") { copy_attribute(from, to, name) }
+  }
 
   // Under another group, the same mode would let other people in.
   if not file_details.copy_permissions(from, to) { fail from.error(:denied) }
+  for name in attributes {
+    if not name.starts_with("user.") { copy_attribute(from, to, name) }
+  }
+
   file_details.set_metadata(
     to,
     mode: details.mode,
@@ -64,14 +74,4 @@ pub fn receive(source: io.File, top: io.Folder, to: Str) {
   target = copy_contents(source, top, to, details.mode & 0o666)
   file_details.set_metadata(target, modified: details.modified)
   target.close()
-}
-
-// Gives a file a second name, or copies it where the disk or its owner doesn't allow that.
-pub fn link_or_duplicate(top: io.Folder, from: Str, to: Str) {
-  file_details.make_hard_link_in(top, from, to) catch io.Error {
-    reason: :unsupported | :denied | :cross_device,
-    ..,
-  } {
-    duplicate(top, from, to)
-  }
 }

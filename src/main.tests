@@ -306,6 +306,23 @@ test "a save that runs out of room changes nothing" with scenarios {
   })
 }
 
+test "a save that can't copy one of her files changes nothing" with scenarios {
+  with_novel(() => {
+    write_file("novel/legal/scan.pdf", "x".repeat(10_000))
+    before = tree("novel")
+    if each(true, false) {
+      main_host().edit_disk(disk => { disk.free_bytes = 5_000 })
+      expect_refusal("save novel inbox", "full")
+    } else {
+      on_machine(() => file_details.chmod("novel/legal/scan.pdf", 0o200))
+      expect_refusal("save novel inbox", "denied")
+      on_machine(() => file_details.chmod("novel/legal/scan.pdf", 0o600))
+    }
+
+    expect tree("novel") == before and tree("novel.versions").is_empty()
+  })
+}
+
 // Recovers, and checks that the folder holds one whole submission, and that a save can still
 // finish.
 fn expect_recoverable(before: Map<Text, Text>) {
@@ -337,7 +354,7 @@ test "whatever fails in a save or its recovery, one whole submission is left" wi
 }
 
 // More than a save of the sample makes.
-const max_file_operations = 300
+const max_file_operations = 400
 
 test "a kill or a power cut at any file operation leaves one whole submission" with scenarios {
   set_time_limit(120s)

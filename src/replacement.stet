@@ -54,9 +54,9 @@ fn carry(current: Snapshot, item: Item, parent: io.Folder, name: Str, at: Str) {
     to = destination(at, item, entry)
     match entry.stat.kind {
       :folder => parent.make_folders(to, mode: 0o700, durable: false)
-      // She goes on editing her notes, and through a link that would edit the old ones too.
-      :file if item.role is :note(_) => copying.duplicate(parent, from, to)
-      else => copying.link_or_duplicate(parent, from, to)
+      // She goes on editing her files, and through a link that would edit the old ones too.
+      :file => copying.duplicate(parent, from, to)
+      else => file_details.make_hard_link_in(parent, from, to)
     }
   }
 
@@ -69,8 +69,8 @@ fn carry(current: Snapshot, item: Item, parent: io.Folder, name: Str, at: Str) {
   }
 }
 
-// Opens up any read-only folders in a replacement. Its files are left alone, since they may be
-// links to the agent's.
+// Opens up any read-only folders in a replacement. The rest is left alone, since its special
+// files are hard links to the agent's.
 pub fn make_removable(top: io.Folder) {
   file_details.set_metadata(top, mode: 0o700)
   for entry in top.walk(enter: _ => true) {

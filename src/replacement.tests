@@ -38,7 +38,7 @@ test "each item gets to its place, whether or not the disk has hard links" {
   expect io.read_text("new/2.md") == "novel/1.md"
   expect io.read_text("new/shelf/1.notes") == "novel/1.notes"
   expect io.read_text("new/legal/contract") == "novel/legal/contract"
-  expect io.is_same_file("new/2.md", "novel/1.md") == has_links
+  expect not io.is_same_file("new/2.md", "novel/1.md")
   expect not io.is_same_file("new/shelf/1.notes", "novel/1.notes")
 }
 
@@ -70,10 +70,31 @@ test "a replacement with a read-only folder can be removed, and her files keep t
   expect details("novel/legal").mode == 0o500 and details("novel/legal/contract").mode == 0o400
 }
 
-test "a note keeps its extended attributes" {
-  expect unix.FileControl.set_attribute(io.open_to_write("novel/1.notes").handle, "user.tag", "red")
-    is :done
+// The simulated disk only has a user's attributes. test/attributes.sh tries the other kinds.
+fn tag_red(path: Path) {
+  expect unix.FileControl.set_attribute(io.open_to_write(path).handle, "user.tag", "red") is :done
+}
+
+test "each of her files keeps its mode, time and extended attributes" {
+  moves: List<(Path, Path)> = [
+    ("novel/1.md", "new/2.md"),
+    ("novel/1.notes", "new/shelf/1.notes"),
+    ("novel/legal/contract", "new/legal/contract"),
+  ]
+  (from, to) = moves[each(0..moves.size)]
+  time = FileTime.from_seconds(1_000_000)
+  tag_red(from)
+  file_details.set_times(from, time, time)
+  file_details.chmod(from, 0o550)
+
   build_sample()
-  expect unix.FileInfo.get_attribute(io.open("new/shelf/1.notes").handle, "user.tag") is :ok(tag)
+  expect details(to).mode == 0o550 and details(to).modified == time
+  expect unix.FileInfo.get_attribute(io.open(to).handle, "user.tag") is :ok(tag)
     and tag == "red".bytes
+}
+
+test "an attribute that can't be kept fails the build" {
+  tag_red("novel/1.md")
+  unix.FileControl.set_attribute.answer_next(:failed(:denied))
+  expect build_sample() fails io.Error { reason: :denied, .. }
 }

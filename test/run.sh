@@ -14,13 +14,12 @@ not_utf8=$(printf 'caf\351')
 echo '15%' > "novel/legal/$not_utf8"
 ln -s /no/such/file novel/shortcut
 mkfifo novel/pipe
-chmod 640 novel/1-storm.notes.md
+chmod 640 novel/1-storm.md novel/1-storm.notes.md
 chmod 2750 novel
-touch -d '2020-01-02 03:04:05' novel/1-storm.notes.md novel/legal
+touch -d '2020-01-02 03:04:05' novel/1-storm.md novel/1-storm.notes.md novel/legal
 
 details() { stat -c '%F %a %u %g %y' "$@"; }
-details novel/1-storm.notes.md novel/legal novel/legal/* novel/shortcut novel/pipe > before
-inode=$(stat -c %i novel/1-storm.md)
+details novel/1-storm.* novel/legal novel/legal/* novel/shortcut novel/pipe > before
 
 "$PROGRAM" preview novel inbox > out
 grep -qx '  1-storm.md -> 2-gale.md' out
@@ -29,15 +28,21 @@ grep -qx '  1-storm.md -> 2-gale.md' out
 "$PROGRAM" save "$PWD/novel/" inbox > /dev/null
 cmp out novel.versions/1-summary.txt
 cmp inbox/1-arrival.md novel/1-arrival.md
-[ "$(stat -c %i novel/2-gale.md)" = "$inode" ]
+cmp inbox/2-gale.md novel/2-gale.md
 [ "$(stat -c %a novel)" = 2750 ]
-details novel/2-gale.notes.md novel/legal novel/legal/* novel/shortcut novel/pipe | diff before -
+details novel/2-gale.* novel/legal novel/legal/* novel/shortcut novel/pipe | diff before -
 [ "$(readlink novel/shortcut)" = /no/such/file ]
 grep -qx '15%' "novel/legal/$not_utf8"
 grep -qx 'Cut this?' novel/unplaced-notes/2-dream.notes.md
 grep -qx 'He dreamed.' novel.versions/1/2-dream.md
 [ ! -e novel/2-dream.md ]
 
-# Adding to a note leaves the previous version of it alone.
-echo 'Better.' >> novel/2-gale.notes.md
+# Working in the folder leaves the previous submission alone.
+for file in novel/2-gale.md novel/2-gale.notes.md "novel/legal/$not_utf8"; do
+  echo 'Better.' >> "$file"
+  chmod 600 "$file"
+done
+(cd novel.versions/1 && details 1-storm.* legal legal/* shortcut pipe) | diff before -
+cmp inbox/2-gale.md novel.versions/1/1-storm.md
+[ "$(cat "novel.versions/1/legal/$not_utf8")" = '15%' ]
 [ "$(cat novel.versions/1/1-storm.notes.md)" = 'Too long.' ]
