@@ -64,4 +64,5 @@ real program at both renames, and save 2,000 chapters of 3 million words in all,
 second. Both submissions' chapters are held in memory, at about three times their size.
 
 **Checked on every save:** that neither folder has changed since it was read, going by names, sizes
-and times. If one has, the save backs out, and you can run it again.
+and times, which also show a change to a file's permissions. If one has, the save backs out, and you
+can run it again.

@@ -404,6 +404,29 @@ test "a file that she saves during a save is never left behind" with scenarios {
   })
 }
 
+test "a file that she makes private during a save stays private" with scenarios {
+  set_time_limit(120s)
+  with_novel(() => {
+    (result, was_changed) = sim.pause_at_file_operation(
+      each(1..=max_file_operations),
+      1m,
+      () => run_command("save novel inbox"),
+      _ => {
+        if read_file("novel/legal/contract.pdf") is none { return false }  // It's in the gap.
+        scenarios.wait(1s)
+        on_machine(() => file_details.chmod("novel/legal/contract.pdf", 0o600))
+        true
+      },
+    )
+
+    if result.exit_code != 0 {
+      expect result.stderr.contains("changed") and tree("novel.versions").is_empty()
+    }
+
+    if was_changed == true { expect modes("novel/legal") == [some(0o600)] }
+  })
+}
+
 test "a revision that's still arriving is never saved as a mix" with scenarios {
   set_time_limit(120s)
   with_novel(() => {

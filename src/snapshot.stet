@@ -1,6 +1,8 @@
 // An open folder, and everything that was in it when it was listed.
+import file_details
 import io
 import sha256
+import system { FileTime }
 import ./matching { Chapter }
 import ./names
 import ./plan { Listing }
@@ -8,11 +10,20 @@ import ./plan { Listing }
 pub type Snapshot {
   pub readonly folder: io.Folder,
   pub readonly entries: List<io.Entry>,  // at every depth, sorted by path
+  change_times: List<FileTime?>,
+}
+
+// Unlike its entry, a file's change time shows an edit to its permissions or attributes. Links and
+// special files are left out, since carrying one over sets that time.
+fn read_change_times(folder: io.Folder, entries: [io.Entry]) -> List<FileTime?> {
+  entries
+    .filter(entry => entry.stat.kind is :file)
+    .map(entry => file_details.metadata_in(folder, entry.name)?.changed)
 }
 
 pub fn Snapshot.new(take folder: io.Folder) -> Snapshot {
   entries = folder.walk(enter: _ => true)
-  Snapshot { folder, entries }
+  Snapshot { change_times: read_change_times(folder, entries), folder, entries }
 }
 
 // Reads the chapters, in reading order.
@@ -37,7 +48,10 @@ pub fn Snapshot.tree(self, path: Str) -> List<io.Entry> {
 // Fails if anything has been added, removed or edited since the listing. It follows the folder
 // through a rename.
 pub fn Snapshot.check_unchanged(self) {
-  if @folder.walk(enter: _ => true) != @entries { fail @folder.error("", :changed) }
+  if @folder.walk(enter: _ => true) != @entries
+      or read_change_times(@folder, @entries) != @change_times {
+    fail @folder.error("", :changed)
+  }
 }
 
 fn Snapshot.digest(self, path: Str) -> [u8; 32] {
