@@ -38,5 +38,5 @@
 - Commands on folders that have the same parent wait for each other.
 - A note is moved whole, and its text is never rewritten.
 - Two names for one file in the folder become two files. Another user's file becomes hers if she
-  can't keep its owner.
+  can't keep its owner, but the save fails if that would change who a set-ID program runs as.
 - A first save that fails may leave an empty `FOLDER.versions/`.

@@ -1,7 +1,7 @@
 // Copies single files, and what a file or a folder has besides its contents.
 import file_details
 import io
-import unix { FileControl, FileInfo }
+import unix { FileControl, FileInfo, Metadata }
 
 fn attribute_names(file: io.File) -> List<Text> {
   raw_names = file_details.attributes(file) catch io.Error { reason: :unsupported, .. } { [] }
@@ -21,6 +21,15 @@ fn copy_attribute(from: io.File, to: io.File, name: Str) {
   }
 }
 
+// Fails if a set-user-ID or set-group-ID program's copy would run as someone else.
+fn check_same_identity(from: io.File, details: Metadata, to: io.File) {
+  (sets_user, sets_group) = ((details.mode & 0o4000) != 0, (details.mode & 0o2000) != 0)
+  if (sets_user and file_details.metadata_of(to).user != details.user)
+      or (sets_group and file_details.metadata_of(to).group != details.group) {
+    fail from.error(:denied)
+  }
+}
+
 // Copies the extended attributes, owner, permissions and times.
 fn copy_details(from: io.File, to: io.File) {
   details = file_details.metadata_of(from)
@@ -34,6 +43,7 @@ fn copy_details(from: io.File, to: io.File) {
 
   // Under another group, the same mode would let other people in.
   if not file_details.copy_permissions(from, to) { fail from.error(:denied) }
+  if details.kind is :file { check_same_identity(from, details, to) }
   for name in attributes {
     if not name.starts_with("user.") { copy_attribute(from, to, name) }
   }

@@ -98,3 +98,20 @@ test "an attribute that can't be kept fails the build" {
   unix.FileControl.set_attribute.answer_next(:failed(:denied))
   expect build_sample() fails io.Error { reason: :denied, .. }
 }
+
+test "another user's file becomes hers, unless it would then run with her rights" {
+  mode = each(0o755, 0o4755, 0o2755)
+  file_details.set_metadata(io.Folder.open_to_edit("."), user: 1000, group: 1000)
+  for entry in io.walk(".", enter: _ => true) { file_details.chown(entry.path, 1000, 1000) }
+  file_details.chown("novel/legal/contract", 2000, 2000)
+  file_details.chmod("novel/legal/contract", mode)
+  Fs.user = 1000
+  Fs.group = 1000
+
+  if mode == 0o755 {
+    build_sample()
+    expect details("new/legal/contract").user == 1000
+  } else {
+    expect build_sample() fails io.Error { reason: :denied, .. }
+  }
+}
