@@ -254,6 +254,95 @@ test "no edit to one submission reaches another" (
   })
 }
 
+test "a note that's named like a chapter is kept separately" with scenarios {
+  scenarios.run(main, autostart: false, () => {
+    write_file("novel/03-storm.md", storm)
+    write_file("novel/03-storm-notes.md", "Slow start.\n")
+    write_file("inbox/03-storm.md", storm)
+    expect_first_save("""
+      1 chapter, 1 with unchanged text.
+
+      Cut:
+        03-storm-notes.md
+
+      Notes kept separately:
+        03-storm-notes.md -> unplaced-notes/03-storm-notes.md (its name says that it may be a note)
+
+      """)
+    expect read_file("novel/unplaced-notes/03-storm-notes.md") == "Slow start.\n"
+    expect run_command("save novel inbox")
+      == CommandResult { stdout: "The folder already holds this revision.\n" }
+  })
+}
+
+test "a note that's named like a chapter is numbered and listed like the others" with scenarios {
+  scenarios.run(main, autostart: false, () => {
+    write_file("novel/1.md", boat)
+    write_file("novel/2.md", storm)
+    write_file("novel/2.notes", "Cut this?\n")
+    write_file("novel/Chapter 3 NOTE.txt", "Still to come.\n")
+    write_file("novel/unplaced-notes/Chapter 3 NOTE.txt", "An older thought.\n")
+    write_file("inbox/1.md", boat)
+    expect_first_save("""
+      1 chapter, 1 with unchanged text.
+
+      Cut:
+        2.md
+        Chapter 3 NOTE.txt
+
+      Notes kept separately:
+        2.notes -> unplaced-notes/2.notes (its chapter was cut)
+        Chapter 3 NOTE.txt -> unplaced-notes/Chapter 3 NOTE (2).txt (its name says that it may be a note)
+
+      """)
+    expect tree("novel/unplaced-notes") == Map.of_pairs([
+      ("2.notes", "Cut this?\n"),
+      ("Chapter 3 NOTE (2).txt", "Still to come.\n"),
+      ("Chapter 3 NOTE.txt", "An older thought.\n"),
+    ])
+  })
+}
+
+test "a note that's named like a chapter, and quotes one, is kept separately" with scenarios {
+  scenarios.run(main, autostart: false, () => {
+    note = "The storm broke over the harbour.\n\nToo plain.\n"
+    write_file("novel/1.md", storm)
+    write_file("novel/1_notes2.txt", note)
+    write_file("inbox/1.md", "{storm}\nIt went out.\n")
+    expect_first_save("""
+      1 chapter, 0 with unchanged text.
+
+      Uncertain:
+        1.md shares paragraphs with 1.md
+        1_notes2.txt shares paragraphs with 1.md
+
+      Notes kept separately:
+        1_notes2.txt -> unplaced-notes/1_notes2.txt (its name says that it may be a note)
+
+      """)
+    expect read_file("novel/unplaced-notes/1_notes2.txt") == note
+  })
+}
+
+test "a chapter that's named like a note isn't kept separately if it has a match" with scenarios {
+  scenarios.run(main, autostart: false, () => {
+    write_file("novel/04-banknotes.md", "She counted the money twice.\n\nIt was all there.\n")
+    write_file("novel/07-field-notes.md", boat)
+    write_file("inbox/06-field-notes.md", boat)
+    expect_first_save("""
+      1 chapter, 1 with unchanged text.
+
+      Cut:
+        04-banknotes.md
+
+      Renamed:
+        07-field-notes.md -> 06-field-notes.md
+
+      """)
+    expect tree("novel") == tree("inbox")
+  })
+}
+
 type Edit = keep | revise | split | cut
 
 // The test plays the author, so it knows where each note belongs without matching anything.
