@@ -13,6 +13,8 @@
 5. Files that the program doesn't recognize come through unchanged.
 6. The summary accounts for every chapter that was added, cut, moved or revised.
 7. Nothing that I later do to the files in my folder changes an earlier submission.
+8. A file with the word "note" or "notes" in its name stays somewhere in my folder, unless it's a
+   chapter that the revision surely replaces.
 
 ## Other rules
 - A name that starts like a date, `2026-11…`, isn't a chapter. Nor is a link, a folder or a hidden file.

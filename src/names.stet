@@ -25,6 +25,14 @@ pub fn parse_note(name: Str) -> NoteName? {
   NoteName { stem: name[..at], suffix: name[at..] }
 }
 
+// True if the name has the word "note" or "notes", in any case, with no ASCII letter next to it.
+pub fn mentions_notes(name: Str) -> Bool {
+  lower = name.lower_ascii()
+  lower.bytes
+    .split_where(byte => not byte.is_letter())
+    .any(word => word == "note".bytes or word == "notes".bytes)
+}
+
 // Returns the stem in lower case, without a leading word for "chapter".
 fn label(name: Str) -> Text {
   lower = stem(name).lower_ascii()

@@ -16,6 +16,15 @@ test "a note names its chapter" {
   expect parse_note(each("notes.md", "03.notestand.md", ".03-storm.notes.md.swp")) is none
 }
 
+test "a name mentions notes only by a whole word" {
+  word = each("note", "notes", "NOTE", "NoTeS")
+  (start, end) = (each("", "3", "3 ", "banknotes_", "3é"), each("", ".md", "2.txt", "'d", "é"))
+  expect mentions_notes(start + word + end)
+  expect not mentions_notes("{start}X{word}{end}") and not mentions_notes("{start}{word}d{end}")
+}
+
+expect not mentions_notes(each("", "1-not.md", "1-no-tes.md", "1-notess.md", "1-notebook.md"))
+
 test "any name can be read, and a note's parts make up its name" (start: Text, end: Text) {
   name = start + each("", ".notes.", "1.md") + end
   if parse_note(name) is some(note) { expect note.stem + note.suffix == name }

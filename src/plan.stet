@@ -93,6 +93,10 @@ spec fn supplies(item: Item, chapter: Chapter, before: [Chapter]) -> Bool {
   }
 }
 
+spec fn is_surely_replaced(name: Str, changes: Comparison) -> Bool {
+  any source, fate in changes.fates { changes.before[source].name == name and fate is :matched(_) }
+}
+
 pub fn make(changes: Comparison, listing: Listing) -> List<Item> {
   // Each of the revision's chapters is included, and an old file only stands in for identical
   // bytes.
@@ -108,6 +112,15 @@ pub fn make(changes: Comparison, listing: Listing) -> List<Item> {
       name.has('/')
         or changes.before.any(chapter => chapter.name == name)
         or any item in result { carries(item, name) }
+    }
+  }
+
+  // Whatever has "note" or "notes" in its name is kept, unless the revision surely replaces it.
+  claim if succeeds {
+    every name, _ in listing {
+      if not name.has('/') and names.mentions_notes(name) {
+        is_surely_replaced(name, changes) or any item in result { carries(item, name) }
+      }
     }
   }
 
