@@ -26,6 +26,12 @@ was done but its summary couldn't be printed.
 | `novel.versions/1/` | The whole folder as it was before save 1. Delete it when you no longer want it |
 | `novel.versions/1-summary.txt` | That save's summary |
 
+A file of yours that's named like a chapter is read and matched as one. If it has no sure match, and
+its name has the word `note` or `notes` (in any case, with no ASCII letter next to it), as
+`03-storm-notes.md` does, it's kept in `unplaced-notes/`. It's still listed as cut or uncertain.
+**Any other file of yours that's named like a chapter, such as `10 editors.txt`, is taken for a cut
+chapter, and stays only in the previous submission.**
+
 Each version has its own copy of every file, so changing a file's contents or permissions in one
 leaves the others as they were. Unchanged chapters, notes and unrecognized files keep the bytes,
 permissions, modification time and extended attributes of your copy. If there isn't the room or the
@@ -53,15 +59,18 @@ replacement away. If it stopped between the two, `novel` is missing, and recover
   old one only if the bytes are identical. It includes everything else that was listed at the top of
   your folder, and renames only what it took for a note. It gives none of the author's other files a
   path that you use.
+- The plan also keeps each file at the top whose name was found to have the word "note" or "notes",
+  unless it's a chapter with a sure match. Finding the word, and where the file goes, are only tested.
 - A save moves your folder only after building and then syncing the replacement have succeeded.
 - Recovery discards a replacement only if it judged the save to be still building, which it never
   does when it finds the folder missing. It installs one only if it judged the first rename done.
 
-**Only tested:** carrying out the plan, the summary, and that one whole submission and the previous
-one are left after recovery. Tests on a simulated disk kill the save or cut the power at each file
-operation, fail the disk, run two commands at once, and edit files during a save. Scripts kill the
-real program at both renames, and save 2,000 chapters of 3 million words in all, which takes about a
-second. Both submissions' chapters are held in memory, at about three times their size.
+**Only tested:** carrying out the plan, the summary, that an edit to one version reaches no other,
+and that one whole submission and the previous one are left after recovery. Tests on a simulated
+disk kill the save or cut the power at each file operation, fail the disk, run two commands at once,
+and edit files during a save. Scripts kill the real program at both renames, and save 2,000 chapters
+of 3 million words in all, which takes about a second. Both submissions' chapters are held in
+memory, at about three times their size.
 
 **Checked on every save:** that neither folder has changed since it was read, going by names, sizes
 and times, which also show a change to a file's permissions. If one has, the save backs out, and you

@@ -343,6 +343,22 @@ test "a chapter that's named like a note isn't kept separately if it has a match
   })
 }
 
+test "notes of both kinds are listed by name, even if a new chapter takes the name of one"
+    with scenarios {
+  with_novel(() => {
+    for name in ["2-notes.md", "4-notes.md"] { write_file("novel/{name}", "Mine.") }
+    write_file("inbox/2-notes.md", prose("uvw"))
+    expect run_command("save novel inbox").stdout.contains("""
+      Notes kept separately:
+        2-notes.md -> unplaced-notes/2-notes.md (its name says that it may be a note)
+        3-dream.notes.md -> unplaced-notes/3-dream.notes.md (its chapter was cut)
+        4-notes.md -> unplaced-notes/4-notes.md (its name says that it may be a note)
+      """)
+    expect read_file("novel/2-notes.md") == prose("uvw")
+    expect read_file("novel/unplaced-notes/2-notes.md") == "Mine."
+  })
+}
+
 type Edit = keep | revise | split | cut
 
 // The test plays the author, so it knows where each note belongs without matching anything.

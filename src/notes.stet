@@ -8,6 +8,7 @@ pub table Reason | explanation: Str {
   uncertain      | "its chapter's match is uncertain"
   shared_stem    | "two chapters' names differ only in their extensions"
   stem_taken     | "it was on no chapter, and a chapter has now taken its name"
+  named_as_note  | "its name says that it may be a note"
 }
 
 // `follows` holds a position in the revision. A note that's on no chapter `stays`.

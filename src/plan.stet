@@ -79,6 +79,17 @@ fn carried_item(name: Str, changes: Comparison, edit taken: Listing) -> Item {
   Item { role: :note(verdict), from: name, to }
 }
 
+// Plans for a file that was read as a chapter. A name can't tell "03-storm-notes.md" from
+// "07-field-notes.md", so either is kept unless the revision surely replaces it.
+fn possible_note_item(source: Size, changes: Comparison, edit taken: Listing) -> Item? {
+  require source < changes.before.size
+
+  name = changes.before[source].name
+  if changes.fates[source] is :matched(_) or not names.mentions_notes(name) { return none }
+  to = reserve_on_shelf(notes_shelf, name, edit taken)
+  Item { role: :note(:set_aside(:named_as_note)), from: name, to }
+}
+
 spec fn carries(item: Item, name: Str) -> Bool {
   item.from == name and (item.role is :note(_) or (item.role is :unrecognized and item.to == name))
 }
@@ -127,8 +138,12 @@ pub fn make(changes: Comparison, listing: Listing) -> List<Item> {
   var items = List.filled_by(changes.after.size, target => chapter_item(changes, target))
   var taken = copy listing
   for name, _ in listing {
-    if name.has('/') or changes.before.any(chapter => chapter.name == name) { continue }
-    items.push(carried_item(name, changes, edit taken))
+    if name.has('/') { continue }
+    if changes.before.find_where(chapter => chapter.name == name) is some(source) {
+      if possible_note_item(source, changes, edit taken) is some(item) { items.push(item) }
+    } else {
+      items.push(carried_item(name, changes, edit taken))
+    }
   }
 
   items
