@@ -42,3 +42,4 @@
 - Two names for one file in the folder become two files. Another user's file becomes hers if she
   can't keep its owner, but the save fails if that would change who a set-ID program runs as.
 - A first save that fails may leave an empty `FOLDER.versions/`.
+- A sparse file is copied at its full size. An extended attribute whose name isn't UTF-8 fails the save.
