@@ -3,6 +3,9 @@
 ## Open questions about the spec
 - **Should recovery repair a save that a release with hard links left between its renames?** I took
   it for one of the older versions that needn't be repaired. The next save separates the folder.
+- **Should a refrain or a running header count toward a chapter's length?** It does, so a revised
+  chapter that's half boilerplate is uncertain or cut, and its notes are kept separately. Leaving it
+  out would match more chapters, on less text.
 
 ## Rules that must always hold
 1. Whenever the power fails, after recovery my folder holds one whole submission, never a mix.
@@ -21,8 +24,9 @@
 - Chapters may be in UTF-8, UTF-16 with a byte-order mark, or Latin-1.
 - Blank lines or indents separate paragraphs. Line breaks do too, in a chapter with no blank line
   between its paragraphs, or in a block that has a line of over 120 characters.
-- Matching ignores case, spacing, punctuation, Markdown headings, and any paragraph that's in more than
-  two chapters of a submission. A chapter whose every paragraph is reworded is cut and added.
+- Matching ignores case, spacing, punctuation and Markdown headings. A paragraph that's in more than two
+  chapters of a submission never counts as shared, but is still part of its chapter. A chapter whose
+  every paragraph is reworded is cut and added.
 - Two chapters are related if they share a quarter of the shorter one, by length. They match if they
   share over half of the shorter and a third of the longer, and neither is related to another.
 - Chapters with all the same paragraphs match despite lesser rivals, and an untouched file matches itself.

@@ -36,6 +36,12 @@ fn weigh(shared: Int, before_length: Int, after_length: Int) -> Evidence? {
 }
 
 fn positions_by_paragraph(chapters: [Chapter]) -> Map<Text, List<Size>> {
+  claim every paragraph, found in result {
+    every at in found {
+      at < chapters.size and chapters[at].paragraphs.has(paragraph)
+    }
+  }
+
   var positions = Map<Text, List<Size>>()
   for at, chapter in chapters {
     for paragraph in chapter.paragraphs { positions.get_or_insert(paragraph, []).push(at) }
@@ -45,8 +51,48 @@ fn positions_by_paragraph(chapters: [Chapter]) -> Map<Text, List<Size>> {
   positions
 }
 
+pub spec fn shares_a_paragraph(before: Chapter, after: Chapter) -> Bool {
+  any paragraph in before.paragraphs { after.paragraphs.has(paragraph) }
+}
+
+pub spec fn is_same_file(before: Chapter, after: Chapter) -> Bool {
+  before.name == after.name and before.bytes == after.bytes
+}
+
+pub spec fn have_distinct_names(chapters: [Chapter]) -> Bool {
+  every second in 0..chapters.size {
+    every first in 0..second { chapters[first].name != chapters[second].name }
+  }
+}
+
+spec fn is_true_of(evidence: Evidence, before: Chapter, after: Chapter) -> Bool {
+  match evidence {
+    :part | :most => shares_a_paragraph(before, after)
+    :same_paragraphs => shares_a_paragraph(before, after) and before.paragraphs == after.paragraphs
+    :same_file => is_same_file(before, after)
+  }
+}
+
+spec fn are_all_true(
+  found: Map<(Size, Size), Evidence>,
+  before: [Chapter],
+  after: [Chapter],
+) -> Bool {
+  every (source, target), evidence in found {
+    source < before.size
+      and target < after.size
+      and is_true_of(evidence, before[source], after[target])
+  }
+}
+
 // Returns the length of what's shared, for each old and new position that share anything.
 fn shared_lengths(before: [Chapter], after: [Chapter]) -> Map<(Size, Size), Int> {
+  claim every (source, target), _ in result {
+    source < before.size
+      and target < after.size
+      and shares_a_paragraph(before[source], after[target])
+  }
+
   var shared = Map<(Size, Size), Int>()
   in_revision = positions_by_paragraph(after)
   for paragraph, sources in positions_by_paragraph(before) {
@@ -60,10 +106,28 @@ fn shared_lengths(before: [Chapter], after: [Chapter]) -> Map<(Size, Size), Int>
 }
 
 pub fn related_pairs(before: [Chapter], after: [Chapter]) -> List<Pair> {
+  // Two chapters are only related by what they really have in common.
+  claim every pair in result {
+    pair.before < before.size
+      and pair.after < after.size
+      and is_true_of(pair.evidence, before[pair.before], after[pair.after])
+  }
+
+  // No untouched file is missed.
+  claim every source in 0..before.size {
+    every target in 0..after.size {
+      if have_distinct_names(after) and is_same_file(before[source], after[target]) {
+        result.has(Pair { before: source, after: target, evidence: :same_file })
+      }
+    }
+  }
+
   var found = Map<(Size, Size), Evidence>()
   before_lengths = before.map(chapter => chapter.length())
   after_lengths = after.map(chapter => chapter.length())
   for (source, target), shared in shared_lengths(before, after) {
+    invariant are_all_true(found, before, after)
+
     if before[source].paragraphs == after[target].paragraphs {
       found[(source, target)] = :same_paragraphs
     } else if weigh(shared, before_lengths[source], after_lengths[target]) is some(evidence) {
@@ -73,6 +137,15 @@ pub fn related_pairs(before: [Chapter], after: [Chapter]) -> List<Pair> {
 
   // A file that hasn't been touched is itself, even if it's empty or has a twin.
   for source, chapter in before {
+    invariant are_all_true(found, before, after)
+    invariant every done in 0..source {
+      every twin in 0..after.size {
+        if have_distinct_names(after) and is_same_file(before[done], after[twin]) {
+          found.get((done, twin)) == :same_file
+        }
+      }
+    }
+
     target = after.find_where(other => other.name == chapter.name) else continue
     if after[target].bytes == chapter.bytes { found[(source, target)] = :same_file }
   }
@@ -87,6 +160,16 @@ fn is_rival(other: Pair, pair: Pair) -> Bool {
   shares_one_chapter and other.evidence.rank >= pair.evidence.rank
 }
 
+// A pair is beyond doubt if it shares more than a part, and any other pair that has one of its
+// chapters has weaker evidence.
+pub spec fn is_beyond_doubt(pair: Pair, related: [Pair]) -> Bool {
+  pair.evidence is not :part and every other in related {
+    (other.before == pair.before) == (other.after == pair.after)
+      or (pair.evidence is :same_file and other.evidence is not :same_file)
+      or (pair.evidence is :same_paragraphs and other.evidence is :part | :most)
+  }
+}
+
 // Returns the pairs that are certain enough for a note to follow.
 pub fn sure_pairs(related: [Pair]) -> List<Pair> {
   // No chapter is taken for two others.
@@ -96,6 +179,8 @@ pub fn sure_pairs(related: [Pair]) -> List<Pair> {
 
   // Sharing only a part is never enough.
   claim every pair in result { related.has(pair) and pair.evidence is not :part }
+
+  claim every pair in related { result.has(pair) == is_beyond_doubt(pair, related) }
 
   // A reworded chapter is matched exactly when neither side is related to any other chapter.
   claim every pair in related {
