@@ -10,11 +10,49 @@ pub type Comparison {
   pub readonly after: List<Chapter>,
   pub readonly fates: List<Fate>,
 } where fates.size == before.size
+  // A chapter is never taken for one that it has nothing in common with.
+  claim every source, fate in @fates {
+    if fate is :matched(target) {
+      target < @after.size
+        and (matching.shares_a_paragraph(@before[source], @after[target])
+          or matching.is_same_file(@before[source], @after[target]))
+    }
+  }
+
+  // No two old chapters are matched with the same new one.
+  claim every first, fate in @fates {
+    every second, other in @fates {
+      if fate is :matched(_) and other == fate { first == second }
+    }
+  }
+
+  claim every fate in @fates {
+    if fate is :uncertain(candidates) {
+      not candidates.is_empty() and every target in candidates { target < @after.size }
+    }
+  }
+
+spec fn is_paired(source: Int, target: Int, pairs: [Pair]) -> Bool {
+  any pair in pairs { pair.before == source and pair.after == target }
+}
+
+spec fn is_sure_match(source: Int, target: Int, related: [Pair]) -> Bool {
+  any pair in related {
+    pair.before == source and pair.after == target and matching.is_beyond_doubt(pair, related)
+  }
+}
 
 fn fate_of(source: Size, sure: [Pair], related: [Pair]) -> Fate {
   claim (result is :matched(_)) == sure.any(pair => pair.before == source)
   claim if result is :matched(target) {
     sure.any(pair => pair.before == source and pair.after == target)
+  }
+
+  claim if result is not :matched(_) {
+    every target: Size {
+      result.leads_to(target)
+        == (is_paired(source, target, related) and every pair in sure { pair.after != target })
+    }
   }
 
   if sure.first_where(pair => pair.before == source) is some(found) { return :matched(found.after) }
@@ -25,16 +63,53 @@ fn fate_of(source: Size, sure: [Pair], related: [Pair]) -> Fate {
 }
 
 pub fn Comparison.new(take before: List<Chapter>, take after: List<Chapter>) -> Comparison {
-  // No two old chapters are matched with the same new one.
-  claim every first, fate in result.fates {
-    every second, other in result.fates {
-      if fate is :matched(_) and other == fate { first == second }
+  claim identical(result.before, before) and identical(result.after, after)
+
+  // Two chapters are matched exactly when their pair is beyond doubt.
+  claim every source, fate in result.fates {
+    every target in 0..after.size {
+      (fate == :matched(target))
+        == is_sure_match(source, target, matching.related_pairs(before, after))
+    }
+  }
+
+  // Any other chapter's candidates are the related ones that have no match. With none, it's cut.
+  claim every source, fate in result.fates {
+    every target in 0..after.size {
+      if fate is not :matched(_) {
+        fate.leads_to(target)
+          == (is_paired(source, target, matching.related_pairs(before, after))
+            and not result.fates.has(:matched(target)))
+      }
+    }
+  }
+
+  // An untouched file is matched with itself, whatever else the author has done.
+  claim if matching.have_distinct_names(before) and matching.have_distinct_names(after) {
+    every source, fate in result.fates {
+      every target in 0..after.size {
+        if matching.is_same_file(before[source], after[target]) { fate == :matched(target) }
+      }
     }
   }
 
   related = matching.related_pairs(before, after)
   sure = matching.sure_pairs(related)
   fates = List.filled_by(before.size, source => fate_of(source, sure, related))
+  prove every pair in sure {
+    pair.before < fates.size and fates[pair.before] == :matched(pair.after)
+  }
+
+  prove every target in 0..after.size {
+    fates.has(:matched(target)) == any pair in sure { pair.after == target }
+  }
+
+  prove if matching.have_distinct_names(before) and matching.have_distinct_names(after) {
+    every pair in related {
+      if pair.evidence is :same_file { matching.is_beyond_doubt(pair, related) }
+    }
+  }
+
   Comparison { before, after, fates }
 }
 
