@@ -125,13 +125,39 @@ pub fn Comparison.is_added(self, target: Size) -> Bool {
   not @fates.any(fate => fate.leads_to(target))
 }
 
+spec fn explains_order(moved: Set<Size>, fates: [Fate], count: Int) -> Bool {
+  every second in 0..min(count, fates.size) {
+    every first in 0..second {
+      if fates[first] is :matched(a) and fates[second] is :matched(b) and a > b {
+        moved.has(a) or moved.has(b)
+      }
+    }
+  }
+}
+
 // Returns the new positions of the chapters that have left their order. One that has only shifted,
 // because others were added, cut or moved past it, hasn't moved.
 pub fn Comparison.moved(self) -> Set<Size> {
+  // If two chapters have changed places, at least one of them has moved.
+  claim explains_order(result, @fates, @fates.size)
+
   targets = @fates.filter_map(fate => if fate is :matched(target) { some(target) } else { none })
   var moved = Set<Size>()
   for change in diff.items(targets, targets.sorted()) {
     if change is :removed(at) { moved.add(targets[at]) }
+  }
+
+  // The diff picks as few as it can, but isn't proved, so this adds any that it left out of order.
+  var furthest = 0
+  for source, fate in @fates {
+    invariant explains_order(moved, @fates, source)
+    invariant every earlier in 0..source {
+      if @fates[earlier] is :matched(position) { moved.has(position) or position <= furthest }
+    }
+
+    :matched(target) = fate else continue
+    if target < furthest { moved.add(target) }
+    if not moved.has(target) { furthest = target }
   }
 
   moved

@@ -1,3 +1,4 @@
+import random
 import ./samples { book }
 
 test "each old chapter is matched, uncertain or cut" {
@@ -20,4 +21,30 @@ test "as few chapters as possible are called moved" (ranks: [u8; 8]) {
     staying = order.filter(target => ((subset >> target) & 1) == 1)
     if staying.is_sorted() { expect moved.size <= 8 - staying.size }
   }
+}
+
+// Returns the size of the longest rising subsequence, the slow way.
+fn most_in_order(order: [Int]) -> Int {
+  var ending_at = List<Int>()
+  for at, target in order {
+    ending_at.push(1)
+    for earlier in 0..at {
+      if order[earlier] < target { ending_at[at] = max(ending_at[at], ending_at[earlier] + 1) }
+    }
+  }
+
+  ending_at.max() else 0
+}
+
+// The diff only promises to be the shortest for up to 500 changes.
+test "as few as possible are called moved in a long serial too" {
+  size = 1000
+  var rng = random.new(each(1, 2, 3))
+  var order = List.filled_by(size, at => at)
+  for _ in 0..each(200, 2000) { order.swap(rng.below(size), rng.below(size)) }
+  outlines = [order, order.sorted()].map(
+    numbers => numbers.map(n => "{Char.of(u32(0x4e00 + n)) else 'x'}").join(" ")
+  )
+  moved = Comparison(book(outlines[0]), book(outlines[1])).moved()
+  expect moved.size == size - most_in_order(order)
 }
