@@ -11,18 +11,83 @@ pub data NoteName { stem: Text, suffix: Text }
 
 // Returns the name without its extension.
 pub fn stem(name: Str) -> Str {
+  claim name.starts_with(result)
+  claim if is_plain(name) { is_plain(result) }
+
   (before, _) = name.cut_last('.')
+  proof first_mark(name)
+  proof first_mark(before)
+  prove every at in 0..before.size {
+    if has_mark_at(before, at) { has_mark_at(name, at) }
+  }
+
   if before.is_empty() { name } else { before }
 }
 
 pub fn is_hidden(name: Str) -> Bool { name.starts_with(".") }
 
+// True if ".notes" is at `at`, in any case, and a dot or nothing comes after it.
+spec fn has_mark_at(name: [u8], at: Int) -> Bool {
+  0 <= at <= name.size - 6
+    and (at + 6 == name.size or name[at + 6] == '.')
+    and every offset in 0..6 { name[at + offset].lower_ascii() == ".notes"[offset] }
+}
+
+// The stem of the chapter that a note of this name is on, or none if it isn't a note's name.
+pub spec fn note_stem(name: [u8]) -> [u8]? {
+  opaque
+  if name.starts_with(".") { return none }
+  at = try range_list(0, name.size).find_where(place => has_mark_at(name, place))
+  name[..at]
+}
+
+// A name or a stem that's neither hidden nor a note's.
+pub spec fn is_plain(name: [u8]) -> Bool {
+  name.size > 0 and name[0] != '.' and note_stem(name) is none
+}
+
 // Recognizes STEM.notes and STEM.notes.ANYTHING. A hidden file, such as an editor's swap file,
 // isn't a note.
 pub fn parse_note(name: Str) -> NoteName? {
+  claim match result {
+    some(note) => note_stem(name) == some(note.stem.bytes) and note.stem + note.suffix == name
+    none => note_stem(name) is none
+  }
+
+  prove every place in 0..=name.size + 1 {
+    appears_at(name.lower_ascii().bytes + ".", ".notes.", place) == has_mark_at(name, place)
+  }
+
+  proof first_mark(name)
   if is_hidden(name) { return none }
   at = try "{name.lower_ascii()}.".bytes.find_bytes(".notes.")
   NoteName { stem: name[..at], suffix: name[at..] }
+}
+
+proof fn first_mark(name: [u8]) {
+  claim match note_stem(name) {
+    some(found) => name[0] != '.'
+      and name.starts_with(found)
+      and has_mark_at(name, found.size)
+      and every at in 0..found.size { not has_mark_at(name, at) }
+    none => name.starts_with(".") or every at in 0..name.size { not has_mark_at(name, at) }
+  }
+}
+
+// A note that's given another chapter's stem is then read as a note on that chapter.
+pub proof fn renamed_note_reads_back(name: [u8], old_stem: [u8], new_stem: [u8]) {
+  require note_stem(name) == some(old_stem), is_plain(new_stem)
+  claim name.starts_with(old_stem)
+  claim note_stem(new_stem + name[old_stem.size..]) == some(new_stem)
+
+  first_mark(name)
+  first_mark(new_stem)
+  renamed = new_stem + name[old_stem.size..]
+  first_mark(renamed)
+  prove has_mark_at(renamed, new_stem.size)
+  prove every at in 0..new_stem.size { not has_mark_at(renamed, at) } by {
+    prove not has_mark_at(new_stem, at)
+  }
 }
 
 // True if the name has the word "note" or "notes", in any case, with no ASCII letter next to it.
@@ -59,9 +124,13 @@ fn section(name: Str) -> Section? {
 }
 
 pub fn is_chapter(name: Str) -> Bool {
+  // No name is both a chapter's and a note's.
+  claim if result { is_plain(name) }
+
   extension = name[stem(name).size..].lower_ascii()
   extension is ".txt" | ".md" | ".markdown"
     and section(name) is not none
+    and not is_hidden(name)
     and parse_note(name) is none
 }
 
