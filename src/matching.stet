@@ -10,7 +10,19 @@ const max_chapters_per_paragraph = 2
 pub data Chapter { name: Text, stem: Text, bytes: List<u8>, paragraphs: Set<Text> }
 
 pub fn Chapter.new(name: Str, take bytes: List<u8>) -> Chapter {
+  claim result.name == name and result.stem == names.stem(name) and result.bytes == bytes
+
   Chapter { name, stem: names.stem(name), paragraphs: Set.of(paragraphs.split(bytes)), bytes }
+}
+
+// Each chapter is at the top of its folder, and can't be taken for a note.
+pub spec fn are_well_named(chapters: [Chapter]) -> Bool {
+  every chapter in chapters {
+    names.is_plain(chapter.name)
+      and not chapter.name.has('/')
+      and names.is_plain(chapter.stem)
+      and not chapter.stem.has('/')
+  }
 }
 
 // Paragraphs count by their length, so that a shared "Yes." means little.

@@ -36,6 +36,9 @@ spec fn has_mark_at(name: [u8], at: Int) -> Bool {
 // The stem of the chapter that a note of this name is on, or none if it isn't a note's name.
 pub spec fn note_stem(name: [u8]) -> [u8]? {
   opaque
+
+  claim if result is some(found) { name.starts_with(found + ".") }
+
   if name.starts_with(".") { return none }
   at = try range_list(0, name.size).find_where(place => has_mark_at(name, place))
   name[..at]

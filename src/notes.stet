@@ -14,7 +14,7 @@ pub table Reason | explanation: Str {
 // `follows` holds a position in the revision. A note that's on no chapter `stays`.
 pub type Verdict = follows(Size) | set_aside(Reason) | stays
 
-spec fn is_only_owner(chapters: [Chapter], at: Int, stem: Str) -> Bool {
+spec fn is_only_owner(chapters: [Chapter], at: Int, stem: [u8]) -> Bool {
   0 <= at < chapters.size
     and every other, chapter in chapters { (chapter.stem == stem) == (other == at) }
 }
@@ -26,7 +26,34 @@ fn only_owner(chapters: [Chapter], stem: Str) -> Size? {
   if chapters.find_last_where(chapter => chapter.stem == stem) == first { first } else { none }
 }
 
+// True if `stem` names just one old chapter, whose match is `target`, and no other new chapter has
+// that one's stem.
+pub spec fn leads_to(stem: [u8], target: Int, changes: Comparison) -> Bool {
+  0 <= target < changes.after.size
+    and is_only_owner(changes.after, target, changes.after[target].stem)
+    and any source, fate in changes.fates {
+      is_only_owner(changes.before, source, stem) and fate is :matched(found) and found == target
+    }
+}
+
+spec fn is_on_no_chapter(stem: [u8], changes: Comparison) -> Bool {
+  every chapter in changes.before { chapter.stem != stem }
+    and every chapter in changes.after { chapter.stem != stem }
+}
+
+pub spec fn is_right(verdict: Verdict, stem: [u8], changes: Comparison) -> Bool {
+  opaque
+  match verdict {
+    :follows(target) => leads_to(stem, target, changes)
+    :stays => is_on_no_chapter(stem, changes)
+    :set_aside(_) => not is_on_no_chapter(stem, changes)
+      and every target in 0..changes.after.size { not leads_to(stem, target, changes) }
+  }
+}
+
 pub fn place(stem: Str, changes: Comparison) -> Verdict {
+  claim is_right(result, stem, changes)
+
   // A note only follows the match of its own chapter, and its new name fits no other chapter.
   claim if result is :follows(target) {
     is_only_owner(changes.after, target, changes.after[target].stem)

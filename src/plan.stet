@@ -25,7 +25,9 @@ pub fn Item.is_from_revision(self) -> Bool { @role is :new_chapter | :extra }
 // Only the chapter's own match is reused, so that two identical chapters never become one file.
 fn chapter_item(changes: Comparison, target: Size) -> Item {
   require target < changes.after.size
+  proved require matching.are_well_named(changes.before), matching.are_well_named(changes.after)
   claim supplies(result, changes.after[target], changes.before)
+  claim is_in_its_place(result, changes)
 
   chapter = changes.after[target]
   if changes.fates.find(:matched(target)) is some(source)
@@ -36,13 +38,19 @@ fn chapter_item(changes: Comparison, target: Size) -> Item {
   Item { role: :new_chapter, from: chapter.name, to: chapter.name }
 }
 
+spec fn is_on_shelf(path: [u8], shelf: [u8]) -> Bool { path.starts_with(shelf + "/") }
+
 // Returns the path of an entry on a shelf. Later attempts are numbered, as in "map (2).png".
 fn shelf_path(shelf: Str, name: Str, attempt: Int) -> Text {
+  claim is_on_shelf(result, shelf)
+
   stem = names.stem(name)
   if attempt == 1 { "{shelf}/{name}" } else { "{shelf}/{stem} ({attempt}){name[stem.size..]}" }
 }
 
 fn reserve_on_shelf(shelf: Str, name: Str, edit taken: Listing) -> Text {
+  claim if succeeds { is_on_shelf(result, shelf) }
+
   // Nothing that's already on the shelf is displaced.
   claim if succeeds { not (old taken).has(result) and taken.has(result) }
   claim every path, _ in old taken { taken.has(path) }
@@ -62,7 +70,7 @@ fn reserve_on_shelf(shelf: Str, name: Str, edit taken: Listing) -> Text {
 
 // Plans for one of the agent's own files.
 fn carried_item(name: Str, changes: Comparison, edit taken: Listing) -> Item {
-  claim if succeeds { carries(result, name) }
+  claim if succeeds { carries(result, name) and is_in_its_place(result, changes) }
 
   note = names.parse_note(name) else {
     if changes.after.any(chapter => chapter.name == name) { fail Refusal.in_the_way(name) }
@@ -83,6 +91,8 @@ fn carried_item(name: Str, changes: Comparison, edit taken: Listing) -> Item {
 // "07-field-notes.md", so either is kept unless the revision surely replaces it.
 fn possible_note_item(source: Size, changes: Comparison, edit taken: Listing) -> Item? {
   require source < changes.before.size
+  proved require matching.are_well_named(changes.before)
+  claim if succeeds and result is some(item) { is_in_its_place(item, changes) }
 
   name = changes.before[source].name
   if changes.fates[source] is :matched(_) or not names.mentions_notes(name) { return none }
@@ -108,7 +118,64 @@ spec fn is_surely_replaced(name: Str, changes: Comparison) -> Bool {
   any source, fate in changes.fates { changes.before[source].name == name and fate is :matched(_) }
 }
 
+// A note has the right verdict, and the path that goes with it. Nothing else gets a note's name.
+spec fn is_in_its_place(item: Item, changes: Comparison) -> Bool {
+  opaque
+  match (item.role, names.note_stem(item.from)) {
+    (:note(verdict), some(stem)) => notes.is_right(verdict, stem, changes) and match verdict {
+      :follows(target) => target < changes.after.size
+        and stem.size <= item.from.size
+        and item.to.bytes == changes.after[target].stem.bytes + item.from.bytes[stem.size..]
+      :set_aside(_) => is_on_shelf(item.to, notes_shelf)
+      :stays => item.to == item.from
+    }
+    (:note(:set_aside(:named_as_note)), none) => is_on_shelf(item.to, notes_shelf)
+    (:unrecognized, none) => item.to == item.from
+      and every chapter in changes.after { chapter.name != item.to }
+    (:new_chapter | :reused_chapter, none) => names.is_plain(item.to)
+    else => false
+  }
+}
+
+spec fn is_on_no_wrong_chapter(item: Item, changes: Comparison) -> Bool {
+  every target, chapter in changes.after {
+    if names.note_stem(item.to) == some(chapter.stem.bytes) {
+      item.role is :note(_) and any source, fate in changes.fates {
+        names.note_stem(item.from) == some(changes.before[source].stem.bytes)
+          and fate == :matched(target)
+      }
+    }
+  }
+}
+
+proof fn lands_on_no_wrong_chapter(item: Item, changes: Comparison) {
+  require is_in_its_place(item, changes), matching.are_well_named(changes.after)
+  claim is_on_no_wrong_chapter(item, changes)
+
+  if item.role is :note(:follows(target)) and names.note_stem(item.from) is some(stem) {
+    names.renamed_note_reads_back(item.from, stem, changes.after[target].stem)
+  }
+
+  if is_on_shelf(item.to, notes_shelf) and names.note_stem(item.to) is some(stem) {
+    prove item.to[stem.size] == '.'
+    prove stem[notes_shelf.size] == '/'
+  }
+}
+
 pub fn make(changes: Comparison, listing: Listing) -> List<Item> {
+  proved require matching.are_well_named(changes.before), matching.are_well_named(changes.after)
+
+  // Each note takes the stem of its chapter's match, goes on the shelf, or keeps a name that's no
+  // chapter's, as its verdict says.
+  claim if succeeds {
+    every item in result { is_in_its_place(item, changes) }
+  }
+
+  // Whatever will be read as a note on a new chapter was a note on the chapter that it matches.
+  claim if succeeds {
+    every item in result { is_on_no_wrong_chapter(item, changes) }
+  }
+
   // Each of the revision's chapters is included, and an old file only stands in for identical
   // bytes.
   claim if succeeds {
@@ -138,12 +205,18 @@ pub fn make(changes: Comparison, listing: Listing) -> List<Item> {
   var items = List.filled_by(changes.after.size, target => chapter_item(changes, target))
   var taken = copy listing
   for name, _ in listing {
+    invariant every item in items { is_in_its_place(item, changes) }
+
     if name.has('/') { continue }
     if changes.before.find_where(chapter => chapter.name == name) is some(source) {
       if possible_note_item(source, changes, edit taken) is some(item) { items.push(item) }
     } else {
       items.push(carried_item(name, changes, edit taken))
     }
+  }
+
+  prove every item in items { is_on_no_wrong_chapter(item, changes) } by {
+    lands_on_no_wrong_chapter(item, changes)
   }
 
   items

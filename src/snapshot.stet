@@ -26,13 +26,41 @@ pub fn Snapshot.new(take folder: io.Folder) -> Snapshot {
   Snapshot { change_times: read_change_times(folder, entries), folder, entries }
 }
 
-// Reads the chapters, in reading order.
+// Returns the names of the chapters, in reading order.
+fn chapter_names(listing: Listing) -> List<Text> {
+  // The chapters are exactly the regular files at the top that are named like one, each once.
+  claim every name in result {
+    listing.get(name) == :file and not name.has('/') and names.is_chapter(name)
+  }
+
+  claim every name, kind in listing {
+    if kind is :file and not name.has('/') and names.is_chapter(name) { result.has(name) }
+  }
+
+  claim every second in 0..result.size {
+    every first in 0..second { result[first] != result[second] }
+  }
+
+  listing.keys()
+    .filter(name => listing[name] is :file and not name.has('/') and names.is_chapter(name))
+    .sorted_by(name => names.reading_order(name))
+}
+
 pub fn Snapshot.read_chapters(self) -> List<Chapter> {
-  @entries
-    .filter(entry => entry.stat.kind is :file and not entry.name.has('/'))
-    .filter(entry => names.is_chapter(entry.name))
-    .sorted_by(entry => names.reading_order(entry.name))
-    .map(entry => Chapter(entry.name, @folder.read(entry.name)))
+  claim if succeeds {
+    matching.are_well_named(result) and matching.have_distinct_names(result)
+  }
+
+  in_order = chapter_names(@listing())
+  var chapters = List<Chapter>()
+  for at, name in in_order {
+    invariant chapters.size == at and matching.are_well_named(chapters)
+    invariant every done in 0..at { chapters[done].name == in_order[done] }
+
+    chapters.push(Chapter(name, @folder.read(name)))
+  }
+
+  chapters
 }
 
 pub fn Snapshot.listing(self) -> Listing {
