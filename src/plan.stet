@@ -1,4 +1,6 @@
 // Lists what goes into the replacement folder, and where each thing comes from.
+part proofs/plan
+
 import system { FileKind }
 import ./comparison { Comparison }
 import ./matching { Chapter }
@@ -48,8 +50,14 @@ fn shelf_path(shelf: Str, name: Str, attempt: Int) -> Text {
   if attempt == 1 { "{shelf}/{name}" } else { "{shelf}/{stem} ({attempt}){name[stem.size..]}" }
 }
 
+spec fn is_blocked(shelf: Str, listing: Listing) -> Bool {
+  listing.get(shelf) is some(kind) and kind is not :folder
+}
+
 fn reserve_on_shelf(shelf: Str, name: Str, edit taken: Listing) -> Text {
   claim if succeeds { is_on_shelf(result, shelf) }
+  claim fails == is_blocked(shelf, old taken)
+  claim taken.get(shelf) == (old taken).get(shelf)
 
   // Nothing that's already on the shelf is displaced.
   claim if succeeds { not (old taken).has(result) and taken.has(result) }
@@ -100,6 +108,48 @@ fn possible_note_item(source: Size, changes: Comparison, edit taken: Listing) ->
   Item { role: :note(:set_aside(:named_as_note)), from: name, to }
 }
 
+// Plans for anything at the top of the agent's folder. Returns none for a chapter that isn't kept.
+fn kept_item(name: Str, changes: Comparison, edit taken: Listing) -> Item? {
+  proved require matching.are_well_named(changes.before), matching.are_well_named(changes.after)
+  proved require not name.has('/')
+  claim if succeeds {
+    match result {
+      some(item) => carries(item, name)
+        and is_in_its_place(item, changes)
+        and is_reserved_for(item, old taken, taken)
+      none => changes.before.any(chapter => chapter.name == name)
+        and (is_surely_replaced(name, changes) or not names.mentions_notes(name))
+    }
+  }
+
+  claim if fails {
+    is_blocked(notes_shelf, old taken) or is_in_a_chapters_way(name, changes)
+  }
+
+  claim every path, _ in old taken { taken.has(path) }
+  claim taken.get(notes_shelf) == (old taken).get(notes_shelf)
+
+  match changes.before.find_where(chapter => chapter.name == name) {
+    some(source) => possible_note_item(source, changes, edit taken)
+    none => carried_item(name, changes, edit taken)
+  }
+}
+
+spec fn is_reserved_for(item: Item, was_taken: Listing, taken: Listing) -> Bool {
+  if item.to.has('/') { taken.has(item.to) and not was_taken.has(item.to) } else { true }
+}
+
+spec fn is_in_a_chapters_way(name: Str, changes: Comparison) -> Bool {
+  changes.after.any(chapter => chapter.name == name)
+    and not changes.before.any(chapter => chapter.name == name)
+}
+
+pub spec fn have_distinct_paths(items: [Item]) -> Bool {
+  every second in 0..items.size {
+    every first in 0..second { items[first].to != items[second].to }
+  }
+}
+
 spec fn carries(item: Item, name: Str) -> Bool {
   item.from == name and (item.role is :note(_) or (item.role is :unrecognized and item.to == name))
 }
@@ -148,22 +198,9 @@ spec fn is_on_no_wrong_chapter(item: Item, changes: Comparison) -> Bool {
   }
 }
 
-proof fn lands_on_no_wrong_chapter(item: Item, changes: Comparison) {
-  require is_in_its_place(item, changes), matching.are_well_named(changes.after)
-  claim is_on_no_wrong_chapter(item, changes)
-
-  if item.role is :note(:follows(target)) and names.note_stem(item.from) is some(stem) {
-    names.renamed_note_reads_back(item.from, stem, changes.after[target].stem)
-  }
-
-  if is_on_shelf(item.to, notes_shelf) and names.note_stem(item.to) is some(stem) {
-    prove item.to[stem.size] == '.'
-    prove stem[notes_shelf.size] == '/'
-  }
-}
-
 pub fn make(changes: Comparison, listing: Listing) -> List<Item> {
   proved require matching.are_well_named(changes.before), matching.are_well_named(changes.after)
+  proved require matching.have_distinct_names(changes.after)
 
   // Each note takes the stem of its chapter's match, goes on the shelf, or keeps a name that's no
   // chapter's, as its verdict says.
@@ -174,6 +211,18 @@ pub fn make(changes: Comparison, listing: Listing) -> List<Item> {
   // Whatever will be read as a note on a new chapter was a note on the chapter that it matches.
   claim if succeeds {
     every item in result { is_on_no_wrong_chapter(item, changes) }
+  }
+
+  // Nothing overwrites anything else, or a note that was already on the shelf.
+  claim if succeeds { have_distinct_paths(result) }
+  claim if succeeds {
+    every item in result { not (item.to.has('/') and listing.has(item.to)) }
+  }
+
+  // It only refuses if something of the agent's has a name that it may need.
+  claim if fails {
+    is_blocked(notes_shelf, listing)
+      or any name, _ in listing { is_in_a_chapters_way(name, changes) }
   }
 
   // Each of the revision's chapters is included, and an old file only stands in for identical
@@ -205,14 +254,17 @@ pub fn make(changes: Comparison, listing: Listing) -> List<Item> {
   var items = List.filled_by(changes.after.size, target => chapter_item(changes, target))
   var taken = copy listing
   for name, _ in listing {
-    invariant every item in items { is_in_its_place(item, changes) }
+    invariant is_partial_plan(items, changes, taken)
+    invariant every item in items { not (carries(item, item.from) and _rest.has(item.from)) }
+    invariant every item in items { not (item.to.has('/') and listing.has(item.to)) }
+    invariant every path, _ in listing { taken.has(path) }
+    invariant taken.get(notes_shelf) == listing.get(notes_shelf)
 
     if name.has('/') { continue }
-    if changes.before.find_where(chapter => chapter.name == name) is some(source) {
-      if possible_note_item(source, changes, edit taken) is some(item) { items.push(item) }
-    } else {
-      items.push(carried_item(name, changes, edit taken))
-    }
+    spec was_taken = taken
+    item = kept_item(name, changes, edit taken) else continue
+    proof one_more_file(items, item, changes, was_taken, taken)
+    items.push(item)
   }
 
   prove every item in items { is_on_no_wrong_chapter(item, changes) } by {

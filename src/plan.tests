@@ -1,13 +1,18 @@
 import ./samples { book }
 
 // A path that ends in a slash is a folder.
-fn moves(before: Str, after: Str, paths: [Text]) -> List<Text> {
-  changes = Comparison(book(before), book(after))
+fn listing_of(paths: [Text]) -> Listing {
   var listing = Listing()
-  for path in changes.before.map(chapter => chapter.name) + paths {
+  for path in paths {
     listing[path.trim_suffix("/")] = if path.ends_with("/") { :folder } else { :file }
   }
 
+  listing
+}
+
+fn moves(before: Str, after: Str, paths: [Text]) -> List<Text> {
+  changes = Comparison(book(before), book(after))
+  listing = listing_of(changes.before.map(chapter => chapter.name) + paths)
   make(changes, listing)
     .map(item => if item.is_from_revision() { "new {item.to}" } else { "{item.from}>{item.to}" })
 }
@@ -29,4 +34,12 @@ test "a note that's set aside doesn't replace an earlier one" {
 test "an unrecognized file isn't moved out of the way" {
   expect moves("a", "a b", ["2.md/"]) fails Refusal.in_the_way("2.md")
   expect moves("a", "b", ["1.notes", "unplaced-notes"]) fails Refusal.in_the_way("unplaced-notes")
+}
+
+test "a note that's set aside doesn't take the number that another was just given" {
+  paths: List<Text> = ["1 (2).notes", "1.notes", "unplaced-notes/", "unplaced-notes/1.notes"]
+  listing = listing_of(paths)
+  changes = Comparison([Chapter("1 (2).md", []), Chapter("1.md", [])], [])
+  expect make(changes, listing).map(item => item.to)
+    == ["unplaced-notes/1 (2).notes", "unplaced-notes/1 (3).notes", "unplaced-notes"]
 }

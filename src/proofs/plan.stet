@@ -1,0 +1,101 @@
+// Lemmas about the paths in a plan.
+part of plan
+
+proof fn lands_on_no_wrong_chapter(item: Item, changes: Comparison) {
+  require is_in_its_place(item, changes), matching.are_well_named(changes.after)
+  claim is_on_no_wrong_chapter(item, changes)
+
+  if item.role is :note(:follows(target)) and names.note_stem(item.from) is some(stem) {
+    names.renamed_note_reads_back(item.from, stem, changes.after[target].stem)
+  }
+
+  if is_on_shelf(item.to, notes_shelf) and names.note_stem(item.to) is some(stem) {
+    prove item.to[stem.size] == '.'
+    prove stem[notes_shelf.size] == '/'
+  }
+}
+
+// What an item's name at the top of the replacement is read as.
+proof fn name_shows_role(item: Item, changes: Comparison) {
+  require is_in_its_place(item, changes), matching.are_well_named(changes.after)
+  require not item.to.has('/')
+  claim match item.role {
+    :note(:follows(target)) => names.note_stem(item.to) == some(changes.after[target].stem.bytes)
+    :note(:stays) => item.to == item.from
+      and names.note_stem(item.to) is some(stem)
+      and every chapter in changes.after { chapter.stem != stem }
+    :note(:set_aside(_)) => false
+    else => names.note_stem(item.to) is none
+  }
+
+  if item.role is :note(:follows(target)) and names.note_stem(item.from) is some(stem) {
+    names.renamed_note_reads_back(item.from, stem, changes.after[target].stem)
+  }
+
+  if is_on_shelf(item.to, notes_shelf) { prove item.to[notes_shelf.size] == '/' }
+}
+
+// Two of the agent's files never get one name at the top.
+proof fn stay_apart(a: Item, b: Item, changes: Comparison) {
+  require is_in_its_place(a, changes), is_in_its_place(b, changes)
+  require matching.are_well_named(changes.after)
+  claim if carries(a, a.from) and carries(b, b.from) and a.to == b.to and not a.to.has('/') {
+    a.from == b.from
+  }
+
+  if a.to == b.to and not a.to.has('/') {
+    name_shows_role(a, changes)
+    name_shows_role(b, changes)
+    if a.role is :note(:follows(target))
+        and b.role is :note(:follows(other))
+        and names.note_stem(a.from) is some(stem)
+        and names.note_stem(b.from) is some(other_stem) {
+      prove notes.leads_to(stem, target, changes) and notes.leads_to(other_stem, other, changes)
+      prove target == other
+      prove stem == other_stem
+      prove a.from.bytes[stem.size..] == a.to.bytes[changes.after[target].stem.size..]
+      prove b.from.bytes[stem.size..] == b.to.bytes[changes.after[target].stem.size..]
+      prove a.from.bytes == stem + a.from.bytes[stem.size..]
+      prove b.from.bytes == stem + b.from.bytes[stem.size..]
+    }
+  }
+}
+
+// None of the agent's files gets the name of a new chapter.
+proof fn avoids_chapters(item: Item, changes: Comparison) {
+  require is_in_its_place(item, changes),
+    carries(item, item.from),
+    matching.are_well_named(changes.after)
+  claim every chapter in changes.after { chapter.name != item.to }
+
+  if not item.to.has('/') { name_shows_role(item, changes) }
+}
+
+// The revision's chapters, and then some of the agent's files, whose paths on a shelf are `taken`.
+spec fn is_partial_plan(items: [Item], changes: Comparison, taken: Listing) -> Bool {
+  opaque
+  have_distinct_paths(items) and every item in items {
+    is_in_its_place(item, changes)
+      and (carries(item, item.from) or any chapter in changes.after { chapter.name == item.to })
+      and (taken.has(item.to) or not item.to.has('/'))
+  }
+}
+
+proof fn one_more_file(
+  items: [Item],
+  item: Item,
+  changes: Comparison,
+  was_taken: Listing,
+  taken: Listing,
+) {
+  require is_partial_plan(items, changes, was_taken), matching.are_well_named(changes.after)
+  require is_in_its_place(item, changes),
+    carries(item, item.from),
+    is_reserved_for(item, was_taken, taken)
+  require every other in items { not carries(other, item.from) }
+  require every path, _ in was_taken { taken.has(path) }
+  claim is_partial_plan(items + [item], changes, taken)
+
+  avoids_chapters(item, changes)
+  prove every other in items { other.to != item.to } by { stay_apart(other, item, changes) }
+}
