@@ -29,13 +29,12 @@ fn propose(bundle: Bundle, revision_path: Path) -> Proposal {
   if chapters.is_empty() { fail Refusal.no_chapters(revision.folder.name) }
   changes = Comparison(current.read_chapters(), chapters)
   listing = current.listing()
-  extras = plan.extras(
+  items = plan.whole(
     changes,
     listing,
     revision.listing(),
     (name, path) => revision.is_copy_of(name, current, path),
   )
-  items = plan.make(changes, listing) + extras
   Proposal { summary: summary.of_plan(changes, items), current, revision, items }
 }
 

@@ -44,7 +44,7 @@ spec fn is_on_shelf(path: [u8], shelf: [u8]) -> Bool { path.starts_with(shelf + 
 
 // Returns the path of an entry on a shelf. Later attempts are numbered, as in "map (2).png".
 fn shelf_path(shelf: Str, name: Str, attempt: Int) -> Text {
-  claim is_on_shelf(result, shelf)
+  claim is_on_shelf(result, shelf) and result[shelf.size] == '/'
 
   stem = names.stem(name)
   if attempt == 1 { "{shelf}/{name}" } else { "{shelf}/{stem} ({attempt}){name[stem.size..]}" }
@@ -55,7 +55,7 @@ spec fn is_blocked(shelf: Str, listing: Listing) -> Bool {
 }
 
 fn reserve_on_shelf(shelf: Str, name: Str, edit taken: Listing) -> Text {
-  claim if succeeds { is_on_shelf(result, shelf) }
+  claim if succeeds { is_on_shelf(result, shelf) and result.has('/') }
   claim fails == is_blocked(shelf, old taken)
   claim taken.get(shelf) == (old taken).get(shelf)
 
@@ -164,6 +164,11 @@ spec fn supplies(item: Item, chapter: Chapter, before: [Chapter]) -> Bool {
   }
 }
 
+spec fn has_a_source(item: Item, changes: Comparison, listing: Listing) -> Bool {
+  (carries(item, item.from) and listing.has(item.from) and not item.from.has('/'))
+    or any chapter in changes.after { supplies(item, chapter, changes.before) }
+}
+
 spec fn is_surely_replaced(name: Str, changes: Comparison) -> Bool {
   any source, fate in changes.fates { changes.before[source].name == name and fate is :matched(_) }
 }
@@ -198,7 +203,8 @@ spec fn is_on_no_wrong_chapter(item: Item, changes: Comparison) -> Bool {
   }
 }
 
-pub fn make(changes: Comparison, listing: Listing) -> List<Item> {
+// Plans for the revision's chapters and the agent's files.
+fn make(changes: Comparison, listing: Listing) -> List<Item> {
   proved require matching.are_well_named(changes.before), matching.are_well_named(changes.after)
   proved require matching.have_distinct_names(changes.after)
 
@@ -217,6 +223,11 @@ pub fn make(changes: Comparison, listing: Listing) -> List<Item> {
   claim if succeeds { have_distinct_paths(result) }
   claim if succeeds {
     every item in result { not (item.to.has('/') and listing.has(item.to)) }
+  }
+
+  // Nothing is made up.
+  claim if succeeds {
+    every item in result { has_a_source(item, changes, listing) }
   }
 
   // It only refuses if something of the agent's has a name that it may need.
@@ -255,6 +266,7 @@ pub fn make(changes: Comparison, listing: Listing) -> List<Item> {
   var taken = copy listing
   for name, _ in listing {
     invariant is_partial_plan(items, changes, taken)
+    invariant every item in items { has_a_source(item, changes, listing) }
     invariant every item in items { not (carries(item, item.from) and _rest.has(item.from)) }
     invariant every item in items { not (item.to.has('/') and listing.has(item.to)) }
     invariant every path, _ in listing { taken.has(path) }
@@ -295,9 +307,19 @@ fn earlier_places(name: Str, listing: Listing) -> List<Text> {
   places
 }
 
-// Plans for the extras that the folder doesn't have yet. `is_copy` says whether a name in the
-// revision has the same contents as a path in the folder.
-pub fn extras<E>(
+// An extra is on its shelf, or else has a name that's no note's, chapter's or shelf's.
+spec fn is_out_of_the_way(item: Item, changes: Comparison) -> Bool {
+  item.role is :extra
+    and (is_on_shelf(item.to, extras_shelf)
+      or (not item.to.has('/')
+        and names.note_stem(item.to) is none
+        and item.to != notes_shelf
+        and item.to != extras_shelf
+        and every chapter in changes.after { chapter.name != item.to }))
+}
+
+// Plans for the extras that the folder doesn't have yet.
+fn extras<E>(
   changes: Comparison,
   listing: Listing,
   revision: Listing,
@@ -308,8 +330,22 @@ pub fn extras<E>(
     every item in result { not listing.has(item.to) }
   }
 
+  claim if succeeds { have_distinct_paths(result) }
+  claim if succeeds {
+    every item in result { is_out_of_the_way(item, changes) }
+  }
+
   var items = List<Item>(), taken = copy listing
   for name, _ in revision {
+    invariant have_distinct_paths(items)
+    invariant every item in items {
+      is_out_of_the_way(item, changes) and not listing.has(item.to)
+    }
+
+    invariant every item in items {
+      if item.to.has('/') { taken.has(item.to) } else { not _rest.has(item.to) }
+    }
+
     invariant every path, _ in listing { taken.has(path) }
 
     if name.has('/') or changes.after.any(chapter => chapter.name == name) { continue }
@@ -324,4 +360,29 @@ pub fn extras<E>(
   }
 
   items
+}
+
+// Nothing overwrites anything else, or will be read as a note on the wrong chapter.
+pub spec fn is_harmless(items: [Item], changes: Comparison, listing: Listing) -> Bool {
+  have_distinct_paths(items) and every item in items {
+    is_on_no_wrong_chapter(item, changes) and not (item.to.has('/') and listing.has(item.to))
+  }
+}
+
+// `is_copy` says whether a name in the revision has the same contents as a path in the folder.
+pub fn whole<E>(
+  changes: Comparison,
+  listing: Listing,
+  revision: Listing,
+  is_copy: fn(Str, Str) -> Bool fails E,
+) -> List<Item> fails E | Refusal {
+  proved require matching.are_well_named(changes.before), matching.are_well_named(changes.after)
+  proved require matching.have_distinct_names(changes.after)
+  claim if succeeds { make(changes, listing).is_prefix_of(result) }
+  claim if succeeds { is_harmless(result, changes, listing) }
+
+  others = extras(changes, listing, revision, is_copy)
+  items = make(changes, listing)
+  proof extras_are_harmless(items, others, changes, listing)
+  items + others
 }

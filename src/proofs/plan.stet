@@ -99,3 +99,57 @@ proof fn one_more_file(
   avoids_chapters(item, changes)
   prove every other in items { other.to != item.to } by { stay_apart(other, item, changes) }
 }
+
+proof fn extra_is_no_note(extra: Item, changes: Comparison) {
+  require is_out_of_the_way(extra, changes), matching.are_well_named(changes.after)
+  claim is_on_no_wrong_chapter(extra, changes)
+
+  if names.note_stem(extra.to) is some(stem) {
+    prove extra.to[stem.size] == '.'
+    prove stem[extras_shelf.size] == '/'
+  }
+}
+
+proof fn extra_stays_apart(extra: Item, item: Item, changes: Comparison, listing: Listing) {
+  require is_out_of_the_way(extra, changes), not listing.has(extra.to)
+  require is_in_its_place(item, changes), has_a_source(item, changes, listing)
+  require matching.are_well_named(changes.after)
+  claim extra.to != item.to
+
+  if is_on_shelf(extra.to, extras_shelf) {
+    prove extra.to[0] == extras_shelf[0] and extra.to[extras_shelf.size] == '/'
+  }
+
+  if item.to.has('/') {
+    prove is_on_shelf(item.to, notes_shelf)
+    prove item.to[0] == notes_shelf[0]
+  } else {
+    name_shows_role(item, changes)
+  }
+}
+
+proof fn extras_are_harmless(items: [Item], others: [Item], changes: Comparison, listing: Listing) {
+  require matching.are_well_named(changes.after)
+  require is_harmless(items, changes, listing), have_distinct_paths(others)
+  require every item in items {
+    is_in_its_place(item, changes) and has_a_source(item, changes, listing)
+  }
+
+  require every extra in others {
+    is_out_of_the_way(extra, changes) and not listing.has(extra.to)
+  }
+
+  claim is_harmless(items + others, changes, listing)
+
+  prove every extra in others { is_on_no_wrong_chapter(extra, changes) } by {
+    extra_is_no_note(extra, changes)
+  }
+
+  prove every extra in others {
+    every item in items { extra.to != item.to }
+  } by {
+    prove every each_item in items { extra.to != each_item.to } by {
+      extra_stays_apart(extra, each_item, changes, listing)
+    }
+  }
+}
