@@ -1,14 +1,23 @@
 // Words the summary that the agent reads.
+part proofs/summary
+
 import printf
 import ./bundle { Recovery, Saved }
-import ./comparison { Comparison }
+import ./comparison { Comparison, Fate }
 import ./matching { Chapter }
 import ./plan { Item }
 
 // The author chooses the names, so they mustn't be able to add a line or control the terminal.
+fn indented(line: Str) -> Text { "  {printf.replace_control_chars(line)}\n" }
+
 fn section(title: Str, lines: [Text]) -> Text {
+  claim if lines.is_empty() { result == "" } else { result.starts_with("\n{title}:\n") }
+  claim every line in lines { result.contains(indented(line)) }
+
   if lines.is_empty() { return "" }
-  "\n{title}:\n" + lines.map(line => "  {printf.replace_control_chars(line)}\n").join("")
+  rows = lines.map(line => indented(line))
+  proof join_keeps_parts("\n{title}:\n", rows, "")
+  "\n{title}:\n" + rows.join("")
 }
 
 fn describe_revision(before: Chapter, after: Chapter) -> Text {
@@ -18,46 +27,164 @@ fn describe_revision(before: Chapter, after: Chapter) -> Text {
   "{new.with_noun("paragraph")} new, {gone.with_commas()} gone"
 }
 
-fn of_chapters(changes: Comparison) -> Text {
-  var added = List<Text>(), cut = List<Text>(), moved = List<Text>(), revised = List<Text>()
-  var renamed = List<Text>(), uncertain = List<Text>(), unchanged = 0
+fn describe_doubt(before: Chapter, candidates: [Size], after: [Chapter]) -> Text {
+  // A candidate isn't listed as added, so it has to be named here.
+  claim result.starts_with("{before.name} ")
+  claim every target in candidates { result.contains(after[target].name) }
+
+  start = "{before.name} shares paragraphs with "
+  others = candidates.map(target => after[target].name)
+  proof join_keeps_parts(start, others, ", ")
+  start + others.join(", ")
+}
+
+spec fn is_new(target: Int, fates: [Fate]) -> Bool {
+  every fate in fates {
+    match fate {
+      :matched(found) => found != target
+      :uncertain(candidates) => every candidate in candidates { candidate != target }
+      :cut => true
+    }
+  }
+}
+
+// A new chapter is added unless it's an old one's match or candidate.
+fn added_lines(changes: Comparison) -> List<Text> {
+  claim result
+    == range_list(0, changes.after.size)
+      .filter(target => is_new(target, changes.fates))
+      .map(target => changes.after[target].name)
+
+  var lines = List<Text>()
   for target, after in changes.after {
-    if changes.is_added(target) { added.push(after.name) }
+    if changes.is_added(target) { lines.push(after.name) }
   }
 
-  out_of_order = changes.moved()
-  for source, before in changes.before {
-    match changes.fates[source] {
-      :cut => cut.push(before.name)
-      :uncertain(candidates) => {
-        others = candidates.map(target => changes.after[target].name).join(", ")
-        uncertain.push("{before.name} shares paragraphs with {others}")
-      }
-      :matched(target) => {
-        after = changes.after[target]
-        if out_of_order.has(target) {
-          moved.push("{after.name}, from position {source + 1} to {target + 1}")
-        }
+  lines
+}
 
-        if before.name != after.name { renamed.push("{before.name} -> {after.name}") }
-        if before.bytes == after.bytes {
-          unchanged += 1
-        } else {
-          revised.push("{after.name} ({describe_revision(before, after)})")
-        }
+fn cut_lines(changes: Comparison) -> List<Text> {
+  claim result
+    == range_list(0, changes.before.size)
+      .filter(source => changes.fates[source] is :cut)
+      .map(source => changes.before[source].name)
+
+  var lines = List<Text>()
+  for source, before in changes.before {
+    if changes.fates[source] is :cut { lines.push(before.name) }
+  }
+
+  lines
+}
+
+fn moved_lines(changes: Comparison) -> List<Text> {
+  spec moved = changes.moved()
+  claim result.size == changes.fates.count(fate => fate is :matched(target) and moved.has(target))
+  claim every source, fate in changes.fates {
+    if fate is :matched(target) and moved.has(target) {
+      any line in result {
+        line == "{changes.after[target].name}, from position {source + 1} to {target + 1}"
       }
     }
   }
 
-  [
+  out_of_order = changes.moved()
+  var lines = List<Text>()
+  for source, fate in changes.fates {
+    if fate is :matched(target) and out_of_order.has(target) {
+      lines.push("{changes.after[target].name}, from position {source + 1} to {target + 1}")
+    }
+  }
+
+  lines
+}
+
+spec fn is_revised(source: Int, changes: Comparison) -> Bool {
+  changes.fates.get(source) is some(:matched(target))
+    and changes.before[source].bytes != changes.after[target].bytes
+}
+
+fn revised_lines(changes: Comparison) -> List<Text> {
+  claim result.size
+    == range_list(0, changes.fates.size).count(source => is_revised(source, changes))
+  claim every source, fate in changes.fates {
+    if fate is :matched(target) and is_revised(source, changes) {
+      any line in result { line.starts_with("{changes.after[target].name} (") }
+    }
+  }
+
+  var lines = List<Text>()
+  for source, fate in changes.fates {
+    :matched(target) = fate else continue
+    before = changes.before[source]
+    after = changes.after[target]
+    if before.bytes != after.bytes {
+      lines.push("{after.name} ({describe_revision(before, after)})")
+    }
+  }
+
+  lines
+}
+
+fn renamed_lines(changes: Comparison) -> List<Text> {
+  claim every source, fate in changes.fates {
+    if fate is :matched(target) and changes.before[source].name != changes.after[target].name {
+      any line in result {
+        line == "{changes.before[source].name} -> {changes.after[target].name}"
+      }
+    }
+  }
+
+  var lines = List<Text>()
+  for source, before in changes.before {
+    if changes.fates[source] is :matched(target) and before.name != changes.after[target].name {
+      lines.push("{before.name} -> {changes.after[target].name}")
+    }
+  }
+
+  lines
+}
+
+fn uncertain_lines(changes: Comparison) -> List<Text> {
+  claim result.size == changes.fates.count(fate => fate is :uncertain(_))
+  claim every source, fate in changes.fates {
+    if fate is :uncertain(candidates) {
+      result.has(describe_doubt(changes.before[source], candidates, changes.after))
+    }
+  }
+
+  var lines = List<Text>()
+  for source, fate in changes.fates {
+    if fate is :uncertain(candidates) {
+      lines.push(describe_doubt(changes.before[source], candidates, changes.after))
+    }
+  }
+
+  lines
+}
+
+fn of_chapters(changes: Comparison) -> Text {
+  // Each list is in the text, under its own heading.
+  claim result.contains(section("Added", added_lines(changes)))
+    and result.contains(section("Cut", cut_lines(changes)))
+    and result.contains(section("Moved", moved_lines(changes)))
+    and result.contains(section("Revised", revised_lines(changes)))
+    and result.contains(section("Renamed", renamed_lines(changes)))
+    and result.contains(section("Uncertain", uncertain_lines(changes)))
+
+  revised = revised_lines(changes)
+  unchanged = changes.fates.count(fate => fate is :matched(_)) - revised.size
+  parts: List<Text> = [
     "{changes.after.size.with_noun("chapter")}, {unchanged.with_commas()} with unchanged text.\n",
-    section("Added", added),
-    section("Cut", cut),
-    section("Moved", moved),
+    section("Added", added_lines(changes)),
+    section("Cut", cut_lines(changes)),
+    section("Moved", moved_lines(changes)),
     section("Revised", revised),
-    section("Renamed", renamed),
-    section("Uncertain", uncertain),
-  ].join("")
+    section("Renamed", renamed_lines(changes)),
+    section("Uncertain", uncertain_lines(changes)),
+  ]
+  proof join_keeps_parts("", parts, "")
+  parts.join("")
 }
 
 fn of_other_files(items: [Item]) -> Text {
@@ -85,6 +212,8 @@ fn of_other_files(items: [Item]) -> Text {
 }
 
 pub fn of_plan(changes: Comparison, items: [Item]) -> Text {
+  claim result.starts_with(of_chapters(changes))
+
   of_chapters(changes) + of_other_files(items)
 }
 

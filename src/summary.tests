@@ -46,3 +46,11 @@ test "a shelf that gains a note isn't called unchanged" {
   expect of_other_files([shelf]) == "\nCarried over unchanged:\n  shelf\n"
   expect not of_other_files([shelf, note]).contains("unchanged")
 }
+
+test "a chapter that's moved, revised and renamed is listed under each" {
+  text = of_chapters(Comparison(book("abc def ghi"), book("ghxy abc def")))
+  expect text.starts_with("3 chapters, 2 with unchanged text.\n")
+  expect text.contains("Moved:\n  1.md, from position 3 to 1\n\n")
+  expect text.contains("Revised:\n  1.md (2 paragraphs new, 1 gone)\n\n")
+  expect text.ends_with("  3.md -> 1.md\n")
+}
