@@ -1,7 +1,10 @@
 import cli
+import file_details
 import io
+import unix { FileControl }
 import ./bundle { Bundle }
 import ./commands
+import ./replacement
 
 // Swaps a revised submission into a folder of chapters, and carries your notes over.
 type Command =
@@ -16,6 +19,11 @@ Command is cli.Cli
 claim never uses io.Folder.remove except [Bundle.discard]
 claim never uses io.Folder.remove_tree except [Bundle.discard]
 claim never uses io.Folder.rename
+
+// The only links are the ones that `carry` makes, which aren't to regular files.
+claim never uses FileControl.link_in except [file_details.make_hard_link_in]
+claim never uses file_details.make_hard_link_in except [replacement.carry]
+claim never uses FileControl.symlink_in
 
 fn parent(folder: cli.File) -> Path { "{folder.setting().parent_folder()}" }
 

@@ -532,6 +532,34 @@ test "a file that she makes private during a save stays private" with scenarios 
   })
 }
 
+test "a link that she replaces with a file during a save isn't shared between versions"
+    with scenarios {
+  set_time_limit(120s)
+  with_novel(() => {
+    on_machine(() => file_details.make_symlink("legal", "novel/shortcut"))
+    operation = each(1..=max_file_operations)
+    (result, was_replaced) = sim.pause_at_file_operation(
+      operation,
+      1m,
+      () => run_command("save novel inbox"),
+      _ => {
+        if read_file("novel/legal/contract.pdf") is none { return false }  // It's in the gap.
+        on_machine(() => io.remove("novel/shortcut"))
+        write_file("novel/shortcut", "A file now.")
+        true
+      },
+    )
+
+    if operation == max_file_operations { expect was_replaced is none }
+    if result.exit_code != 0 {
+      expect result.stderr.contains("changed") and tree("novel.versions").is_empty()
+    } else if was_replaced == true {
+      on_machine(() => overwrite("novel/shortcut", "Edited."))
+      expect read_file("novel.versions/1/shortcut") != "Edited."
+    }
+  })
+}
+
 test "a revision that's still arriving is never saved as a mix" with scenarios {
   set_time_limit(120s)
   with_novel(() => {

@@ -17,6 +17,17 @@ pub fn Proposal.changes_nothing(self) -> Bool {
 // The agent's folder is `name` in `parent`, and the replacement is made at `at`, which is below
 // `parent` too. Nothing is synced.
 pub fn build(proposal: Proposal, parent: io.Folder, name: Str, at: Str) {
+  // No item is skipped.
+  claim if succeeds {
+    every planned in proposal.items {
+      if planned.role is :new_chapter | :extra {
+        receive(item: planned, at: at) returned _
+      } else {
+        carry(item: planned, name: name, at: at) returned _
+      }
+    }
+  }
+
   // The top gets its details first, so that new files inherit its group and default ACL.
   parent.make_folders(at, mode: 0o700, durable: false)
   copying.copy_folder_details(parent, name, at)
@@ -47,9 +58,33 @@ fn receive(revision: Snapshot, item: Item, parent: io.Folder, at: Str) {
   }
 }
 
+spec fn is_copied_if_file(entry: io.Entry, item: Item, name: Str, at: Str) -> Bool {
+  entry.stat.kind is not :file
+    or (item.from.size <= entry.name.size and any copying.duplicate(_, from, to) returned _ {
+      from.bytes == name.bytes + "/" + entry.name.bytes
+        and to.bytes == at.bytes + "/" + item.to.bytes + entry.name.bytes[item.from.size..]
+    })
+}
+
 fn carry(current: Snapshot, item: Item, parent: io.Folder, name: Str, at: Str) {
+  // Only what was listed as a symbolic link or a special file is hard-linked.
+  claim before file_details.make_hard_link_in(_, linked, _) {
+    any listed in current.entries {
+      linked == "{name}/{listed.name}" and listed.stat.kind is not :file
+    }
+  }
+
+  // Each regular file is copied, to the same place below the item's new path.
+  claim if succeeds {
+    every listed in current.entries {
+      if snapshot.is_within(listed.name, item.from) { is_copied_if_file(listed, item, name, at) }
+    }
+  }
+
   entries = current.tree(item.from)
-  for entry in entries {
+  for done, entry in entries {
+    invariant every earlier in 0..done { is_copied_if_file(entries[earlier], item, name, at) }
+
     from = "{name}/{entry.name}"
     to = destination(at, item, entry)
     match entry.stat.kind {

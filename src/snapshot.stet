@@ -67,8 +67,12 @@ pub fn Snapshot.listing(self) -> Listing {
   Map.of(@entries, entry => (entry.name, entry.stat.kind))
 }
 
+pub spec fn is_within(path: [u8], top: [u8]) -> Bool { path == top or path.starts_with(top + "/") }
+
 // Returns the entry at `path` and all that's below it, with each folder before its contents.
 pub fn Snapshot.tree(self, path: Str) -> List<io.Entry> {
+  claim result == @entries.filter(entry => is_within(entry.name, path))
+
   prefix = "{path}/"
   @entries.filter(entry => entry.name == path or entry.name.starts_with(prefix))
 }
