@@ -16,7 +16,8 @@ import ./replacement { Proposal }
 pub type Bundle { pub readonly parent: io.Folder, pub readonly name: Text, lock: io.Lock }
 
 // The paths that one save uses, from the parent.
-data Save { replacement: Text, previous: Text, summary: Text }
+type Save { replacement: Text, previous: Text, summary: Text }
+  claim @replacement.ends_with("-replacement") and @summary.ends_with("-summary.txt")
 
 pub data Saved { previous: Text, summary: Text }
 pub type Recovery = not_needed | undone | finished(Saved)
@@ -101,6 +102,15 @@ fn Bundle.sync_names(self) {
 
 // The replacement goes last, since it's what marks the save as unfinished.
 fn Bundle.discard(self, save: Save) {
+  // It never removes an earlier submission, whose name is just a number.
+  claim before io.Folder.remove(_, path, _) {
+    path == save.summary and path.ends_with("-summary.txt")
+  }
+
+  claim before io.Folder.remove_tree(_, path, _) {
+    path == save.replacement and path.ends_with("-replacement")
+  }
+
   @parent.remove(save.summary)
   if not @parent.exists(save.replacement) { return }
   replacement.make_removable(@parent.subfolder(save.replacement))

@@ -44,6 +44,8 @@ pub fn preview(bundle: Bundle, revision: Path, edit output: Text) uses files.rea
 }
 
 pub fn save(bundle: Bundle, revision: Path, edit output: Text) {
+  claim before Bundle.replace(_, _) { Bundle.recover returned _ }
+
   recovery = bundle.recover()
   if recovery is not :not_needed { output += summary.of_recovery(recovery) + "\n" }
 

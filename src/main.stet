@@ -20,6 +20,28 @@ claim never uses io.Folder.remove except [Bundle.discard]
 claim never uses io.Folder.remove_tree except [Bundle.discard]
 claim never uses io.Folder.rename
 
+// These are the only ways to change the disk. None of them opens an existing file to write to it.
+claim never uses files except [
+  files.read,
+  io.Folder.open_to_edit,
+  io.Folder.lock,
+  io.Folder.make_folders,
+  io.Folder.create_new,
+  io.File.add,
+  io.File.close,
+  io.File.sync,
+  io.Folder.sync,
+  io.Folder.sync_tree,
+  io.Folder.rename_new,
+  io.Folder.remove,
+  io.Folder.remove_tree,
+  io.Folder.remove_folder_if_empty,
+  file_details.copy_permissions,
+  file_details.set_metadata,
+  file_details.make_hard_link_in,
+  FileControl.set_attribute,
+]
+
 // The only links are the ones that `carry` makes, which aren't to regular files.
 claim never uses FileControl.link_in except [file_details.make_hard_link_in]
 claim never uses file_details.make_hard_link_in except [replacement.carry]

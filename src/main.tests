@@ -638,6 +638,18 @@ test "recovery finishes a save that stopped between its renames" with scenarios 
   })
 }
 
+test "a save first finishes the one that was interrupted, and keeps both earlier submissions"
+    with scenarios {
+  with_novel(() => {
+    leave_gap()
+    result = run_command("save poems inbox")
+    expect result.exit_code == 0 and result.stdout.starts_with("Finished an interrupted save.")
+    expect tree("poems") == tree("inbox")
+    expect read_file("poems.versions/7/1.md") == "Old."
+    expect read_file("poems.versions/8/1.md") == "New."
+  })
+}
+
 test "recovery touches nothing if someone else has made or removed the folder" with scenarios {
   with_novel(() => {
     leave_gap()
