@@ -36,7 +36,8 @@
 - A name that's taken in `unplaced-notes/` or `from-revision/` gets a number, as in `map (2).png`.
   Notes in `unplaced-notes/` stay there, even if their chapter comes back.
 - The revision's hidden files and notes go in `from-revision/`. A file that's already there isn't added
-  again, and saving the same revision twice changes nothing.
+  again, and saving the same revision twice changes nothing. An `unplaced-notes/` or `from-revision/`
+  in the revision goes there too, even if it's the same as hers.
 - A revision is refused if it has no chapter, holds a link or a special file, or overlaps the folder.
 - A save is refused if an unrecognized file has a name that it needs.
 - The folder has to be given by its own name, not as `.` or by a link. It may be empty.

@@ -167,6 +167,18 @@ test "the author's other files arrive once, and never displace or pass for hers"
   })
 }
 
+test "a shelf that the author sends back arrives once" with scenarios {
+  with_novel(() => {
+    shelf = each("unplaced-notes", "from-revision")
+    for folder in ["novel", "inbox"] { write_file("{folder}/{shelf}/7.notes", "Earlier.") }
+    write_file("inbox/2-storm.notes.md", "Too long.")
+    expect run_command("save novel inbox").exit_code == 0
+    expect read_file("novel/{shelf}/7.notes") == "Earlier."
+    expect read_file("novel/from-revision/{shelf}/7.notes") == "Earlier."
+    expect run_command("save novel inbox").stdout == "The folder already holds this revision.\n"
+  })
+}
+
 const boat = "The boat came in at dawn.\n\nNobody was aboard.\n"
 const storm = "The storm broke over the harbour.\n\nMara lit the lamp.\n"
 
@@ -217,18 +229,22 @@ table Kind     | file: Str {
 
 type Holder = agent | author | both
 
+// Each file holds its own path.
+fn write_drawn_files(files: [(Place, Kind, Holder)]) {
+  for (place, kind, holder) in files {
+    path = place.prefix + kind.file
+    if holder is :agent | :both { write_file("novel/{path}", path) }
+    if holder is :author | :both { write_file("inbox/{path}", path) }
+  }
+}
+
 test "no edit to one submission reaches another" (
   files: [(Place, Kind, Holder); 4],
   is_recovered: Bool,
 ) with scenarios {
   set_time_limit(120s)
   with_novel(() => {
-    for (place, kind, holder) in files {
-      path = place.prefix + kind.file
-      if holder is :agent | :both { write_file("novel/{path}", path) }
-      if holder is :author | :both { write_file("inbox/{path}", path) }
-    }
-
+    write_drawn_files(files)
     expect run_command("save novel inbox").exit_code == 0
     write_file("inbox/epilogue.md", "The end.")
     expect run_command("save novel inbox").exit_code == 0
@@ -251,6 +267,33 @@ test "no edit to one submission reaches another" (
         if at != edited { expect (tree(path), modes(path)) == before[at] }
       }
     }
+  })
+}
+
+test "a save keeps all her files but the chapters, and saving again changes nothing" (
+  files: [(Place, Kind, Holder); 5],
+) with scenarios {
+  set_time_limit(120s)
+  with_novel(() => {
+    write_drawn_files(files)
+    before = tree("novel")
+    expect run_command("save novel inbox").exit_code == 0
+
+    after = tree("novel")
+    for (place, kind, _) in files {
+      path = place.prefix + kind.file
+      if not before.has(path) or (place, kind) == (:top, :chapter) { continue }
+      is_set_aside = path == "9.notes" and before.has("9.md") != after.has("9.md")
+      if is_set_aside {
+        expect not after.has(path)
+        expect after.count((name, text) => name.starts_with("unplaced-notes/") and text == path)
+          == 1
+      } else {
+        expect after.get(path) == path
+      }
+    }
+
+    expect run_command("save novel inbox").stdout == "The folder already holds this revision.\n"
   })
 }
 
