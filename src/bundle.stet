@@ -11,6 +11,7 @@ import io
 import system
 import ./refusal { Refusal }
 import ./replacement { Proposal }
+import ./snapshot { Snapshot }
 
 // The lock is on the parent, since the folder itself is replaced.
 pub type Bundle { pub readonly parent: io.Folder, pub readonly name: Text, lock: io.Lock }
@@ -196,6 +197,12 @@ pub fn Bundle.replace(self, proposal: Proposal) -> Saved {
   claim before Bundle.open_gap(_, ready) { io.Folder.sync_tree(path: ready.replacement) returned _ }
   claim before Bundle.finish(_, ready) { Bundle.open_gap(save: ready) returned _ }
   claim if succeeds { Bundle.finish returned _ }
+
+  // It's checked for edits before it's moved, since recovery would finish the swap unchecked.
+  claim before Snapshot.check_unchanged(_) { Bundle.prepare returned _ }
+  claim before Bundle.open_gap(_, _) {
+    any Snapshot.check_unchanged(checked) returned _ { identical(checked, proposal.current) }
+  }
 
   save = @next_save()
   {

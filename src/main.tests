@@ -139,6 +139,28 @@ test "a revision that only cuts a chapter is saved as the next version" with sce
   })
 }
 
+test "versions are numbered past 9" with scenarios {
+  with_novel(() => {
+    for number in [9, 10] {
+      write_file("novel.versions/{number}/1.md", "Draft {number}.")
+    }
+
+    before = tree("novel")
+    expect run_command("save novel inbox").exit_code == 0
+    expect tree("novel.versions/11") == before
+      and read_file("novel.versions/10/1.md") == "Draft 10."
+  })
+}
+
+test "a save that needs the name of one of her files changes nothing" with scenarios {
+  with_novel(() => {
+    write_file(each("novel/unplaced-notes", "novel/4-home.md/map.png"), "Mine.")
+    before = tree(".")
+    expect_refusal("save novel inbox", "the save needs the name")
+    expect tree(".") == before
+  })
+}
+
 test "the author's other files arrive once, and never displace or pass for hers" with scenarios {
   with_novel(() => {
     write_file("novel/synopsis.txt", "First.")
@@ -164,6 +186,31 @@ test "the author's other files arrive once, and never displace or pass for hers"
     write_file("inbox/synopsis.txt", "Third.")
     expected["from-revision/synopsis (2).txt"] = "Third."
     expect run_command("save novel inbox").exit_code == 0 and tree("novel") == expected
+  })
+}
+
+type Difference = renamed | more | fewer | other_kind
+
+test "the author's folder is only taken for a copy of hers if all of it is the same"
+    with scenarios {
+  with_novel(() => {
+    match each(Difference.all) {
+      :renamed => write_file("inbox/legal/deal.pdf", "15%")
+      :more => for name in ["contract.pdf", "rider.pdf"] { write_file("inbox/legal/{name}", "15%") }
+      :fewer => on_machine(() => io.make_folders("inbox/legal"))
+      :other_kind => on_machine(() => io.make_folders("inbox/legal/contract.pdf"))
+    }
+
+    expect run_command("save novel inbox").exit_code == 0
+    expect tree("novel/from-revision/legal") == tree("inbox/legal")
+  })
+}
+
+test "the author's folder can't take a name that a later chapter may need" with scenarios {
+  with_novel(() => {
+    write_file("inbox/5.md/map.png", "PNG")
+    expect run_command("save novel inbox").exit_code == 0
+    expect read_file("novel/from-revision/5.md/map.png") == "PNG"
   })
 }
 
@@ -690,6 +737,15 @@ test "a save first finishes the one that was interrupted, and keeps both earlier
     expect tree("poems") == tree("inbox")
     expect read_file("poems.versions/7/1.md") == "Old."
     expect read_file("poems.versions/8/1.md") == "New."
+  })
+}
+
+test "recovery finishes a save whose summary is gone" with scenarios {
+  with_novel(() => {
+    leave_gap()
+    scenarios.remove_file("poems.versions/7-summary.txt")
+    expect run_command("recover poems").stdout.contains("Its summary has been removed.")
+    expect read_file("poems/1.md") == "New."
   })
 }
 

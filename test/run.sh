@@ -1,6 +1,7 @@
 #!/bin/sh
 # Runs the built program, $PROGRAM, on a real disk. It starts in an empty folder.
 set -e
+umask 022
 
 mkdir -p novel/legal/empty inbox
 printf 'Rain fell.\n\nShe left.\n' > novel/1-storm.md
@@ -16,6 +17,7 @@ ln -s /no/such/file novel/shortcut
 mkfifo novel/pipe
 chmod 640 novel/1-storm.md novel/1-storm.notes.md
 chmod 2750 novel
+chmod 4755 inbox/1-arrival.md
 touch -d '2020-01-02 03:04:05' novel/1-storm.md novel/1-storm.notes.md novel/legal
 
 details() { stat -c '%F %a %u %g %y' "$@"; }
@@ -30,6 +32,8 @@ cmp out novel.versions/1-summary.txt
 cmp inbox/1-arrival.md novel/1-arrival.md
 cmp inbox/2-gale.md novel/2-gale.md
 [ "$(stat -c %a novel)" = 2750 ]
+[ "$(stat -c %a novel.versions)" = 750 ]
+[ "$(stat -c %a novel/1-arrival.md)" = 644 ]
 details novel/2-gale.* novel/legal novel/legal/* novel/shortcut novel/pipe | diff before -
 [ "$(readlink novel/shortcut)" = /no/such/file ]
 grep -qx '15%' "novel/legal/$not_utf8"
