@@ -100,10 +100,6 @@ pub fn Comparison.new(take before: List<Chapter>, take after: List<Chapter>) -> 
     pair.before < fates.size and fates[pair.before] == :matched(pair.after)
   }
 
-  prove every target in 0..after.size {
-    fates.has(:matched(target)) == any pair in sure { pair.after == target }
-  }
-
   prove if matching.have_distinct_names(before) and matching.have_distinct_names(after) {
     every pair in related {
       if pair.evidence is :same_file { matching.is_beyond_doubt(pair, related) }

@@ -15,12 +15,6 @@ pub fn stem(name: Str) -> Str {
   claim if is_plain(name) { is_plain(result) }
 
   (before, _) = name.cut_last('.')
-  proof first_mark(name)
-  proof first_mark(before)
-  prove every at in 0..before.size {
-    if has_mark_at(before, at) { has_mark_at(name, at) }
-  }
-
   if before.is_empty() { name } else { before }
 }
 
@@ -84,13 +78,9 @@ pub proof fn renamed_note_reads_back(name: [u8], old_stem: [u8], new_stem: [u8])
   claim note_stem(new_stem + name[old_stem.size..]) == some(new_stem)
 
   first_mark(name)
-  first_mark(new_stem)
   renamed = new_stem + name[old_stem.size..]
-  first_mark(renamed)
   prove has_mark_at(renamed, new_stem.size)
-  prove every at in 0..new_stem.size { not has_mark_at(renamed, at) } by {
-    prove not has_mark_at(new_stem, at)
-  }
+  prove every at in 0..new_stem.size { not has_mark_at(renamed, at) }
 }
 
 // True if the name has the word "note" or "notes", in any case, with no ASCII letter next to it.

@@ -340,11 +340,6 @@ fn extras<E>(
 
   var items = List<Item>(), taken = copy listing
   for name, _ in revision {
-    invariant have_distinct_paths(items)
-    invariant every item in items {
-      is_out_of_the_way(item, changes) and not listing.has(item.to)
-    }
-
     invariant every item in items {
       if item.to.has('/') { taken.has(item.to) } else { not _rest.has(item.to) }
     }

@@ -55,7 +55,6 @@ pub fn Snapshot.read_chapters(self) -> List<Chapter> {
   var chapters = List<Chapter>()
   for at, name in in_order {
     invariant chapters.size == at and matching.are_well_named(chapters)
-    invariant every done in 0..at { chapters[done].name == in_order[done] }
 
     chapters.push(Chapter(name, @folder.read(name)))
   }

@@ -16,7 +16,6 @@ fn section(title: Str, lines: [Text]) -> Text {
 
   if lines.is_empty() { return "" }
   rows = lines.map(line => indented(line))
-  proof join_keeps_parts("\n{title}:\n", rows, "")
   "\n{title}:\n" + rows.join("")
 }
 

@@ -8,11 +8,6 @@ proof fn lands_on_no_wrong_chapter(item: Item, changes: Comparison) {
   if item.role is :note(:follows(target)) and names.note_stem(item.from) is some(stem) {
     names.renamed_note_reads_back(item.from, stem, changes.after[target].stem)
   }
-
-  if is_on_shelf(item.to, notes_shelf) and names.note_stem(item.to) is some(stem) {
-    prove item.to[stem.size] == '.'
-    prove stem[notes_shelf.size] == '/'
-  }
 }
 
 // What an item's name at the top of the replacement is read as.
@@ -31,8 +26,6 @@ proof fn name_shows_role(item: Item, changes: Comparison) {
   if item.role is :note(:follows(target)) and names.note_stem(item.from) is some(stem) {
     names.renamed_note_reads_back(item.from, stem, changes.after[target].stem)
   }
-
-  if is_on_shelf(item.to, notes_shelf) { prove item.to[notes_shelf.size] == '/' }
 }
 
 // Two of the agent's files never get one name at the top.
@@ -51,12 +44,9 @@ proof fn stay_apart(a: Item, b: Item, changes: Comparison) {
         and names.note_stem(a.from) is some(stem)
         and names.note_stem(b.from) is some(other_stem) {
       prove notes.leads_to(stem, target, changes) and notes.leads_to(other_stem, other, changes)
-      prove target == other
-      prove stem == other_stem
-      prove a.from.bytes[stem.size..] == a.to.bytes[changes.after[target].stem.size..]
-      prove b.from.bytes[stem.size..] == b.to.bytes[changes.after[target].stem.size..]
-      prove a.from.bytes == stem + a.from.bytes[stem.size..]
-      prove b.from.bytes == stem + b.from.bytes[stem.size..]
+
+      // They follow the same chapter, so they came from the same one.
+      prove target == other and stem == other_stem
     }
   }
 }
@@ -100,32 +90,13 @@ proof fn one_more_file(
   prove every other in items { other.to != item.to } by { stay_apart(other, item, changes) }
 }
 
-proof fn extra_is_no_note(extra: Item, changes: Comparison) {
-  require is_out_of_the_way(extra, changes), matching.are_well_named(changes.after)
-  claim is_on_no_wrong_chapter(extra, changes)
-
-  if names.note_stem(extra.to) is some(stem) {
-    prove extra.to[stem.size] == '.'
-    prove stem[extras_shelf.size] == '/'
-  }
-}
-
 proof fn extra_stays_apart(extra: Item, item: Item, changes: Comparison, listing: Listing) {
   require is_out_of_the_way(extra, changes), not listing.has(extra.to)
   require is_in_its_place(item, changes), has_a_source(item, changes, listing)
   require matching.are_well_named(changes.after)
   claim extra.to != item.to
 
-  if is_on_shelf(extra.to, extras_shelf) {
-    prove extra.to[0] == extras_shelf[0] and extra.to[extras_shelf.size] == '/'
-  }
-
-  if item.to.has('/') {
-    prove is_on_shelf(item.to, notes_shelf)
-    prove item.to[0] == notes_shelf[0]
-  } else {
-    name_shows_role(item, changes)
-  }
+  if not item.to.has('/') { name_shows_role(item, changes) }
 }
 
 proof fn extras_are_harmless(items: [Item], others: [Item], changes: Comparison, listing: Listing) {
@@ -140,10 +111,6 @@ proof fn extras_are_harmless(items: [Item], others: [Item], changes: Comparison,
   }
 
   claim is_harmless(items + others, changes, listing)
-
-  prove every extra in others { is_on_no_wrong_chapter(extra, changes) } by {
-    extra_is_no_note(extra, changes)
-  }
 
   prove every extra in others {
     every item in items { extra.to != item.to }

@@ -6,14 +6,7 @@ proof fn join_keeps_parts(start: [u8], parts: [Text], separator: [u8]) {
   if parts.last() is some(last) {
     earlier = parts[..parts.size - 1]
     join_keeps_parts(start, earlier, separator)
-    front = start + earlier.join(separator)
     whole = start + parts.join(separator)
-    prove whole.starts_with(front)
     prove appears_at(whole, last, whole.size - last.size)
-    prove every part in earlier {
-      every at in 0..=front.size {
-        if appears_at(front, part, at) { appears_at(whole, part, at) }
-      }
-    }
   }
 }
