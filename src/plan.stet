@@ -185,6 +185,9 @@ spec fn is_in_its_place(item: Item, changes: Comparison) -> Bool {
       :stays => item.to == item.from
     }
     (:note(:set_aside(:named_as_note)), none) => is_on_shelf(item.to, notes_shelf)
+      and any source, fate in changes.fates {
+        changes.before[source].name == item.from and fate is not :matched(_)
+      }
     (:unrecognized, none) => item.to == item.from
       and every chapter in changes.after { chapter.name != item.to }
     (:new_chapter | :reused_chapter, none) => names.is_plain(item.to)
