@@ -49,27 +49,48 @@ replacement away. If it stopped between the two, `novel` is missing, and recover
 
 ## How sure it is
 
-**Proved,** for every input:
-- No two old chapters are matched with the same new one. Of the pairs that were found to be related,
-  one that shares only a part is never matched, and a reworded one is matched exactly when it has no
-  rival. Finding and weighing those pairs, and passing the answer on, are only tested.
-- A note is assigned only to its own chapter's match, and one on a cut or uncertain chapter is marked
-  to be kept separately. Reading its name and giving it the new one are only tested.
-- The plan for the replacement includes every chapter that was read from the revision, and reuses an
-  old one only if the bytes are identical. It includes everything else that was listed at the top of
-  your folder, and renames only what it took for a note. It gives none of the author's other files a
-  path that you use.
-- The plan also keeps each file at the top whose name was found to have the word "note" or "notes",
-  unless it's a chapter with a sure match. Finding the word, and where the file goes, are only tested.
-- A save moves your folder only after building and then syncing the replacement have succeeded.
-- Recovery discards a replacement only if it judged the save to be still building, which it never
-  does when it finds the folder missing. It installs one only if it judged the first rename done.
+**Proved,** for every input. Each item ends with where its proof stops.
+- **Names.** The chapters are the regular files at the top that were found to have a chapter's name,
+  and none can be taken for a note. A note's name is read as the table says. Which names are a
+  chapter's, where an extension starts, and the order of the chapters are only tested.
+- **Matching.** Matched chapters share a paragraph, or have the same name and bytes. An untouched file
+  matches itself, and no two old chapters match the same new one. Two related chapters are matched
+  exactly when they share more than a part, and any rival has a weaker kind of evidence, so a reworded
+  chapter can have no rival. Any other old chapter is uncertain if it's related to an unmatched new
+  one, and else is cut. Splitting paragraphs, finding every related pair and weighing it are only
+  tested, the last two against a plain model.
+- **Your notes.** In the plan for the replacement, a note takes the name of its chapter's match, unless
+  the old name or the new one fits two chapters. A note on no old or new chapter keeps its name, and
+  any other goes in `unplaced-notes/`. Whatever is then named as a note on a chapter was your note on
+  the chapter that it matches. No two things get the same path, and none gets a path that's in use in
+  `unplaced-notes/` or `from-revision/`. How they're named and numbered there is only tested.
+- **Other files.** The plan includes every chapter that was read from the revision, and reuses an old
+  one only if the bytes are identical. It includes everything else that was listed at the top of your
+  folder, and renames only notes. It gives none of the author's other files a path that you use.
+  That those are all brought in is only tested.
+- **Notes that are named like chapters.** The plan keeps each file at the top whose name was found to
+  have the word "note" or "notes", unless it's a chapter with a sure match. Finding the word, and where
+  the file goes, are only tested.
+- **The summary.** Its text has a line for each chapter that was found to be added, cut, moved, revised,
+  renamed or uncertain, under that heading, and names an uncertain one's candidates. A matched chapter
+  is revised exactly when a byte differs, and if two have changed places, at least one is called moved.
+  That as few as possible are, the counts, the lists of other files, and printing it are only tested.
+- **Copying.** A build that succeeds has skipped nothing in the plan, and has made a copy of each regular
+  file of yours that the plan includes, at any depth, at its planned path. Nothing that was listed as
+  a regular file is hard-linked, and no symbolic link is created. That a copy has the same bytes,
+  permissions, time and attributes is only tested.
+- **The swap.** A save recovers first. It moves your folder only after building the replacement, syncing
+  it and checking your folder for edits have succeeded. Recovery discards a replacement only if it
+  judged the save to be still building, which it never does when it finds the folder missing. It
+  installs one only if it judged the first rename done. No rename replaces anything, and all that's
+  ever removed is an empty folder, or a path that ends in `-replacement` or `-summary.txt`. What's on
+  the disk after a crash is only tested.
 
-**Only tested:** carrying out the plan, the summary, that an edit to one version reaches no other,
-and that one whole submission and the previous one are left after recovery. Tests on a simulated
-disk kill the save or cut the power at each file operation, fail the disk, run two commands at once,
-and edit files during a save. Scripts kill the real program at both renames, and save 2,000 chapters
-of 3 million words in all, which takes about a second. Both submissions' chapters are held in
+**Tested from end to end:** that an edit to one version reaches no other, that saving a revision again
+changes nothing, and that one whole submission and the previous one are left after recovery. Tests on
+a simulated disk kill the save or cut the power at each file operation, fail the disk, run two commands
+at once, and edit files during a save. Scripts kill the real program at both renames, and save 2,000
+chapters of 3 million words in all, which takes about a second. Both submissions' chapters are held in
 memory, at about three times their size.
 
 **Checked on every save:** that neither folder has changed since it was read, going by names, sizes
