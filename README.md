@@ -86,12 +86,13 @@ replacement away. If it stopped between the two, `novel` is missing, and recover
   ever removed is an empty folder, or a path that ends in `-replacement` or `-summary.txt`. What's on
   the disk after a crash is only tested.
 
-**Tested from end to end:** that an edit to one version reaches no other, that saving a revision again
-changes nothing, and that one whole submission and the previous one are left after recovery. Tests on
-a simulated disk kill the save or cut the power at each file operation, fail the disk, run two commands
-at once, and edit files during a save. Scripts kill the real program at both renames, and save 2,000
-chapters of 3 million words in all, which takes about a second. Both submissions' chapters are held in
-memory, at about three times their size.
+**Only tested, from end to end:** listing the folders, handing each step's answer to the next, that an
+edit to one version reaches no other, that saving a revision again changes nothing, and that one whole
+submission and the previous one are left after recovery. Tests on a simulated disk kill the save or
+cut the power at each file operation, fail the disk, run two commands at once, and edit files during a
+save. Scripts kill the real program at both renames, and save 2,000 chapters of 3 million words in
+all, which takes about a second. Both submissions' chapters are held in memory, at about three times
+their size.
 
 **Checked on every save:** that neither folder has changed since it was read, going by names, sizes
 and times, which also show a change to a file's permissions. If one has, the save backs out, and you

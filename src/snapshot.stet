@@ -48,6 +48,10 @@ fn chapter_names(listing: Listing) -> List<Text> {
 
 pub fn Snapshot.read_chapters(self) -> List<Chapter> {
   claim if succeeds {
+    result.map(chapter => chapter.name) == chapter_names(@listing())
+  }
+
+  claim if succeeds {
     matching.are_well_named(result) and matching.have_distinct_names(result)
   }
 
@@ -55,6 +59,9 @@ pub fn Snapshot.read_chapters(self) -> List<Chapter> {
   var chapters = List<Chapter>()
   for at, name in in_order {
     invariant chapters.size == at and matching.are_well_named(chapters)
+
+    // The chapters' names are distinct because they're these.
+    invariant every done in 0..at { chapters[done].name == in_order[done] }
 
     chapters.push(Chapter(name, @folder.read(name)))
   }
