@@ -18,3 +18,10 @@ test "a note whose name would fit two chapters is kept separately" {
   expect place("1", Comparison(twins, book("abc def"))) == :set_aside(:shared_stem)
   expect place("2", Comparison(book("abc def"), twins)) == :set_aside(:shared_stem)
 }
+
+test "a note doesn't follow a signature, when the rest of each chapter starts with #" {
+  rules = "#1 Never lend the boat to anybody.\n\n#2 Always keep the lamp lit.\n\nMara\n"
+  posts = "#blessed what a night out with the girls\n\nMara\n"
+  changes = Comparison([Chapter("1.md", rules.bytes)], [Chapter("7.md", posts.bytes)])
+  expect place("1", changes) == :set_aside(:cut)
+}
