@@ -13,6 +13,27 @@ test "titles and scene breaks aren't paragraphs" {
   expect split(each("", "\n\n", "# Only a title")).is_empty()
 }
 
+table Mark | spelling: Str {
+  nothing  | ""
+  hash     | "#"
+  star     | "*"
+  quote    | ">"
+  dash     | "-"
+  rule     | "="
+  fence    | "`"
+}
+
+test "no word is lost, whatever marks it starts with" (lines: List<(Mark, Mark, Bool)>) {
+  var text = "", words = ""
+  for at, (first, second, is_spaced) in lines {
+    text += "{first.spelling}{second.spelling}rain {at}\n"
+    if is_spaced { text += "\n" }
+    words += "rain{at}"
+  }
+
+  expect split(text).join("") == words
+}
+
 test "long lines are paragraphs, even with no blank line between them" {
   long = "a".repeat(121)
   expect split("Title\n\n{long}\nYes.\nNo.") == ["title", long, "yes", "no"]
