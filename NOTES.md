@@ -24,7 +24,8 @@
 - Chapters may be in UTF-8, UTF-16 with a byte-order mark, or Latin-1.
 - Blank lines or indents separate paragraphs. Line breaks do too, in a chapter with no blank line
   between its paragraphs, or in a block that has a line of over 120 characters.
-- Matching ignores case, spacing, punctuation and Markdown headings. A paragraph that's in more than two
+- A heading is a line like `# One` or `## One`. With no space after the marks, as in `#1 fan`, it's prose.
+- Matching ignores case, spacing, punctuation and headings. A paragraph that's in more than two
   chapters of a submission never counts as shared, but is still part of its chapter. A chapter whose
   every paragraph is reworded is cut and added.
 - Two chapters are related if they share a quarter of the shorter one, by length. They match if they

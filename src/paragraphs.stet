@@ -26,7 +26,10 @@ fn wording(line: Str) -> Text {
   unicode.name_key(letters)
 }
 
-fn is_heading(line: Str) -> Bool { line.starts_with("#") }
+// As in Markdown, the marks have to stand apart, so "#1 fan" is prose.
+fn is_heading(line: Str) -> Bool {
+  line.starts_with("#") and line.trim_start_chars("#").first_chars(1).is_blank()
+}
 
 fn indent(line: Str) -> Int { line.size - line.trim_start().size }
 
