@@ -25,3 +25,10 @@ test "a note doesn't follow a signature, when the rest of each chapter starts wi
   changes = Comparison([Chapter("1.md", rules.bytes)], [Chapter("7.md", posts.bytes)])
   expect place("1", changes) == :set_aside(:cut)
 }
+
+test "a note follows a plain-text chapter that has only gained a title" {
+  text = "  The boat came in at dawn, and\nnobody was aboard.\n  Mara lit the lamp and\nwaited.\n"
+  titled = "The Boat\n\n{text}"
+  changes = Comparison([Chapter("1.txt", text.bytes)], [Chapter("1.txt", titled.bytes)])
+  expect place("1", changes) == :follows(0)
+}
