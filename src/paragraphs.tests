@@ -13,6 +13,34 @@ test "titles and scene breaks aren't paragraphs" {
   expect split(each("", "\n\n", "# Only a title")).is_empty()
 }
 
+table Layout | start: Str | middle: Str | end: Str {
+  by_line    | ""         | " "         | "\n"
+  spaced     | ""         | "\n"        | "\n\n"
+  indented   | "  "       | "\n"        | "\n"
+}
+
+// It takes two paragraphs to show how they're separated.
+type ParagraphCount = Int where 2 <= it <= 6
+
+fn laid_out(layout: Layout, count: ParagraphCount) -> List<Text> {
+  List.filled_by(count, at => "{layout.start}Rain{layout.middle}fell {at}.{layout.end}")
+}
+
+test "a title or a heading leaves the paragraphs as they were" (
+  layout: Layout,
+  count: ParagraphCount,
+) {
+  var parts = laid_out(layout, count)
+  expected = List.filled_by(count, at => "rainfell{at}")
+  expect split(parts.join("")) == expected
+
+  title = each("One", "ONE?", "    One", "One\n===", "\n#One")
+  expect split("{title}\n\n{parts.join("")}")[1..] == expected
+
+  parts.insert(each(0..=count), "## Later\n")
+  expect split(parts.join("")) == expected
+}
+
 table Mark | spelling: Str {
   nothing  | ""
   hash     | "#"
