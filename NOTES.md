@@ -22,8 +22,9 @@
 ## Other rules
 - A name that starts like a date, `2026-11…`, isn't a chapter. Nor is a link, a folder or a hidden file.
 - Chapters may be in UTF-8, UTF-16 with a byte-order mark, or Latin-1.
-- Blank lines or indents separate paragraphs. Line breaks do too, in a chapter with no blank line
-  between its paragraphs, or in a block that has a line of over 120 characters.
+- Blank lines or indents separate paragraphs. Line breaks do too, where there's neither, or in a block
+  that has a line of over 120 characters. A blank line that only sets off a title doesn't count. A title
+  is a first line that doesn't end in a full stop.
 - A heading is a line like `# One` or `## One`. With no space after the marks, as in `#1 fan`, it's prose.
 - Matching ignores case, spacing, punctuation and headings. A paragraph that's in more than two
   chapters of a submission never counts as shared, but is still part of its chapter. A chapter whose

@@ -33,6 +33,19 @@ fn is_heading(line: Str) -> Bool {
 
 fn indent(line: Str) -> Int { line.size - line.trim_start().size }
 
+// One line with no full stop at its end, which may be underlined.
+fn is_title(block: [Str]) -> Bool {
+  not block[0].trim_end().ends_with(".") and block[1..].all(line => wording(line).is_empty())
+}
+
+// True if there's a blank line between two paragraphs. One that only sets off a title doesn't
+// count.
+fn has_spaced_paragraphs(lines: [Str]) -> Bool {
+  prose = lines.filter(line => not is_heading(line))
+  blocks = prose.split_where(line => line.is_blank()).filter(block => not block.is_empty())
+  blocks.size > 2 or (blocks.size == 2 and not is_title(blocks[0]))
+}
+
 // Returns the wording of each paragraph, in order. Markdown headings and scene breaks are left out.
 pub fn split(bytes: [u8]) -> List<Text> {
   text = decode(bytes)
@@ -41,10 +54,13 @@ pub fn split(bytes: [u8]) -> List<Text> {
     .split_where(line => line.is_blank() or is_heading(line))
     .filter(block => not block.is_empty())
 
+  is_spaced = has_spaced_paragraphs(lines)
   var paragraphs = List<Text>()
   for block in blocks {
-    // A text with no blank line in it can only be separating its paragraphs by line breaks.
-    is_wrapped = blocks.size > 1 and block.all(line => line.char_count() <= widest_wrapped_line)
+    // A text with no blank lines or indents can only be separating its paragraphs by line breaks.
+    has_indents = block.any(line => indent(line) != indent(block[0]))
+    is_wrapped =
+      (is_spaced or has_indents) and block.all(line => line.char_count() <= widest_wrapped_line)
     for at, line in block {
       if is_wrapped and at > 0 and indent(line) <= indent(block[at - 1]) {
         paragraphs[paragraphs.size - 1].add(wording(line))
