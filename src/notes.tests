@@ -32,3 +32,9 @@ test "a note follows a plain-text chapter that has only gained a title" {
   changes = Comparison([Chapter("1.txt", text.bytes)], [Chapter("1.txt", titled.bytes)])
   expect place("1", changes) == :follows(0)
 }
+
+test "a note follows a chapter whose lines end in carriage returns" {
+  before = Chapter("1.txt", "Rain fell.\r\rShe left.\r\rHe stayed.\r".bytes)
+  after = Chapter("1.txt", "Rain fell.\r\rShe left.\r\rHe went.\r".bytes)
+  expect place("1", Comparison([before], [after])) == :follows(0)
+}
