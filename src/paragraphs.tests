@@ -41,6 +41,11 @@ test "a title or a heading leaves the paragraphs as they were" (
   expect split(parts.join("")) == expected
 }
 
+test "every line ending gives the same paragraphs" (layout: Layout, count: ParagraphCount) {
+  text = "# One\n" + laid_out(layout, count).join("")
+  expect split(text.replace("\n", each("\r\n", "\r", "\u{2028}", "\u{2029}"))) == split(text)
+}
+
 table Mark | spelling: Str {
   nothing  | ""
   hash     | "#"
