@@ -21,7 +21,8 @@
 
 ## Other rules
 - A name that starts like a date, `2026-11…`, isn't a chapter. Nor is a link, a folder or a hidden file.
-- Chapters may be in UTF-8, UTF-16 with a byte-order mark, or Latin-1.
+- Chapters may be in UTF-8, UTF-16 with a byte-order mark, or Latin-1. Lines may end in LF, CR LF, CR,
+  or a Unicode line or paragraph separator.
 - Blank lines or indents separate paragraphs. Line breaks do too, where there's neither, or in a block
   that has a line of over 120 characters. A blank line that only sets off a title doesn't count. A title
   is a first line that doesn't end in a full stop.

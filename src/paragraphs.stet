@@ -15,6 +15,11 @@ fn decode(bytes: [u8]) -> Text {
   }
 }
 
+fn with_plain_line_endings(take text: Text) -> Text {
+  for ending in ["\r\n", "\r", "\u{2028}", "\u{2029}"] { text = text.replace(ending, "\n") }
+  text
+}
+
 // Drops case, spacing and punctuation.
 fn wording(line: Str) -> Text {
   var letters = ""
@@ -48,7 +53,7 @@ fn has_spaced_paragraphs(lines: [Str]) -> Bool {
 
 // Returns the wording of each paragraph, in order. Markdown headings and scene breaks are left out.
 pub fn split(bytes: [u8]) -> List<Text> {
-  text = decode(bytes)
+  text = with_plain_line_endings(decode(bytes))
   lines = text.lines()
   blocks = lines
     .split_where(line => line.is_blank() or is_heading(line))
