@@ -139,6 +139,15 @@ test "a revision that only cuts a chapter is saved as the next version" with sce
   })
 }
 
+test "a prologue with a subtitle is replaced like any other chapter" with scenarios {
+  with_novel(() => {
+    write_file("novel/Prologue: Before.md", prose("pqr"))
+    write_file("inbox/Prologue: Before.md", prose("pqs"))
+    expect run_command("save novel inbox").exit_code == 0
+    expect read_file("novel/Prologue: Before.md") == prose("pqs")
+  })
+}
+
 test "versions are numbered past 9" with scenarios {
   with_novel(() => {
     for number in [9, 10] {
