@@ -5,6 +5,13 @@ test "a chapter is a text file with a numbered name" {
   expect is_chapter(each("Prologue.md", "epilogue - after.txt", "2026-the-end.md"))
 }
 
+test "anything but a letter can come between a chapter's label and its title" {
+  mark = each(" !\"#$%&'()*+,-.2:;<=>?@[]^_|~—\u{a0}：".char_list())
+  expect is_chapter("{each("3", "Chapter 3", "Prologue", "epilogue")}{mark}Rain.md")
+}
+
+expect not is_chapter(each("prologues.md", "epiloguée.txt"))
+
 test "the agent's other files aren't chapters" {
   expect not is_chapter(each("contract.txt", "characters.md", "01-arrival.docx", "01", "", ".md"))
   expect not is_chapter(each("01.md~", ".01.md", "2026-11-03 call.txt", "01-arrival.notes.md"))
