@@ -18,7 +18,7 @@ was done but its summary couldn't be printed.
 
 | Path | What it is |
 |-|-|
-| `novel/03-storm.md` | A chapter: a .md, .markdown or .txt file at the top, whose name starts with a number (or `Chapter 3`, `ch3`), `prologue` or `epilogue` |
+| `novel/03-storm.md` | A chapter: a .md, .markdown or .txt file at the top, whose name starts with a number (or `Chapter 3`, `ch3`), or with the word `prologue` or `epilogue` |
 | `novel/03-storm.notes.md` | Your note on it: the chapter's name, with `.notes` or `.notes.ANYTHING` for its extension |
 | `novel/unplaced-notes/` | Notes whose chapter was cut or has no sure match, as after a split or a merge |
 | `novel/from-revision/` | The author's other files, where they'd displace yours or pass for yours |

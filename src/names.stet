@@ -1,5 +1,6 @@
 // What a file's name says: whether it's a chapter, where it comes in the book, and which chapter a
 // note is on.
+import unicode
 
 const digits = ascii_set("0123456789")
 const separators = ascii_set(" -_.")
@@ -108,7 +109,7 @@ fn starts_with_date(text: Str) -> Bool {
 
 fn section(name: Str) -> Section? {
   text = label(name)
-  match text.cut_in(separators).0 {
+  match unicode.split_prefix_where(text, unicode.is_letter).0 {
     "prologue" => :prologue
     "epilogue" => :epilogue
     _ if text.bytes.skip(0, digits) > 0 and not starts_with_date(text) => :numbered
