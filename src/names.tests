@@ -53,3 +53,7 @@ test "chapters are read in the order of their numbers" {
   ]
   expect book.reversed().sorted_by(name => reading_order(name)) == book
 }
+
+test "an interlude comes after the chapter whose number it extends" {
+  expect reading_order("3. Storm.md") < reading_order("3.5 Lull.md")
+}
