@@ -57,3 +57,19 @@ test "chapters are read in the order of their numbers" {
 test "an interlude comes after the chapter whose number it extends" {
   expect reading_order("3. Storm.md") < reading_order("3.5 Lull.md")
 }
+
+type Level = Int where 0 <= it <= 11
+type Numbering = List<Level> where 1 <= it.size <= 3
+
+fn titled(numbers: [Level], title: Str) -> Text {
+  numbers.map(number => "{number}").join(".") + "{title}.md"
+}
+
+test "numbers decide the order, whatever the titles" (a: Numbering, b: Numbering) {
+  titles = ["", " Zoo", ". Zoo", "_zoo", "-9 lives", ": Ant", "b"]
+  (first, second) = (titles[each(0..titles.size)], titles[each(0..titles.size)])
+  expect reading_order(titled(a, first)) < reading_order(titled(a + b, second))
+  if a < b {
+    expect reading_order(titled(a, first)) < reading_order(titled(b, second))
+  }
+}
