@@ -129,14 +129,18 @@ pub fn is_chapter(name: Str) -> Bool {
 }
 
 // A key that sorts chapters into reading order. A run of digits is compared as a number, however
-// long it is, so 2 comes before 10, and 3.2 before 3.10.
+// long it is, so 2 comes before 10, and 3.2 before 3.10. Both come after 3, whatever its title.
 pub fn reading_order(name: Str) -> (Int, List<(Int, Text)>) {
   place = section(name) else panic("only a chapter has a place in the book")
   var runs = List<(Int, Text)>()
   text = label(name)
   for run in text.bytes.chunks_by(byte => byte.is_digit()) {
     number = run[run.skip(0, "0")..].utf8_lossy()
-    runs.push(if run[0].is_digit() { (number.size, number) } else { (-1, run.utf8_lossy()) })
+    runs.push(match run {
+      ['0'..='9', ..] => (number.size, number)
+      ['.'] => (0, "")
+      else => (-1, run.utf8_lossy())
+    })
   }
 
   (Int(place), runs)
