@@ -198,6 +198,18 @@ test "the author's other files arrive once, and never displace or pass for hers"
   })
 }
 
+test "the author's file isn't added again once she has deleted an older one" with scenarios {
+  with_novel(() => {
+    for text in ["First.", "Second.", "Third."] {
+      write_file("inbox/synopsis.txt", text)
+      expect run_command("save novel inbox").exit_code == 0
+    }
+
+    scenarios.remove_file("novel/from-revision/synopsis.txt")
+    expect run_command("save novel inbox").stdout == "The folder already holds this revision.\n"
+  })
+}
+
 type Difference = renamed | more | fewer | other_kind
 
 test "the author's folder is only taken for a copy of hers if all of it is the same"
