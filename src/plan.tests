@@ -43,3 +43,20 @@ test "a note that's set aside doesn't take the number that another was just give
   expect make(changes, listing).map(item => item.to)
     == ["unplaced-notes/1 (2).notes", "unplaced-notes/1 (3).notes", "unplaced-notes"]
 }
+
+type Attempt = Int where 1 <= it <= 12
+
+test "an extra is added exactly when the shelf has no copy under any number" (
+  shelved: List<Attempt>,
+  twin: Attempt,
+) {
+  name: Text = each("map.png", "map (2).png", "maps", ".envrc")
+  paths = shelved.map(attempt => shelf_path(extras_shelf, name, attempt))
+  items = extras(
+    Comparison([], []),
+    listing_of(paths + ["from-revision/", "from-revision/other (3).png"]),
+    listing_of([name]),
+    (_, path) => path == shelf_path(extras_shelf, name, twin) or path.contains("other"),
+  )
+  expect items.is_empty() == shelved.has(twin)
+}
