@@ -300,14 +300,18 @@ fn is_reserved(name: Str) -> Bool {
 
 // Returns the paths at which an earlier copy of an extra may be, and would be carried over.
 fn earlier_places(name: Str, listing: Listing) -> List<Text> {
-  var places = List<Text>(), attempt = 1
+  var places = List<Text>()
 
   // This save may move a note or add to a shelf, and the next would then find no copy.
   may_change = names.parse_note(name) is not none or name == notes_shelf or name == extras_shelf
   if listing.has(name) and not may_change { places.push(name) }
-  while listing.has(shelf_path(extras_shelf, name, attempt)) {
-    places.push(shelf_path(extras_shelf, name, attempt))
-    attempt += 1
+
+  // She may have deleted some, so the numbers can have gaps.
+  start = "{extras_shelf}/{names.stem(name)}"
+  for path, _ in listing {
+    rest = path.strip_prefix(start) else continue
+    attempt = rest.trim_prefix(" (").cut(')').0.to_int() else 1
+    if path == shelf_path(extras_shelf, name, attempt) { places.push(path) }
   }
 
   places
