@@ -38,10 +38,10 @@ for file in $marked novel/plain inbox/1.md; do echo 'Rain fell.' > "$file"; done
 for file in $marked; do mark "$file"; done
 echo 'They met.' > inbox/2.md
 
-# The copy of novel/plain mustn't inherit this.
+# The copies of novel/plain and novel/legal mustn't inherit this.
 set_attribute novel system.posix_acl_default "$acl"
 
-attributes $marked novel/plain > before
+attributes $marked novel/plain novel/legal > before
 "$PROGRAM" save novel inbox > out
 grep -q '^The previous submission' out
-attributes $marked novel/plain | diff before -
+attributes $marked novel/plain novel/legal | diff before -
