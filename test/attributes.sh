@@ -1,5 +1,5 @@
 #!/bin/sh
-# Checks that a save keeps every kind of extended attribute, on a real disk.
+# Checks that a save keeps every kind of extended attribute, and adds none, on a real disk.
 set -e
 
 # Sets the attribute $2 of the file $1 to the bytes that $3 gives in hex.
@@ -32,16 +32,27 @@ if ! mark probe; then
   exit 0
 fi
 
-mkdir -p novel/legal inbox
-marked='novel/1.md novel/1.notes novel/legal/contract'
-for file in $marked novel/plain inbox/1.md; do echo 'Rain fell.' > "$file"; done
-for file in $marked; do mark "$file"; done
-echo 'They met.' > inbox/2.md
+# Saves a new sample, in which the folder $1 passes on an ACL and a group that no copy may inherit.
+try_save() (
+  cd "$(mktemp -d -p .)"
+  mkdir -p novel/legal/old inbox "$1"
+  marked='novel/1.md novel/1.notes novel/legal/contract'
+  for file in $marked novel/plain novel/legal/old/plain inbox/1.md; do
+    echo 'Rain fell.' > "$file"
+  done
+  for file in $marked; do mark "$file"; done
+  echo 'They met.' > inbox/2.md
 
-# The copies of novel/plain and novel/legal mustn't inherit this.
-set_attribute novel system.posix_acl_default "$acl"
+  set_attribute "$1" system.posix_acl_default "$acl"
+  chgrp 1234 "$1"
+  chmod g+s "$1"
 
-attributes $marked novel/plain novel/legal > before
-"$PROGRAM" save novel inbox > out
-grep -q '^The previous submission' out
-attributes $marked novel/plain novel/legal | diff before -
+  hers=$(find novel)
+  attributes $hers > before
+  "$PROGRAM" save novel inbox > out
+  grep -q '^The previous submission' out
+  touch -r novel.versions/1 novel  # The top has a new chapter, so it rightly has a new time.
+  attributes $hers | diff before -
+)
+
+for folder in . novel novel/legal novel.versions; do try_save "$folder"; done
