@@ -3,6 +3,11 @@ import file_details
 import io
 import unix { FileControl, FileInfo, Metadata }
 
+// What a folder passes on to all that's made in it. Setting it to an ACL with no entries removes
+// it.
+const default_acl = "system.posix_acl_default"
+const empty_acl: [u8; 4] = [2, 0, 0, 0]
+
 fn attribute_names(file: io.File) -> List<Text> {
   raw_names = file_details.attributes(file) catch io.Error { reason: :unsupported, .. } { [] }
   raw_names.map(raw_name => Text(raw_name.utf8() else fail file.error(:not_utf8)))
@@ -18,6 +23,13 @@ fn copy_attribute(from: io.File, to: io.File, name: Str) {
   if FileInfo.get_attribute(to.handle, name) is :ok(present) and present == value { return }
   if FileControl.set_attribute(to.handle, name, value) is :failed(reason) {
     fail from.error(reason)
+  }
+}
+
+fn remove_default_acl(folder: io.File) {
+  if not attribute_names(folder).has(default_acl) { return }
+  if FileControl.set_attribute(folder.handle, default_acl, empty_acl) is :failed(reason) {
+    fail folder.error(reason)
   }
 }
 
@@ -44,6 +56,7 @@ fn copy_details(from: io.File, to: io.File) {
   // Under another group, the same mode would let other people in.
   if not file_details.copy_permissions(from, to) { fail from.error(:denied) }
   if details.kind is :file { check_same_identity(from, details, to) }
+  if details.kind is :folder and not attributes.has(default_acl) { remove_default_acl(to) }
   for name in attributes {
     if not name.starts_with("user.") { copy_attribute(from, to, name) }
   }
