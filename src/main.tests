@@ -643,6 +643,25 @@ test "a file that she makes private during a save stays private" with scenarios 
   })
 }
 
+test "a folder that she makes private during a save stays private" with scenarios {
+  set_time_limit(120s)
+  with_novel(() => {
+    (_, was_changed) = sim.pause_at_file_operation(
+      each(1..=max_file_operations),
+      1m,
+      () => run_command("save novel inbox"),
+      _ => {
+        if read_file("novel/legal/contract.pdf") is none { return false }  // It's in the gap.
+        scenarios.wait(1s)
+        on_machine(() => file_details.chmod("novel/legal", 0o700))
+        true
+      },
+    )
+
+    if was_changed == true { expect modes("novel").has(some(0o700)) }
+  })
+}
+
 test "a link that she replaces with a file during a save isn't shared between versions"
     with scenarios {
   set_time_limit(120s)
