@@ -3,6 +3,7 @@ import file_details
 import io
 import sha256
 import system { FileTime }
+import unix { FileInfo, Metadata }
 import ./matching { Chapter }
 import ./names
 import ./plan { Listing }
@@ -11,19 +12,39 @@ pub type Snapshot {
   pub readonly folder: io.Folder,
   pub readonly entries: List<io.Entry>,  // at every depth, sorted by path
   change_times: List<FileTime?>,
+  top: Details,  // Its own change time won't do, since a rename sets that.
 }
 
-// Unlike its entry, a file's change time shows an edit to its permissions or attributes. Links and
-// special files are left out, since carrying one over sets that time.
+// Unlike its entry, a file's or a folder's change time shows an edit to its permissions or
+// attributes. Links and special files are left out, since carrying one over sets that time.
 fn read_change_times(folder: io.Folder, entries: [io.Entry]) -> List<FileTime?> {
   entries
-    .filter(entry => entry.stat.kind is :file)
+    .filter(entry => entry.stat.kind is :file | :folder)
     .map(entry => file_details.metadata_in(folder, entry.name)?.changed)
+}
+
+type Details { mode: Int, user: Int, group: Int, attributes: Map<Text, List<u8>> }
+
+fn read_details(folder: io.Folder) -> Details {
+  var attributes = Map<Text, List<u8>>()
+  for raw_name in (file_details.attributes(folder) catch io.Error { reason: :unsupported, .. } {
+    []
+  }) {
+    name = raw_name.utf8() else fail folder.error("", :not_utf8)
+    match FileInfo.get_attribute(folder.handle, name) {
+      :ok(value) => attributes[name] = value
+      :failed(reason) => fail folder.error("", reason)
+    }
+  }
+
+  Metadata { mode, user, group, .. } = file_details.metadata_of(folder)
+  Details { mode, user, group, attributes }
 }
 
 pub fn Snapshot.new(take folder: io.Folder) -> Snapshot {
   entries = folder.walk(enter: _ => true)
-  Snapshot { change_times: read_change_times(folder, entries), folder, entries }
+  top = read_details(folder)
+  Snapshot { change_times: read_change_times(folder, entries), top, folder, entries }
 }
 
 // Returns the names of the chapters, in reading order.
@@ -87,7 +108,8 @@ pub fn Snapshot.tree(self, path: Str) -> List<io.Entry> {
 // through a rename.
 pub fn Snapshot.check_unchanged(self) {
   if @folder.walk(enter: _ => true) != @entries
-      or read_change_times(@folder, @entries) != @change_times {
+      or read_change_times(@folder, @entries) != @change_times
+      or read_details(@folder) != @top {
     fail @folder.error("", :changed)
   }
 }
