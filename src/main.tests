@@ -281,6 +281,22 @@ fn modes(path: Path) -> List<Int?> {
   })
 }
 
+fn mode(path: Path) -> Int? {
+  main_host().run_function(() => {
+    file_details.metadata(path, follow: false)?.mode catch e { panic("{e}") }
+  })
+}
+
+test "a summary is private once she has made the folder private" with scenarios {
+  with_novel(() => {
+    expect run_command("save novel inbox").exit_code == 0
+    on_machine(() => file_details.chmod("novel", 0o700))
+    write_file("inbox/epilogue.md", "The end.")
+    expect run_command("save novel inbox").exit_code == 0
+    expect mode("novel.versions/2-summary.txt") == 0o600
+  })
+}
+
 table Place    | prefix: Str {
   top          | ""
   nested       | "research/maps/"
