@@ -297,6 +297,16 @@ test "a summary is private once she has made the folder private" with scenarios 
   })
 }
 
+test "a summary can be read by just those who can list the folder" with scenarios {
+  with_novel(() => {
+    (group, others) = (each(0..8), each(0..8))
+    folder_mode = 0o700 + group * 8 + others
+    on_machine(() => file_details.chmod("novel", folder_mode))
+    expect run_command("save novel inbox").exit_code == 0
+    expect mode("novel.versions/1-summary.txt") == (folder_mode & 0o644)
+  })
+}
+
 table Place    | prefix: Str {
   top          | ""
   nested       | "research/maps/"

@@ -53,6 +53,10 @@ try_save() (
   grep -q '^The previous submission' out
   touch -r novel.versions/1 novel  # The top has a new chapter, so it rightly has a new time.
   attributes $hers | diff before -
+
+  # The summary lets nobody in whom the folder doesn't.
+  attributes novel.versions/1-summary.txt | grep -q ' \[\]$'
+  [ "$(stat -c %g novel.versions/1-summary.txt)" = "$(stat -c %g novel)" ]
 )
 
 for folder in . novel novel/legal novel.versions; do try_save "$folder"; done
