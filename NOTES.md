@@ -51,3 +51,4 @@
   can't keep its owner, but the save fails if that would change who a set-ID program runs as.
 - A first save that fails may leave an empty `FOLDER.versions/`.
 - A sparse file is copied at its full size. An extended attribute whose name isn't UTF-8 fails the save.
+- A summary can be read by those who could list the folder when it was saved.

@@ -163,7 +163,6 @@ fn Bundle.next_save(self) -> Save {
 }
 
 fn Bundle.prepare(self, save: Save, proposal: Proposal) {
-  // The summaries name her files, so they're as private as the folder is.
   mode = file_details.metadata_of(proposal.current.folder).mode
   @parent.make_folders(@versions(), mode: (mode & 0o077) | 0o700)
 
@@ -171,7 +170,12 @@ fn Bundle.prepare(self, save: Save, proposal: Proposal) {
   @parent.sync_tree(save.replacement)
   @parent.sync(@versions())
 
-  summary = @parent.create_new(save.summary, replacing: none)
+  // The summary names her files, so it's as private as the folder is.
+  summary = @parent.create_new(save.summary, replacing: none, mode: 0o600)
+  if not file_details.copy_permissions(proposal.current.folder, summary, mask: 0o644) {
+    fail summary.error(:denied)
+  }
+
   summary.add(proposal.summary)
   summary.sync()
   @parent.sync(@versions())
