@@ -815,6 +815,15 @@ test "recovery finishes a save whose summary is gone" with scenarios {
   })
 }
 
+test "recovery finishes a save whose summary isn't UTF-8" with scenarios {
+  with_novel(() => {
+    leave_gap()
+    write_file("poems.versions/7-summary.txt", [0xe9])
+    expect run_command("recover poems").exit_code == 0
+    expect read_file("poems/1.md") == "New."
+  })
+}
+
 test "recovery touches nothing if someone else has made or removed the folder" with scenarios {
   with_novel(() => {
     leave_gap()
