@@ -136,6 +136,11 @@ pub fn Bundle.recover(self) -> Recovery {
 
   claim before Bundle.discard(_, unwanted) { last Bundle.stage(save: unwanted) returned :building }
 
+  // Once it has found the gap, nothing stops it from trying the second rename.
+  claim after Bundle.stage(_, found) returned :gap {
+    io.Folder.rename_new(from: found.replacement, to: @name) called
+  }
+
   @sync_names()
   save = @unfinished_save() else {
     _ = @parent.subfolder(@name)  // A mistyped name mustn't pass for a healthy folder.
