@@ -118,12 +118,18 @@ fn Bundle.discard(self, save: Save) {
   @parent.remove_tree(save.replacement)
 }
 
-fn Bundle.finish(self, save: Save) -> Saved {
-  summary = @parent.read_text(save.summary) catch io.Error { reason: :missing, .. } {
-    "Its summary has been removed.\n"
+// The second rename.
+fn Bundle.finish(self, save: Save) { @parent.rename_new(save.replacement, @name) }
+
+fn Bundle.read_saved(self, save: Save) -> Saved {
+  summary = @parent.read_text(save.summary) catch e {
+    if e.reason is :missing {
+      "Its summary has been removed.\n"
+    } else {
+      "Its summary can't be read: {e}\n"
+    }
   }
 
-  @parent.rename_new(save.replacement, @name)
   Saved { previous: save.previous, summary }
 }
 
@@ -150,15 +156,17 @@ pub fn Bundle.recover(self) -> Recovery {
   match @stage(save) {
     :building => {
       @discard(save)
-      :undone
+      return :undone
     }
-    :gap => :finished(@finish(save))
+    :gap => @finish(save)
     :folder_recreated => {
       if not @parent.remove_folder_if_empty(@name) { fail Refusal.folder_recreated(@name) }
-      :finished(@finish(save))
+      @finish(save)
     }
     :folder_removed => fail Refusal.folder_removed(@name, save.replacement)
   }
+
+  :finished(@read_saved(save))
 }
 
 fn Bundle.next_save(self) -> Save {
@@ -230,4 +238,6 @@ pub fn Bundle.replace(self, proposal: Proposal) -> Saved {
     if is_backed_out { fail cause }
     fail Interrupted { cause }
   }
+
+  Saved { previous: save.previous, summary: proposal.summary }
 }
