@@ -496,6 +496,17 @@ test "notes of both kinds are listed by name, even if a new chapter takes the na
   })
 }
 
+test "a note that links to another never comes to show the wrong chapter's" with scenarios {
+  with_novel(() => {
+    write_file("novel/1-arrival.notes.md", "On the arrival and the ferry.")
+    on_machine(() => file_details.make_symlink("1-arrival.notes.md", "novel/4-ferry.notes.md"))
+    write_file("inbox/1-arrival.md", prose("ghi"))  // The dream takes the arrival's old name.
+    before = tree("novel")
+    expect_refusal("{each("preview", "save")} novel inbox", "would then show another note")
+    expect tree("novel") == before
+  })
+}
+
 type Edit = keep | revise | split | cut
 
 // The test plays the author, so it knows where each note belongs without matching anything.
