@@ -507,6 +507,54 @@ test "a note that links to another never comes to show the wrong chapter's" with
   })
 }
 
+test "a save is refused just when a linked note would mislead, however it's spelled"
+    with scenarios {
+  scenarios.run(main, autostart: false, () => {
+    targets: List<Path> = [
+      "../vault/1.notes",
+      "3.notes",
+      "nowhere",
+      "1.md/below",
+      "1.notes",
+      "./1.notes",
+      "../novel/1.notes",
+      "/here/novel/1.notes",
+      "latest",
+      "1.notes.d/plot",
+      "1.notes.link",
+    ]
+    choice = each(0..targets.size)
+    is_reordered = each(false, true)
+    for number in 1..=3 {
+      write_file("novel/{number}.md", "Chapter {number}.")
+      write_file(
+        "inbox/{if is_reordered { (number + 1) % 3 + 1 } else { number }}.md",
+        "Chapter {number}!",
+      )
+    }
+
+    for number in 1..=2 {
+      for path in ["vault/{number}.notes", "novel/{number}.notes", "novel/{number}.notes.d/plot"] {
+        write_file(path, "On {number}.")
+      }
+    }
+
+    on_machine(() => {
+      file_details.make_symlink("1.notes", "novel/latest")
+      file_details.make_symlink("../vault/1.notes", "novel/1.notes.link")
+      file_details.make_symlink("../vault/2.notes", "novel/2.notes.link")
+      file_details.make_symlink(targets[choice], "novel/3.notes")
+    })
+
+    // Chapter 2 becomes chapter 1, whose notes all but the first four targets lead to.
+    if is_reordered and choice >= 4 {
+      expect_refusal("save novel inbox", "would then show another note")
+    } else {
+      expect run_command("save novel inbox").exit_code == 0
+    }
+  })
+}
+
 type Edit = keep | revise | split | cut
 
 // The test plays the author, so it knows where each note belongs without matching anything.
