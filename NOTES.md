@@ -42,7 +42,8 @@
   again, and saving the same revision twice changes nothing. An `unplaced-notes/` or `from-revision/`
   in the revision goes there too, even if it's the same as hers.
 - A revision is refused if it has no chapter, holds a link or a special file, or overlaps the folder.
-- A save is refused if an unrecognized file has a name that it needs.
+- A save is refused if an unrecognized file has a name that it needs, or if a note is a symbolic link
+  to a name that another note would take.
 - The folder has to be given by its own name, not as `.` or by a link. It may be empty.
 - If a new folder of that name appears between the renames, recovery replaces it only if it's empty.
 - Commands on folders that have the same parent wait for each other.

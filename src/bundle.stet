@@ -14,7 +14,12 @@ import ./replacement { Proposal }
 import ./snapshot { Snapshot }
 
 // The lock is on the parent, since the folder itself is replaced.
-pub type Bundle { pub readonly parent: io.Folder, pub readonly name: Text, lock: io.Lock }
+pub type Bundle {
+  pub readonly parent: io.Folder,
+  pub readonly name: Text,
+  pub readonly path: Path,
+  lock: io.Lock,
+}
 
 // The paths that one save uses, from the parent.
 type Save { replacement: Text, previous: Text, summary: Text }
@@ -50,7 +55,7 @@ fn Bundle.locked(take parent: io.Folder, folder: Path, is_shared: Bool) -> Bundl
   name = system.decode_file_name(last.bytes)
   lock = parent.lock(shared: is_shared)
   if parent.stat(name)?.kind == :link { fail Refusal.indirect_name }
-  Bundle { parent, name, lock }
+  Bundle { parent, name, path: folder, lock }
 }
 
 pub fn Bundle.open_to_read(parent: Path, folder: Path) -> Bundle {

@@ -2,6 +2,7 @@
 import io
 import ./bundle { Bundle }
 import ./comparison { Comparison }
+import ./linked_notes
 import ./plan
 import ./refusal { Refusal }
 import ./replacement { Proposal }
@@ -35,6 +36,7 @@ fn propose(bundle: Bundle, revision_path: Path) -> Proposal {
     revision.listing(),
     (name, path) => revision.is_copy_of(name, current, path),
   )
+  linked_notes.refuse_misleading(current, bundle.path, items)
   Proposal { summary: summary.of_plan(changes, items), current, revision, items }
 }
 

@@ -5,6 +5,7 @@ pub type Refusal =
   | no_chapters(folder: Text)
   | special_file(path: Text)
   | in_the_way(name: Text)
+  | misleading_link(note: Text, target: Text)
   | indirect_name
   | needs_recovery
   | folder_recreated(name: Text)
@@ -17,6 +18,8 @@ pub Refusal is Shown {
       :no_chapters(folder) => "{folder} has no chapters, which have names like 01-arrival.md"
       :special_file(path) => "{path} is a link or a special file, which a revision can't include"
       :in_the_way(name) => "the save needs the name {name} in your folder, so rename what has it"
+      :misleading_link(note, target) =>
+        "{note} links to {target}, which would then show another note: replace the link with a copy"
       :indirect_name => "give the folder by its own name, and not by a link, . or .."
       :needs_recovery => "a save was interrupted, so run `manuscript recover` first"
       :folder_recreated(name) =>
