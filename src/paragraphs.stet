@@ -16,7 +16,11 @@ fn decode(bytes: [u8]) -> Text {
 }
 
 fn with_plain_line_endings(take text: Text) -> Text {
-  for ending in ["\r\n", "\r", "\u{2028}", "\u{2029}"] { text = text.replace(ending, "\n") }
+  // A file that was converted to CR LF twice has the first of these.
+  for ending in ["\r\r\n", "\r\n", "\r", "\u{2028}", "\u{2029}"] {
+    text = text.replace(ending, "\n")
+  }
+
   text
 }
 

@@ -43,7 +43,8 @@ test "a title or a heading leaves the paragraphs as they were" (
 
 test "every line ending gives the same paragraphs" (layout: Layout, count: ParagraphCount) {
   text = "# One\n" + laid_out(layout, count).join("")
-  expect split(text.replace("\n", each("\r\n", "\r", "\u{2028}", "\u{2029}"))) == split(text)
+  expect split(text.replace("\n", each("\r\n", "\r\r\n", "\r", "\u{2028}", "\u{2029}")))
+    == split(text)
 }
 
 table Mark | spelling: Str {
