@@ -13,17 +13,20 @@ fn sample_disk() -> FakeDisk {
 
 with Fs, Disk, FileInfo, FileControl = sample_disk()
 
-fn build_sample() {
-  items: List<Item> = [
-    Item { role: :new_chapter, from: "1.md", to: "1.md" },
-    Item { role: :reused_chapter, from: "1.md", to: "2.md" },
-    Item { role: :note(:set_aside(:cut)), from: "1.notes", to: "shelf/1.notes" },
-    Item { role: :unrecognized, from: "legal", to: "legal" },
-  ]
+fn build_items(take items: List<Item>) {
   parent = io.Folder.open_to_edit(".")
   current = Snapshot(parent.subfolder("novel"))
   revision = Snapshot(parent.subfolder("inbox"))
   build(Proposal { current, revision, items, summary: "" }, parent, "novel", "new")
+}
+
+fn build_sample() {
+  build_items([
+    Item { role: :new_chapter, from: "1.md", to: "1.md" },
+    Item { role: :reused_chapter, from: "1.md", to: "2.md" },
+    Item { role: :note(:set_aside(:cut)), from: "1.notes", to: "shelf/1.notes" },
+    Item { role: :unrecognized, from: "legal", to: "legal" },
+  ])
 }
 
 fn details(path: Path) -> Metadata {
@@ -59,6 +62,17 @@ test "permissions, times, links and empty folders are kept" {
     and details("new/shelf/1.notes").modified == time
   expect details("new/legal/empty").kind is :folder
   expect file_details.link_target("new/legal/link") == "nowhere".bytes
+}
+
+test "a shelf is carried over before it's added to, so its time shows the addition" {
+  io.make_folders("novel/shelf")
+  long_ago = FileTime.from_seconds(1_000_000)
+  file_details.set_times("novel/shelf", long_ago, long_ago)
+  build_items([
+    Item { role: :note(:set_aside(:cut)), from: "1.notes", to: "shelf/1.notes" },
+    Item { role: :unrecognized, from: "shelf", to: "shelf" },
+  ])
+  expect details("new/shelf").modified != long_ago
 }
 
 test "a replacement with a read-only folder can be removed, and her files keep their modes" {

@@ -60,3 +60,11 @@ try_save() (
 )
 
 for folder in . novel novel/legal novel.versions; do try_save "$folder"; done
+
+# The author's file gets the group of the shelf that it arrives on, so the shelf has to come first.
+mkdir -p novel/from-revision inbox
+chgrp 1234 novel/from-revision
+chmod g+s novel/from-revision
+touch inbox/1.md inbox/.envrc
+"$PROGRAM" save novel inbox > out
+[ "$(stat -c %g novel/from-revision/.envrc)" = 1234 ]
