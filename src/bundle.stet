@@ -226,6 +226,16 @@ pub fn Bundle.replace(self, proposal: Proposal) -> Saved {
     any Snapshot.check_unchanged(checked) returned _ { identical(checked, proposal.current) }
   }
 
+  // So is the revision, and the folder is checked again once nothing can reach it by its name.
+  claim before Bundle.open_gap(_, _) {
+    any Snapshot.check_unchanged(checked) returned _ { identical(checked, proposal.revision) }
+  }
+
+  claim after Bundle.open_gap(_, _) returned _ {
+    any Snapshot.check_unchanged(checked) returned _ { identical(checked, proposal.current) }
+      or Bundle.finish never called
+  }
+
   save = @next_save()
   {
     @prepare(save, proposal)

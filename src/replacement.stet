@@ -47,8 +47,25 @@ fn destination(at: Str, item: Item, entry: io.Entry) -> Text {
   "{at}/{item.to}{entry.name[item.from.size..]}"
 }
 
+spec fn is_received_if_file(entry: io.Entry, item: Item, at: Str) -> Bool {
+  entry.stat.kind is not :file
+    or (item.from.size <= entry.name.size and any copying.receive(_, _, to) returned _ {
+      to.bytes == at.bytes + "/" + item.to.bytes + entry.name.bytes[item.from.size..]
+    })
+}
+
 fn receive(revision: Snapshot, item: Item, parent: io.Folder, at: Str) {
-  for entry in revision.tree(item.from) {
+  // Each of the author's files gets a copy, at the same place below the item's new path.
+  claim if succeeds {
+    every listed in revision.entries {
+      if snapshot.is_within(listed.name, item.from) { is_received_if_file(listed, item, at) }
+    }
+  }
+
+  entries = revision.tree(item.from)
+  for done, entry in entries {
+    invariant every earlier in 0..done { is_received_if_file(entries[earlier], item, at) }
+
     to = destination(at, item, entry)
     if entry.stat.kind is :folder {
       parent.make_folders(to, durable: false)
