@@ -1,8 +1,20 @@
 # Notes
 
 ## Open questions about the spec
+- **Should a note that's a symbolic link be pointed afresh?** Links are carried over as they are, so a
+  relative one leads nowhere from `unplaced-notes/`, as does one to a note that's renamed. The text
+  itself is safe. A save is refused if the link would show a different note, but a chain of links that
+  ends outside the folder can escape that check. Rewriting targets would mend all three.
+- **Should recovery back out if the folder was edited just before the first rename?** It finishes the
+  swap, so that edit is only in the previous submission, and nothing says so. That takes a crash between
+  the renames too, or a program that recreates the folder there. Backing out would need a saved listing.
+- **Is `1.md.notes` a note on `1.md`?** It's read as a note on no chapter, so it keeps its name even when
+  another chapter becomes `1.md`. So does a note whose name differs from its chapter's in case.
+- **Should verse be matched line by line?** A stanza counts as one paragraph if there are several, so a
+  poem that gains its first stanza break, or an edit in each stanza, is cut and added.
 - **Should recovery repair a save that a release with hard links left between its renames?** I took
-  it for one of the older versions that needn't be repaired. The next save separates the folder.
+  it for one of the older versions that needn't be repaired. The next save of a new revision
+  separates the folder.
 - **Should a refrain or a running header count toward a chapter's length?** It does, so a revised
   chapter that's half boilerplate is uncertain or cut, and its notes are kept separately. Leaving it
   out would match more chapters, on less text.
@@ -30,6 +42,7 @@
 - Matching ignores case, spacing, punctuation and headings. A paragraph that's in more than two
   chapters of a submission never counts as shared, but is still part of its chapter. A chapter whose
   every paragraph is reworded is cut and added.
+- Chapters are in the order of their numbers: 3, 3a, 3.2, 3.10, 4.
 - Two chapters are related if they share a quarter of the shorter one, by length. They match if they
   share over half of the shorter and a third of the longer, and neither is related to another.
 - Chapters with all the same paragraphs match despite lesser rivals, and an untouched file matches itself.

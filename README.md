@@ -12,7 +12,7 @@ Build it with `stet release -o out/manuscript`.
 
 The summary lists the chapters added, cut, moved, revised, renamed or uncertain, and where each note
 went. The exit code is 1 for a refusal or a failure, 2 for a wrong command line, and 3 if the work
-was done but its summary couldn't be printed.
+was done but its summary couldn't be printed. A pipe that's closed, as by `| head`, gives 141.
 
 ## The folder
 
@@ -36,7 +36,8 @@ Each version has its own copy of every file, so changing a file's contents or pe
 leaves the others as they were. Unchanged chapters, notes and unrecognized files keep the bytes,
 permissions, modification time and extended attributes of your copy. If there isn't the room or the
 permission for that, the save fails and changes nothing. Only symbolic links and special files, such
-as pipes, are shared between versions, by hard links.
+as pipes, are shared between versions, by hard links. A symbolic link's target is never rewritten, so
+a note that's a link may lead nowhere once it, or the note that it leads to, has moved.
 
 A save renames the old folder, so a shell that's inside it, or a program that holds one of its files
 open, is then working in the previous submission. Enter the folder or open the file again.
@@ -46,6 +47,7 @@ open, is then working in the previous submission. Enter the folder or open the f
 A save builds and syncs `novel.versions/1-replacement`, renames `novel` to `novel.versions/1`, and
 renames the replacement to `novel`. If it stopped before the first rename, recovery clears the
 replacement away. If it stopped between the two, `novel` is missing, and recovery finishes the swap.
+An edit that you made in the instant before the first rename is then only in the previous submission.
 
 ## How sure it is
 
@@ -63,7 +65,8 @@ replacement away. If it stopped between the two, `novel` is missing, and recover
   the old name or the new one fits two chapters. A note on no old or new chapter keeps its name, and
   any other goes in `unplaced-notes/`. Whatever is then named as a note on a chapter was your note on
   the chapter that it matches. No two things get the same path, and none gets a path that's in use in
-  `unplaced-notes/` or `from-revision/`. How they're named and numbered there is only tested.
+  `unplaced-notes/` or `from-revision/`. How they're named and numbered there, and what a note that's a
+  symbolic link then shows, are only tested.
 - **Other files.** The plan includes every chapter that was read from the revision, and reuses an old
   one only if the bytes are identical. It includes everything else that was listed at the top of your
   folder, and renames only notes. It gives none of the author's other files a path that you use.
@@ -75,16 +78,17 @@ replacement away. If it stopped between the two, `novel` is missing, and recover
   renamed or uncertain, under that heading, and names an uncertain one's candidates. A matched chapter
   is revised exactly when a byte differs, and if two have changed places, at least one is called moved.
   That as few as possible are, the counts, the lists of other files, and printing it are only tested.
-- **Copying.** A build that succeeds has skipped nothing in the plan, and has made a copy of each regular
-  file of yours that the plan includes, at any depth, at its planned path. Nothing that was listed as
-  a regular file is hard-linked, and no symbolic link is created. That a copy has the same bytes,
-  permissions, time and attributes is only tested.
+- **Copying.** A build that succeeds has made a copy for each regular file that the plan includes, yours
+  or the author's, at any depth, at its planned path. Nothing that was listed as a regular file is
+  hard-linked, and no symbolic link is created. That a copy has the right bytes, permissions, time and
+  attributes, and that links and empty folders come through, are only tested.
 - **The swap.** A save recovers first. It moves your folder only after building the replacement, syncing
-  it and checking your folder for edits have succeeded. Recovery discards a replacement only if it
-  judged the save to be still building, which it never does when it finds the folder missing. It
-  installs one only if it judged the first rename done. No rename replaces anything, and all that's
-  ever removed is an empty folder, or a path that ends in `-replacement` or `-summary.txt`. What's on
-  the disk after a crash is only tested.
+  it and checking both folders for edits have succeeded, and it checks yours again afterward. Recovery
+  discards a replacement only if it judged the save to be still building, which it never does when it
+  finds the folder missing. It installs one only if it judged the first rename done, and always tries
+  to if it judged the save to be between its renames. No rename replaces anything, and all that's ever
+  removed is an empty folder, or a path that ends in `-replacement` or `-summary.txt`. What the checks
+  for edits see, and what's on the disk after a crash, are only tested.
 
 **Only tested, from end to end:** listing the folders, handing each step's answer to the next, that an
 edit to one version reaches no other, that saving a revision again changes nothing, and that one whole
@@ -92,8 +96,9 @@ submission and the previous one are left after recovery. Tests on a simulated di
 cut the power at each file operation, fail the disk, run two commands at once, and edit files during a
 save. Scripts kill the real program at both renames, and save 2,000 chapters of 3 million words in
 all, which takes about a second. Both submissions' chapters are held in memory, at about three times
-their size.
+their size. Time grows with the square of the number of files at the top of the folder: 40,000 of them
+take about 15 seconds.
 
 **Checked on every save:** that neither folder has changed since it was read, going by names, sizes
-and times, which also show a change to a file's permissions. If one has, the save backs out, and you
-can run it again.
+and times, and by the permissions and attributes of files and folders. If one has, the save backs out,
+and you can run it again.
