@@ -181,6 +181,7 @@ fn Bundle.next_save(self) -> Save {
 }
 
 fn Bundle.prepare(self, save: Save, proposal: Proposal) {
+  // The versions start out as private as the folder is.
   mode = file_details.metadata_of(proposal.current.folder).mode
   @parent.make_folders(@versions(), mode: (mode & 0o077) | 0o700)
 

@@ -3,8 +3,7 @@ import file_details
 import io
 import unix { FileControl, FileInfo, Metadata }
 
-// What a folder passes on to all that's made in it. Setting it to an ACL with no entries removes
-// it.
+// What a folder passes on to all that's made in it. Setting it to an empty ACL removes it.
 const default_acl = "system.posix_acl_default"
 const empty_acl: [u8; 4] = [2, 0, 0, 0]
 

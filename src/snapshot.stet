@@ -26,10 +26,9 @@ fn read_change_times(folder: io.Folder, entries: [io.Entry]) -> List<FileTime?> 
 type Details { mode: Int, user: Int, group: Int, attributes: Map<Text, List<u8>> }
 
 fn read_details(folder: io.Folder) -> Details {
+  raw_names = file_details.attributes(folder) catch io.Error { reason: :unsupported, .. } { [] }
   var attributes = Map<Text, List<u8>>()
-  for raw_name in (file_details.attributes(folder) catch io.Error { reason: :unsupported, .. } {
-    []
-  }) {
+  for raw_name in raw_names {
     name = raw_name.utf8() else fail folder.error("", :not_utf8)
     match FileInfo.get_attribute(folder.handle, name) {
       :ok(value) => attributes[name] = value
