@@ -5,19 +5,8 @@
   relative one leads nowhere from `unplaced-notes/`, as does one to a note that's renamed. The text
   itself is safe. A save is refused if the link would show a different note, but a chain of links that
   ends outside the folder can escape that check. Rewriting targets would mend all three.
-- **Should recovery back out if the folder was edited just before the first rename?** It finishes the
-  swap, so that edit is only in the previous submission, and nothing says so. That takes a crash between
-  the renames too, or a program that recreates the folder there. Backing out would need a saved listing.
 - **Is `1.md.notes` a note on `1.md`?** It's read as a note on no chapter, so it keeps its name even when
   another chapter becomes `1.md`. So does a note whose name differs from its chapter's in case.
-- **Should verse be matched line by line?** A stanza counts as one paragraph if there are several, so a
-  poem that gains its first stanza break, or an edit in each stanza, is cut and added.
-- **Should recovery repair a save that a release with hard links left between its renames?** I took
-  it for one of the older versions that needn't be repaired. The next save of a new revision
-  separates the folder.
-- **Should a refrain or a running header count toward a chapter's length?** It does, so a revised
-  chapter that's half boilerplate is uncertain or cut, and its notes are kept separately. Leaving it
-  out would match more chapters, on less text.
 
 ## Rules that must always hold
 1. Whenever the power fails, after recovery my folder holds one whole submission, never a mix.
@@ -59,6 +48,8 @@
   to a name that another note would take.
 - The folder has to be given by its own name, not as `.` or by a link. It may be empty.
 - If a new folder of that name appears between the renames, recovery replaces it only if it's empty.
+- Recovery doesn't separate files that an old release hard-linked between versions. The next save of a
+  new revision does.
 - Commands on folders that have the same parent wait for each other.
 - A note is moved whole, and its text is never rewritten.
 - Two names for one file in the folder become two files. Another user's file becomes hers if she

@@ -14,6 +14,11 @@ The summary lists the chapters added, cut, moved, revised, renamed or uncertain,
 went. The exit code is 1 for a refusal or a failure, 2 for a wrong command line, and 3 if the work
 was done but its summary couldn't be printed. A pipe that's closed, as by `| head`, gives 141.
 
+Matching has two limits. Verse is matched by stanza, so a poem that gains its first stanza break, or an
+edit in each stanza, is cut and added. A refrain or a running header counts toward a chapter's length,
+so a revised chapter that's half boilerplate is uncertain or cut. Either way, its notes are kept
+separately.
+
 ## The folder
 
 | Path | What it is |
