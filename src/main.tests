@@ -496,6 +496,136 @@ test "notes of both kinds are listed by name, even if a new chapter takes the na
   })
 }
 
+const money = "She counted the money twice.\n\nIt was all there.\n"
+
+fn write_files(files: [(Str, Str)]) {
+  for (path, text) in files { write_file(path, text) }
+}
+
+test "a note follows its chapter with or without the extension, as she named it" with scenarios {
+  scenarios.run(main, autostart: false, () => {
+    write_files([
+      ("novel/1.md", boat),
+      ("novel/2.md", storm),
+      ("novel/1.md.notes", "Whose boat?\n"),
+      ("novel/1.notes", "Good opening.\n"),
+      ("novel/2.md.notes.txt", "More rain.\n"),
+      ("inbox/1.md", storm),
+      ("inbox/2.txt", boat),
+    ])
+    expect_first_save("""
+      2 chapters, 2 with unchanged text.
+
+      Moved:
+        2.txt, from position 1 to 2
+
+      Renamed:
+        1.md -> 2.txt
+        2.md -> 1.md
+
+      Notes that followed their chapters:
+        1.md.notes -> 2.txt.notes
+        1.notes -> 2.notes
+        2.md.notes.txt -> 1.md.notes.txt
+
+      """)
+    expect tree("novel") == Map.of_pairs([
+      ("1.md", storm),
+      ("1.md.notes.txt", "More rain.\n"),
+      ("2.notes", "Good opening.\n"),
+      ("2.txt", boat),
+      ("2.txt.notes", "Whose boat?\n"),
+    ])
+  })
+}
+
+test "a note with its chapter's extension is kept separately for the same reasons" with scenarios {
+  scenarios.run(main, autostart: false, () => {
+    write_files([
+      ("novel/1.md", boat),
+      ("novel/1.txt", storm),
+      ("novel/1.md.notes", "Whose boat?\n"),
+      ("novel/1.notes", "Which one?\n"),
+      ("novel/1.txt.notes", "More rain.\n"),
+      ("novel/3.md.notes", "Still to come.\n"),
+      ("novel/9.md.notes", "An ending?\n"),
+      ("inbox/2.md", storm),
+      ("inbox/3.md", money),
+    ])
+    expect_first_save("""
+      2 chapters, 1 with unchanged text.
+
+      Added:
+        3.md
+
+      Cut:
+        1.md
+
+      Renamed:
+        1.txt -> 2.md
+
+      Notes that followed their chapters:
+        1.txt.notes -> 2.md.notes
+
+      Notes kept separately:
+        1.md.notes -> unplaced-notes/1.md.notes (its chapter was cut)
+        1.notes -> unplaced-notes/1.notes (two chapters' names differ only in their extensions)
+        3.md.notes -> unplaced-notes/3.md.notes (it was on no chapter, and a chapter has now taken its name)
+
+      """)
+    expect tree("novel") == Map.of_pairs([
+      ("2.md", storm),
+      ("2.md.notes", "More rain.\n"),
+      ("3.md", money),
+      ("9.md.notes", "An ending?\n"),
+      ("unplaced-notes", "/"),
+      ("unplaced-notes/1.md.notes", "Whose boat?\n"),
+      ("unplaced-notes/1.notes", "Which one?\n"),
+      ("unplaced-notes/3.md.notes", "Still to come.\n"),
+    ])
+  })
+}
+
+test "a note whose name differs from a chapter's in case is kept separately" with scenarios {
+  scenarios.run(main, autostart: false, () => {
+    write_files([
+      ("novel/Ch1.md", boat),
+      ("novel/Ch1.notes", "Good opening.\n"),
+      ("novel/ch1.notes", "Whose boat?\n"),
+      ("novel/ch2.MD.notes", "Still to come.\n"),
+      ("novel/ch9.notes", "An ending?\n"),
+      ("inbox/Ch1.md", money),
+      ("inbox/Ch2.md", boat),
+    ])
+    expect_first_save("""
+      2 chapters, 1 with unchanged text.
+
+      Added:
+        Ch1.md
+
+      Renamed:
+        Ch1.md -> Ch2.md
+
+      Notes that followed their chapters:
+        Ch1.notes -> Ch2.notes
+
+      Notes kept separately:
+        ch1.notes -> unplaced-notes/ch1.notes (its name differs from a chapter's in case)
+        ch2.MD.notes -> unplaced-notes/ch2.MD.notes (its name differs from a chapter's in case)
+
+      """)
+    expect tree("novel") == Map.of_pairs([
+      ("Ch1.md", money),
+      ("Ch2.md", boat),
+      ("Ch2.notes", "Good opening.\n"),
+      ("ch9.notes", "An ending?\n"),
+      ("unplaced-notes", "/"),
+      ("unplaced-notes/ch1.notes", "Whose boat?\n"),
+      ("unplaced-notes/ch2.MD.notes", "Still to come.\n"),
+    ])
+  })
+}
+
 test "a note that links to another never comes to show the wrong chapter's" with scenarios {
   with_novel(() => {
     write_file("novel/1-arrival.notes.md", "On the arrival and the ferry.")
