@@ -195,12 +195,16 @@ spec fn is_in_its_place(item: Item, changes: Comparison) -> Bool {
   }
 }
 
+// What comes before ".notes" is the chapter's name, with or without its extension.
+spec fn is_note_on(name: [u8], chapter: Chapter) -> Bool {
+  names.note_stem(name) is some(stem) and (stem == chapter.stem.bytes or stem == chapter.name.bytes)
+}
+
 spec fn is_on_no_wrong_chapter(item: Item, changes: Comparison) -> Bool {
   every target, chapter in changes.after {
-    if names.note_stem(item.to) == some(chapter.stem.bytes) {
+    if is_note_on(item.to, chapter) {
       item.role is :note(_) and any source, fate in changes.fates {
-        names.note_stem(item.from) == some(changes.before[source].stem.bytes)
-          and fate == :matched(target)
+        is_note_on(item.from, changes.before[source]) and fate == :matched(target)
       }
     }
   }

@@ -1,4 +1,4 @@
-import ./samples { book }
+import ./samples { book, prose }
 
 // A path that ends in a slash is a folder.
 fn listing_of(paths: [Text]) -> Listing {
@@ -42,6 +42,42 @@ test "a note that's set aside doesn't take the number that another was just give
   changes = Comparison([Chapter("1 (2).md", []), Chapter("1.md", [])], [])
   expect make(changes, listing).map(item => item.to)
     == ["unplaced-notes/1 (2).notes", "unplaced-notes/1 (3).notes", "unplaced-notes"]
+}
+
+// Chapters' names that are easily confused, each with and without its extension.
+const spellings: List<[Text; 2]> = [
+  ["ch1.md", "ch1"],
+  ["ch1.txt", "ch1"],
+  ["ch1.md.txt", "ch1.md"],
+  ["Ch1.md", "Ch1"],
+  ["ch2.MD", "ch2"],
+]
+
+test "however a note names its chapter, it ends up on that one alone or is kept separately" {
+  was = [each(0..spellings.size), each(0..spellings.size)].map(at => spellings[at])
+  now = [each(0..spellings.size), each(0..spellings.size)].map(at => spellings[at])
+  if was[0] == was[1] or now[0] == now[1] { return }
+
+  // The author keeps the first chapter, and cuts the second for a new one.
+  changes = Comparison(
+    [Chapter(was[0][0], prose("abc").bytes), Chapter(was[1][0], prose("def").bytes)],
+    [Chapter(now[0][0], prose("abc").bytes), Chapter(now[1][0], prose("xyz").bytes)],
+  )
+  subjects = spellings.flat_map(forms => [forms[0], forms[1]]) + ["CH1.TXT", "ch2.md", "ch1.doc"]
+  items = make(changes, listing_of(subjects.map(subject => "{subject}.notes.rtf")))
+  for subject in subjects {
+    name = "{subject}.notes.rtf"
+    var expected = "unplaced-notes/{name}"
+    if not (was + now).any(forms => forms.any(form => form.equals_no_case_ascii(subject))) {
+      expected = name
+    } else if was[0].find(subject) is some(form)
+        and not was[1].has(subject)
+        and not now[1].has(now[0][form]) {
+      expected = "{now[0][form]}.notes.rtf"
+    }
+
+    expect items.filter(item => item.from == name).map(item => item.to) == [expected]
+  }
 }
 
 type Attempt = Int where 1 <= it <= 12
