@@ -5,15 +5,13 @@
   relative one leads nowhere from `unplaced-notes/`, as does one to a note that's renamed. The text
   itself is safe. A save is refused if the link would show a different note, but a chain of links that
   ends outside the folder can escape that check. Rewriting targets would mend all three.
-- **Is `1.md.notes` a note on `1.md`?** It's read as a note on no chapter, so it keeps its name even when
-  another chapter becomes `1.md`. So does a note whose name differs from its chapter's in case.
 
 ## Rules that must always hold
 1. Whenever the power fails, after recovery my folder holds one whole submission, never a mix.
 2. The submission that was replaced is still there for me to open.
 3. None of my notes is ever lost or overwritten.
-4. A note never lands on the wrong chapter. If the chapter was cut, or there's doubt, the note is
-   kept separately.
+4. A note never lands on the wrong chapter, whether I've named it with the chapter's extension, without
+   it, or in another case. If the chapter was cut, or there's doubt, the note is kept separately.
 5. Files that the program doesn't recognize come through unchanged.
 6. The summary accounts for every chapter that was added, cut, moved or revised.
 7. Nothing that I later do to the files in my folder changes an earlier submission.
@@ -37,7 +35,8 @@
 - Chapters with all the same paragraphs match despite lesser rivals, and an untouched file matches itself.
 - A chapter is revised if any byte differs. As few chapters as possible are called moved.
 - A note on no chapter keeps its name, unless a new chapter would inherit it. Then it's kept separately,
-  as is a note whose name fits two chapters, such as `1.md` and `1.txt`.
+  as is a note whose old or new name fits two chapters: `1.notes` fits `1.md` and `1.txt`, and
+  `1.md.notes` fits `1.md` and `1.md.txt`.
 - A name that's taken in `unplaced-notes/` or `from-revision/` gets a number, as in `map (2).png`.
   Notes in `unplaced-notes/` stay there, even if their chapter comes back.
 - The revision's hidden files and notes go in `from-revision/`. A file that's already there isn't added

@@ -24,12 +24,16 @@ separately.
 | Path | What it is |
 |-|-|
 | `novel/03-storm.md` | A chapter: a .md, .markdown or .txt file at the top, whose name starts with a number (or `Chapter 3`, `ch3`), or with the word `prologue` or `epilogue` |
-| `novel/03-storm.notes.md` | Your note on it: the chapter's name, with `.notes` or `.notes.ANYTHING` for its extension |
+| `novel/03-storm.notes.md` | Your note on it: the chapter's name, with or without its extension, and then `.notes` or `.notes.ANYTHING` |
 | `novel/unplaced-notes/` | Notes whose chapter was cut or has no sure match, as after a split or a merge |
 | `novel/from-revision/` | The author's other files, where they'd displace yours or pass for yours |
 | anything else in `novel/` | Carried over unchanged |
 | `novel.versions/1/` | The whole folder as it was before save 1. Delete it when you no longer want it |
 | `novel.versions/1-summary.txt` | That save's summary |
+
+A note follows its chapter in the form that you used: if `1.md` becomes `2.txt`, then `1.notes` becomes
+`2.notes`, and `1.md.notes` becomes `2.txt.notes`. A note that would only fit a chapter if ASCII case
+were ignored, such as `ch1.notes` beside `Ch1.md`, is kept in `unplaced-notes/`.
 
 A file of yours that's named like a chapter is read and matched as one. If it has no sure match, and
 its name has the word `note` or `notes` (in any case, with no ASCII letter next to it), as
@@ -66,12 +70,13 @@ An edit that you made in the instant before the first rename is then only in the
   chapter can have no rival. Any other old chapter is uncertain if it's related to an unmatched new
   one, and else is cut. Splitting paragraphs, finding every related pair and weighing it are only
   tested, the last two against a plain model.
-- **Your notes.** In the plan for the replacement, a note takes the name of its chapter's match, unless
-  the old name or the new one fits two chapters. A note on no old or new chapter keeps its name, and
-  any other goes in `unplaced-notes/`. Whatever is then named as a note on a chapter was your note on
-  the chapter that it matches. No two things get the same path, and none gets a path that's in use in
-  `unplaced-notes/` or `from-revision/`. How they're named and numbered there, and what a note that's a
-  symbolic link then shows, are only tested.
+- **Your notes.** In the plan for the replacement, a note takes the name of its chapter's match, in the
+  form that you used, unless the old name or the new one fits two chapters. A note that fits no old or
+  new chapter, even in another case, keeps its name, and any other goes in `unplaced-notes/`. Whatever
+  is then named as a note on a chapter, in either form, was your note on the chapter that it matches.
+  No two things get the same path, and none gets a path that's in use in `unplaced-notes/` or
+  `from-revision/`. How they're named and numbered there, the reasons that are given, and what a note
+  that's a symbolic link then shows, are only tested.
 - **Other files.** The plan includes every chapter that was read from the revision, and reuses an old
   one only if the bytes are identical. It includes everything else that was listed at the top of your
   folder, and renames only notes. It gives none of the author's other files a path that you use.

@@ -15,13 +15,14 @@ pub fn Chapter.new(name: Str, take bytes: List<u8>) -> Chapter {
   Chapter { name, stem: names.stem(name), paragraphs: Set.of(paragraphs.split(bytes)), bytes }
 }
 
-// Each chapter is at the top of its folder, and can't be taken for a note.
+// Each chapter is at the top of its folder, has an extension, and can't be taken for a note.
 pub spec fn are_well_named(chapters: [Chapter]) -> Bool {
   every chapter in chapters {
     names.is_plain(chapter.name)
       and not chapter.name.has('/')
       and names.is_plain(chapter.stem)
       and not chapter.stem.has('/')
+      and chapter.stem != chapter.name
   }
 }
 

@@ -7,7 +7,8 @@ const separators = ascii_set(" -_.")
 
 type Section = prologue | numbered | epilogue
 
-// A note's name is its chapter's stem and then a suffix, as in "03-storm" and ".notes.md".
+// A note's stem names its chapter, as "03-storm" or "03-storm.md" does. Its suffix is the rest,
+// such as ".notes.md".
 pub data NoteName { stem: Text, suffix: Text }
 
 // Returns the name without its extension.
@@ -28,7 +29,7 @@ spec fn has_mark_at(name: [u8], at: Int) -> Bool {
     and every offset in 0..6 { name[at + offset].lower_ascii() == ".notes"[offset] }
 }
 
-// The stem of the chapter that a note of this name is on, or none if it isn't a note's name.
+// The stem of a note of this name, or none if it isn't a note's name.
 pub spec fn note_stem(name: [u8]) -> [u8]? {
   opaque
 
@@ -120,6 +121,7 @@ fn section(name: Str) -> Section? {
 pub fn is_chapter(name: Str) -> Bool {
   // No name is both a chapter's and a note's.
   claim if result { is_plain(name) }
+  claim if result { stem(name) != name }
 
   extension = name[stem(name).size..].lower_ascii()
   extension is ".txt" | ".md" | ".markdown"

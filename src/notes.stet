@@ -1,4 +1,5 @@
-// Decides where each of the agent's notes belongs once the revision is in.
+// Decides where each of the agent's notes belongs once the revision is in. A note's stem is what
+// comes before ".notes".
 import ./comparison { Comparison }
 import ./matching { Chapter }
 
@@ -8,90 +9,124 @@ pub table Reason | explanation: Str {
   uncertain      | "its chapter's match is uncertain"
   shared_stem    | "two chapters' names differ only in their extensions"
   stem_taken     | "it was on no chapter, and a chapter has now taken its name"
+  other_case     | "its name differs from a chapter's in case"
   named_as_note  | "its name says that it may be a note"
 }
 
+// How a note names its chapter: as 1.notes does, or as 1.md.notes does.
+pub type Form = without_extension | with_extension
+
 // `follows` holds a position in the revision. A note that's on no chapter `stays`.
-pub type Verdict = follows(Size) | set_aside(Reason) | stays
+pub type Verdict = follows(Size, Form) | set_aside(Reason) | stays
+
+pub fn stem_for(chapter: Chapter, form: Form) -> Str {
+  match form {
+    :without_extension => chapter.stem
+    :with_extension => chapter.name
+  }
+}
+
+pub fn fits(stem: [u8], chapter: Chapter) -> Bool { chapter.stem == stem or chapter.name == stem }
+
+fn fits_in_any_case(stem: [u8], chapter: Chapter) -> Bool {
+  stem.equals_no_case_ascii(chapter.stem) or stem.equals_no_case_ascii(chapter.name)
+}
 
 spec fn is_only_owner(chapters: [Chapter], at: Int, stem: [u8]) -> Bool {
   0 <= at < chapters.size
-    and every other, chapter in chapters { (chapter.stem == stem) == (other == at) }
+    and every other, chapter in chapters { fits(stem, chapter) == (other == at) }
 }
 
 fn only_owner(chapters: [Chapter], stem: Str) -> Size? {
   claim every at in 0..chapters.size { (result == at) == is_only_owner(chapters, at, stem) }
 
-  first = try chapters.find_where(chapter => chapter.stem == stem)
-  if chapters.find_last_where(chapter => chapter.stem == stem) == first { first } else { none }
+  first = try chapters.find_where(chapter => fits(stem, chapter))
+  if chapters.find_last_where(chapter => fits(stem, chapter)) == first { first } else { none }
 }
 
-// True if `stem` names just one old chapter, whose match is `target`, and no other new chapter has
-// that one's stem.
-pub spec fn leads_to(stem: [u8], target: Int, changes: Comparison) -> Bool {
+// True if `stem` names just one old chapter, in that form, and the same form of its match,
+// `target`, fits no other new chapter.
+pub spec fn leads_to(stem: [u8], target: Int, form: Form, changes: Comparison) -> Bool {
   0 <= target < changes.after.size
-    and is_only_owner(changes.after, target, changes.after[target].stem)
+    and is_only_owner(changes.after, target, stem_for(changes.after[target], form))
     and any source, fate in changes.fates {
-      is_only_owner(changes.before, source, stem) and fate is :matched(found) and found == target
+      is_only_owner(changes.before, source, stem)
+        and stem_for(changes.before[source], form) == stem
+        and fate is :matched(found)
+        and found == target
     }
 }
 
 spec fn is_on_no_chapter(stem: [u8], changes: Comparison) -> Bool {
-  every chapter in changes.before { chapter.stem != stem }
-    and every chapter in changes.after { chapter.stem != stem }
+  every chapter in changes.before { not fits_in_any_case(stem, chapter) }
+    and every chapter in changes.after { not fits_in_any_case(stem, chapter) }
 }
 
 pub spec fn is_right(verdict: Verdict, stem: [u8], changes: Comparison) -> Bool {
   opaque
   match verdict {
-    :follows(target) => leads_to(stem, target, changes)
+    :follows(target, form) => leads_to(stem, target, form, changes)
     :stays => is_on_no_chapter(stem, changes)
-    :set_aside(_) => not is_on_no_chapter(stem, changes)
-      and every target in 0..changes.after.size { not leads_to(stem, target, changes) }
+    :set_aside(_) => not is_on_no_chapter(stem, changes) and every target in 0..changes.after.size {
+      every form: Form { not leads_to(stem, target, form, changes) }
+    }
   }
 }
 
 pub fn place(stem: Str, changes: Comparison) -> Verdict {
+  proved require matching.are_well_named(changes.before)
   claim is_right(result, stem, changes)
 
   // A note only follows the match of its own chapter, and its new name fits no other chapter.
-  claim if result is :follows(target) {
-    is_only_owner(changes.after, target, changes.after[target].stem)
+  claim if result is :follows(target, form) {
+    is_only_owner(changes.after, target, stem_for(changes.after[target], form))
       and any source, fate in changes.fates {
         is_only_owner(changes.before, source, stem) and fate == :matched(target)
       }
   }
 
-  // It does follow whenever that's so.
+  // It does follow whenever that's so, in the form that she used.
   claim every source, fate in changes.fates {
-    if fate is :matched(target)
-        and is_only_owner(changes.before, source, stem)
-        and is_only_owner(changes.after, target, changes.after[target].stem) {
-      result == :follows(target)
+    every form: Form {
+      if fate is :matched(target)
+          and is_only_owner(changes.before, source, stem)
+          and stem_for(changes.before[source], form) == stem
+          and is_only_owner(changes.after, target, stem_for(changes.after[target], form)) {
+        result == :follows(target, form)
+      }
     }
   }
 
   // A note on a cut or uncertain chapter is kept separately.
   claim every source, fate in changes.fates {
-    if changes.before[source].stem == stem and fate is not :matched(_) { result is :set_aside(_) }
+    if fits(stem, changes.before[source]) and fate is not :matched(_) { result is :set_aside(_) }
   }
 
-  // A note that keeps its place can't be mistaken for a note on one of the new chapters.
-  claim if result is :stays {
-    every chapter in changes.after { chapter.stem != stem }
+  // A note keeps its place just if it can't be mistaken for a note on a chapter, old or new.
+  claim (result is :stays) == every chapter in changes.before + changes.after {
+    not stem.equals_no_case_ascii(chapter.stem) and not stem.equals_no_case_ascii(chapter.name)
   }
 
-  if not changes.before.any(chapter => chapter.stem == stem) {
-    is_taken = changes.after.any(chapter => chapter.stem == stem)
-    return if is_taken { :set_aside(:stem_taken) } else { :stays }
+  if not changes.before.any(chapter => fits(stem, chapter)) {
+    if changes.after.any(chapter => fits(stem, chapter)) { return :set_aside(:stem_taken) }
+    nearly_fits = changes.before.any(chapter => fits_in_any_case(stem, chapter))
+      or changes.after.any(chapter => fits_in_any_case(stem, chapter))
+    return if nearly_fits { :set_aside(:other_case) } else { :stays }
   }
 
   source = only_owner(changes.before, stem) else return :set_aside(:shared_stem)
+  form: Form = if stem == changes.before[source].name {
+    :with_extension
+  } else {
+    :without_extension
+  }
+
   match changes.fates[source] {
     :cut => :set_aside(:cut)
     :uncertain(_) => :set_aside(:uncertain)
-    :matched(target) if only_owner(changes.after, changes.after[target].stem) == target =>
-      :follows(target)
-    :matched(_) => :set_aside(:shared_stem)
+    :matched(target) => {
+      owner = only_owner(changes.after, stem_for(changes.after[target], form))
+      if owner == target { :follows(target, form) } else { :set_aside(:shared_stem) }
+    }
   }
 }

@@ -2,7 +2,7 @@ import ./samples { book, prose }
 
 test "a note follows its chapter's text, and not its name" {
   changes = Comparison(book("abc defg hij"), book("de xyz abc fg"))
-  expect place("1", changes) == :follows(2)
+  expect place("1", changes) == :follows(2, :without_extension)
   expect place("2", changes) == :set_aside(:uncertain)
   expect place("3", changes) == :set_aside(:cut)
 }
@@ -19,6 +19,19 @@ test "a note whose name would fit two chapters is kept separately" {
   expect place("2", Comparison(book("abc def"), twins)) == :set_aside(:shared_stem)
 }
 
+test "one chapter's whole name may be another's without its extension" {
+  twins = book("abc") + [Chapter("1.md.txt", prose("def").into_bytes())]
+  expect place("1.md", Comparison(twins, book("abc def"))) == :set_aside(:shared_stem)
+  expect place(each("1.md", "2"), Comparison(book("abc def"), twins)) == :set_aside(:shared_stem)
+}
+
+test "case is only the reason if a note fits no chapter, old or new" {
+  changes = Comparison(book("abc"), [Chapter("1.MD", prose("abc").into_bytes())])
+  expect place("1.md", changes) == :follows(0, :with_extension)
+  expect place("1.MD", changes) == :set_aside(:stem_taken)
+  expect place("1.Md", changes) == :set_aside(:other_case)
+}
+
 test "a note doesn't follow a signature, when the rest of each chapter starts with #" {
   rules = "#1 Never lend the boat to anybody.\n\n#2 Always keep the lamp lit.\n\nMara\n"
   posts = "#blessed what a night out with the girls\n\nMara\n"
@@ -30,11 +43,11 @@ test "a note follows a plain-text chapter that has only gained a title" {
   text = "  The boat came in at dawn, and\nnobody was aboard.\n  Mara lit the lamp and\nwaited.\n"
   titled = "The Boat\n\n{text}"
   changes = Comparison([Chapter("1.txt", text.bytes)], [Chapter("1.txt", titled.bytes)])
-  expect place("1", changes) == :follows(0)
+  expect place("1", changes) == :follows(0, :without_extension)
 }
 
 test "a note follows a chapter whose lines end in carriage returns" {
   before = Chapter("1.txt", "Rain fell.\r\rShe left.\r\rHe stayed.\r".bytes)
   after = Chapter("1.txt", "Rain fell.\r\rShe left.\r\rHe went.\r".bytes)
-  expect place("1", Comparison([before], [after])) == :follows(0)
+  expect place("1", Comparison([before], [after])) == :follows(0, :without_extension)
 }

@@ -78,6 +78,7 @@ fn reserve_on_shelf(shelf: Str, name: Str, edit taken: Listing) -> Text {
 
 // Plans for one of the agent's own files.
 fn carried_item(name: Str, changes: Comparison, edit taken: Listing) -> Item {
+  proved require matching.are_well_named(changes.before)
   claim if succeeds { carries(result, name) and is_in_its_place(result, changes) }
 
   note = names.parse_note(name) else {
@@ -87,7 +88,7 @@ fn carried_item(name: Str, changes: Comparison, edit taken: Listing) -> Item {
 
   verdict = notes.place(note.stem, changes)
   to: Text = match verdict {
-    :follows(target) => changes.after[target].stem + note.suffix
+    :follows(target, form) => notes.stem_for(changes.after[target], form) + note.suffix
     :set_aside(_) => reserve_on_shelf(notes_shelf, name, edit taken)
     :stays => name
   }
@@ -178,9 +179,10 @@ spec fn is_in_its_place(item: Item, changes: Comparison) -> Bool {
   opaque
   match (item.role, names.note_stem(item.from)) {
     (:note(verdict), some(stem)) => notes.is_right(verdict, stem, changes) and match verdict {
-      :follows(target) => target < changes.after.size
+      :follows(target, form) => target < changes.after.size
         and stem.size <= item.from.size
-        and item.to.bytes == changes.after[target].stem.bytes + item.from.bytes[stem.size..]
+        and item.to.bytes
+          == notes.stem_for(changes.after[target], form).bytes + item.from.bytes[stem.size..]
       :set_aside(_) => is_on_shelf(item.to, notes_shelf)
       :stays => item.to == item.from
     }

@@ -5,8 +5,8 @@ proof fn lands_on_no_wrong_chapter(item: Item, changes: Comparison) {
   require is_in_its_place(item, changes), matching.are_well_named(changes.after)
   claim is_on_no_wrong_chapter(item, changes)
 
-  if item.role is :note(:follows(target)) and names.note_stem(item.from) is some(stem) {
-    names.renamed_note_reads_back(item.from, stem, changes.after[target].stem)
+  if item.role is :note(:follows(target, form)) and names.note_stem(item.from) is some(stem) {
+    names.renamed_note_reads_back(item.from, stem, notes.stem_for(changes.after[target], form))
   }
 }
 
@@ -15,16 +15,17 @@ proof fn name_shows_role(item: Item, changes: Comparison) {
   require is_in_its_place(item, changes), matching.are_well_named(changes.after)
   require not item.to.has('/')
   claim match item.role {
-    :note(:follows(target)) => names.note_stem(item.to) == some(changes.after[target].stem.bytes)
+    :note(:follows(target, form)) =>
+      names.note_stem(item.to) == some(notes.stem_for(changes.after[target], form).bytes)
     :note(:stays) => item.to == item.from
       and names.note_stem(item.to) is some(stem)
-      and every chapter in changes.after { chapter.stem != stem }
+      and every chapter in changes.after { not notes.fits(stem, chapter) }
     :note(:set_aside(_)) => false
     else => names.note_stem(item.to) is none
   }
 
-  if item.role is :note(:follows(target)) and names.note_stem(item.from) is some(stem) {
-    names.renamed_note_reads_back(item.from, stem, changes.after[target].stem)
+  if item.role is :note(:follows(target, form)) and names.note_stem(item.from) is some(stem) {
+    names.renamed_note_reads_back(item.from, stem, notes.stem_for(changes.after[target], form))
   }
 }
 
@@ -39,14 +40,15 @@ proof fn stay_apart(a: Item, b: Item, changes: Comparison) {
   if a.to == b.to and not a.to.has('/') {
     name_shows_role(a, changes)
     name_shows_role(b, changes)
-    if a.role is :note(:follows(target))
-        and b.role is :note(:follows(other))
+    if a.role is :note(:follows(target, form))
+        and b.role is :note(:follows(other, other_form))
         and names.note_stem(a.from) is some(stem)
         and names.note_stem(b.from) is some(other_stem) {
-      prove notes.leads_to(stem, target, changes) and notes.leads_to(other_stem, other, changes)
+      prove notes.leads_to(stem, target, form, changes)
+        and notes.leads_to(other_stem, other, other_form, changes)
 
       // They follow the same chapter, so they came from the same one.
-      prove target == other and stem == other_stem
+      prove target == other and form == other_form and stem == other_stem
     }
   }
 }
