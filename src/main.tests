@@ -626,6 +626,93 @@ test "a note whose name differs from a chapter's in case is kept separately" wit
   })
 }
 
+test "nothing is added when the author sends her whole folder back" with scenarios {
+  scenarios.run(main, autostart: false, () => {
+    for folder in ["novel", "inbox"] {
+      write_file("{folder}/1.notes.md", "More rain.\n")
+      write_file("{folder}/from-revision/1.notes.md", "More rain.\n")
+      write_file("{folder}/from-revision/art/map.txt", "North is up.\n")
+      write_file("{folder}/unplaced-notes/9.notes", "An ending?\n")
+    }
+
+    write_file("novel/1.md", storm)
+    write_file("inbox/1.md", "{storm}\nIt went out.\n")
+    expect_first_save("""
+      1 chapter, 0 with unchanged text.
+
+      Revised:
+        1.md (1 paragraph new, 0 gone)
+
+      Carried over unchanged:
+        from-revision
+        unplaced-notes
+
+      """)
+    expect tree("novel") == tree("inbox")
+  })
+}
+
+test "her folder stays at three files, however often it comes back" with scenarios {
+  scenarios.run(main, autostart: false, () => {
+    write_files([("novel/1.md", storm), ("novel/1.notes.md", "More rain.\n")])
+    for draft in 1..=6 {
+      for path, text in tree("novel") {
+        if text != "/" { write_file("inbox/{path}", text) }
+      }
+
+      write_file("inbox/1.md", "{storm}\nDraft {draft}.\n")
+      expect run_command("save novel inbox").exit_code == 0
+      expect tree("novel").count((_, text) => text != "/") == 3
+    }
+  })
+}
+
+test "of a shelf that comes back, only the file that the author changed arrives" with scenarios {
+  scenarios.run(main, autostart: false, () => {
+    for folder in ["novel", "inbox"] {
+      write_file("{folder}/1.md", boat)
+      write_file("{folder}/unplaced-notes/7.notes", "Too slow.\n")
+      write_file("{folder}/unplaced-notes/8.notes", "Who is Mara?\n")
+    }
+
+    write_files([("novel/2.md", storm), ("novel/2.notes", "Cut this?\n")])
+    expect_first_save("""
+      1 chapter, 1 with unchanged text.
+
+      Cut:
+        2.md
+
+      Notes kept separately:
+        2.notes -> unplaced-notes/2.notes (its chapter was cut)
+
+      """)
+    expect read_file("novel/unplaced-notes/2.notes") == "Cut this?\n"
+    expect not tree("novel").has("from-revision")
+    no_change = CommandResult { stdout: "The folder already holds this revision.\n" }
+    expect run_command("save novel inbox") == no_change
+
+    answer = "Who is Mara?\n\nHis sister.\n"
+    write_file("inbox/unplaced-notes/8.notes", answer)
+    summary = """
+      1 chapter, 1 with unchanged text.
+
+      Other files from the revision:
+        unplaced-notes -> from-revision/unplaced-notes
+
+      Carried over unchanged:
+        unplaced-notes
+
+      The previous submission is in novel.versions/2
+
+      """
+    expect run_command("save novel inbox") == CommandResult { stdout: summary }
+    expect tree("novel/from-revision/unplaced-notes") == Map.of_pairs([("8.notes", answer)])
+
+    write_file("inbox/unplaced-notes/2.notes", "Cut this?\n")
+    expect run_command("save novel inbox") == no_change
+  })
+}
+
 test "a note that links to another never comes to show the wrong chapter's" with scenarios {
   with_novel(() => {
     write_file("novel/1-arrival.notes.md", "On the arrival and the ferry.")
