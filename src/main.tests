@@ -656,13 +656,10 @@ test "her folder stays at three files, however often it comes back" with scenari
   scenarios.run(main, autostart: false, () => {
     write_files([("novel/1.md", storm), ("novel/1.notes.md", "More rain.\n")])
     for draft in 1..=6 {
-      for path, text in tree("novel") {
-        if text != "/" { write_file("inbox/{path}", text) }
-      }
-
+      for path, text in files_in("novel") { write_file("inbox/{path}", text) }
       write_file("inbox/1.md", "{storm}\nDraft {draft}.\n")
       expect run_command("save novel inbox").exit_code == 0
-      expect tree("novel").count((_, text) => text != "/") == 3
+      expect files_in("novel").size == 3
     }
   })
 }
@@ -710,6 +707,65 @@ test "of a shelf that comes back, only the file that the author changed arrives"
 
     write_file("inbox/unplaced-notes/2.notes", "Cut this?\n")
     expect run_command("save novel inbox") == no_change
+  })
+}
+
+table Leaf    | path: Str {
+  shallow     | "7.notes"
+  deep        | "art/maps/north.txt"
+  beside_deep | "art/cover.txt"
+}
+
+// The same size, so that only their bytes tell them apart.
+type Wording = this | that
+
+// Where she has a file. Only the first three are the shelf, or a returned copy of it.
+type Store = own | first_copy | third_copy | other_shelf | lookalike
+
+fn files_in(path: Path) -> Map<Text, Text> {
+  var files = tree(path)
+  files.retain((_, text) => text != "/")
+  files
+}
+
+test "a returned file arrives just if neither her shelf nor a copy of it has it at that path" (
+  hers: [(Store, Leaf, Wording); 6],
+  returned: [(Leaf, Wording); 3],
+  is_notes_shelf: Bool,
+) with scenarios {
+  set_time_limit(120s)
+  scenarios.run(main, autostart: false, () => {
+    var shelf = "from-revision", other = "unplaced-notes"
+    if is_notes_shelf { swap(edit shelf, edit other) }
+    stores = [
+      shelf,
+      "from-revision/{shelf}",
+      "from-revision/{shelf} (3)",
+      other,
+      "from-revision/{shelf} (old)",
+    ]
+    for (store, leaf, wording) in hers {
+      write_file("novel/{stores[Int(store)]}/{leaf.path}", wording.name)
+    }
+
+    for (leaf, wording) in returned { write_file("inbox/{shelf}/{leaf.path}", wording.name) }
+    write_files([("novel/1.md", boat), ("inbox/1.md", boat)])
+
+    before = tree("novel")
+    arrival = if before.has(stores[1]) { "{stores[1]} (2)" } else { stores[1] }
+    var expected = files_in("novel")
+    for path, text in files_in("inbox/{shelf}") {
+      if not stores[..3].any(store => before.get("{store}/{path}") == text) {
+        expected["{arrival}/{path}"] = text
+      }
+    }
+
+    is_any_new = expected != files_in("novel")
+    result = run_command("save novel inbox")
+    expect result.exit_code == 0 and files_in("novel") == expected
+    expect result.stdout.contains("  {shelf} -> {arrival}\n") == is_any_new
+    expect tree("novel").all((path, _) => expected.any((file, _) => file.starts_with(path)))
+    expect run_command("save novel inbox").stdout == "The folder already holds this revision.\n"
   })
 }
 
