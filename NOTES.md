@@ -17,6 +17,8 @@
 7. Nothing that I later do to the files in my folder changes an earlier submission.
 8. A file with the word "note" or "notes" in its name stays somewhere in my folder, unless it's a
    chapter that the revision surely replaces.
+9. A file that comes back unchanged in `unplaced-notes/` or `from-revision/` is never added again, and
+   saving the same revision twice changes nothing.
 
 ## Other rules
 - A name that starts like a date, `2026-11…`, isn't a chapter. Nor is a link, a folder or a hidden file.
@@ -40,8 +42,10 @@
 - A name that's taken in `unplaced-notes/` or `from-revision/` gets a number, as in `map (2).png`.
   Notes in `unplaced-notes/` stay there, even if their chapter comes back.
 - The revision's hidden files and notes go in `from-revision/`. A file that's already there isn't added
-  again, and saving the same revision twice changes nothing. An `unplaced-notes/` or `from-revision/`
-  in the revision goes there too, even if it's the same as hers.
+  again.
+- The earlier returned copies of `unplaced-notes/` or `from-revision/` are the ones directly in
+  `from-revision/`, under any number. Only a regular file there counts as having the same bytes, and not
+  a link. An empty folder in a returned one doesn't arrive.
 - A revision is refused if it has no chapter, holds a link or a special file, or overlaps the folder.
 - A save is refused if an unrecognized file has a name that it needs, or if a note is a symbolic link
   to a name that another note would take.

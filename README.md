@@ -41,6 +41,10 @@ its name has the word `note` or `notes` (in any case, with no ASCII letter next 
 **Any other file of yours that's named like a chapter, such as `10 editors.txt`, is taken for a cut
 chapter, and stays only in the previous submission.**
 
+If the author sends back `unplaced-notes/` or `from-revision/`, a file in it is left out if you already
+have the same bytes at the same path, in your own folder of that name or in an earlier returned copy,
+such as `from-revision/unplaced-notes (2)/`. Any other files arrive in a new copy in `from-revision/`.
+
 Each version has its own copy of every file, so changing a file's contents or permissions in one
 leaves the others as they were. Unchanged chapters, notes and unrecognized files keep the bytes,
 permissions, modification time and extended attributes of your copy. If there isn't the room or the
@@ -80,7 +84,7 @@ An edit that you made in the instant before the first rename is then only in the
 - **Other files.** The plan includes every chapter that was read from the revision, and reuses an old
   one only if the bytes are identical. It includes everything else that was listed at the top of your
   folder, and renames only notes. It gives none of the author's other files a path that you use.
-  That those are all brought in is only tested.
+  Which of those are brought in, and which are left out as ones that you have, is only tested.
 - **Notes that are named like chapters.** The plan keeps each file at the top whose name was found to
   have the word "note" or "notes", unless it's a chapter with a sure match. Finding the word, and where
   the file goes, are only tested.

@@ -235,14 +235,15 @@ test "the author's folder can't take a name that a later chapter may need" with 
   })
 }
 
-test "a shelf that the author sends back arrives once" with scenarios {
+test "a shelf that comes back unchanged doesn't arrive, even as the save adds to hers"
+    with scenarios {
   with_novel(() => {
     shelf = each("unplaced-notes", "from-revision")
     for folder in ["novel", "inbox"] { write_file("{folder}/{shelf}/7.notes", "Earlier.") }
     write_file("inbox/2-storm.notes.md", "Too long.")
     expect run_command("save novel inbox").exit_code == 0
     expect read_file("novel/{shelf}/7.notes") == "Earlier."
-    expect read_file("novel/from-revision/{shelf}/7.notes") == "Earlier."
+    expect not tree("novel").has("from-revision/{shelf}")
     expect run_command("save novel inbox").stdout == "The folder already holds this revision.\n"
   })
 }
@@ -766,6 +767,20 @@ test "a returned file arrives just if neither her shelf nor a copy of it has it 
     expect result.stdout.contains("  {shelf} -> {arrival}\n") == is_any_new
     expect tree("novel").all((path, _) => expected.any((file, _) => file.starts_with(path)))
     expect run_command("save novel inbox").stdout == "The folder already holds this revision.\n"
+  })
+}
+
+test "only files arrive from a returned shelf, even where she has a folder" with scenarios {
+  with_novel(() => {
+    write_files([("novel/from-revision/art/map", ""), ("inbox/from-revision/art", "")])
+    on_machine(() => {
+      io.make_folders("inbox/from-revision/empty")
+      io.make_folders("inbox/unplaced-notes/empty")
+    })
+
+    expect run_command("save novel inbox").exit_code == 0
+    expect tree("novel/from-revision").keys()
+      == ["art", "art/map", "from-revision", "from-revision/art"]
   })
 }
 

@@ -15,14 +15,17 @@ const extras_shelf = "from-revision"
 // Every path in the agent's folder, at any depth.
 pub type Listing = Map<Text, FileKind>
 
-// An `extra` is anything in the revision that isn't a chapter, such as a cover letter.
-pub type Role = new_chapter | reused_chapter | note(Verdict) | unrecognized | extra
+// An `extra` is anything in the revision that isn't a chapter, such as a cover letter. It holds the
+// paths in the revision that are left out of it, which only a returned shelf has.
+pub type Role = new_chapter | reused_chapter | note(Verdict) | unrecognized | extra(Set<Text>)
 
 // A file, or a folder with all that's in it. `from` is its name at the top of the revision or of
 // the agent's folder, and `to` is its path in the replacement.
 pub data Item { role: Role, from: Text, to: Text }
 
-pub fn Item.is_from_revision(self) -> Bool { @role is :new_chapter | :extra }
+pub fn Item.is_from_revision(self) -> Bool { @role is :new_chapter | :extra(_) }
+
+pub fn Item.leaves_out(self, path: Str) -> Bool { @role is :extra(left_out) and left_out.has(path) }
 
 // Only the chapter's own match is reused, so that two identical chapters never become one file.
 fn chapter_item(changes: Comparison, target: Size) -> Item {
@@ -295,13 +298,14 @@ fn make(changes: Comparison, listing: Listing) -> List<Item> {
   items
 }
 
+fn is_shelf(name: Str) -> Bool { name == notes_shelf or name == extras_shelf }
+
 // At the top of the folder, these would pass for the agent's own notes, settings or shelves.
 fn is_reserved(name: Str) -> Bool {
   names.is_hidden(name)
     or names.is_chapter(name)
     or names.parse_note(name) is not none
-    or name == notes_shelf
-    or name == extras_shelf
+    or is_shelf(name)
 }
 
 // Returns the paths at which an earlier copy of an extra may be, and would be carried over.
@@ -309,7 +313,7 @@ fn earlier_places(name: Str, listing: Listing) -> List<Text> {
   var places = List<Text>()
 
   // This save may move a note or add to a shelf, and the next would then find no copy.
-  may_change = names.parse_note(name) is not none or name == notes_shelf or name == extras_shelf
+  may_change = names.parse_note(name) is not none or is_shelf(name)
   if listing.has(name) and not may_change { places.push(name) }
 
   // She may have deleted some, so the numbers can have gaps.
@@ -323,9 +327,37 @@ fn earlier_places(name: Str, listing: Listing) -> List<Text> {
   places
 }
 
+// Returns the paths to leave out of a shelf that the author has sent back: each file that she has
+// in her own shelf or in an earlier copy, and each folder that holds no other, even the shelf
+// itself.
+fn redundant_paths<E>(
+  shelf: Str,
+  listing: Listing,
+  revision: Listing,
+  is_copy: fn(Str, Str) -> Bool fails E,
+) -> Set<Text> fails E {
+  places = [Text(shelf)] + earlier_places(shelf, listing)
+  paths = revision.keys().filter(path => path.cut('/').0 == shelf)
+  var redundant = Set.of(paths)
+  for path in paths {
+    if revision[path] is :folder { continue }
+    twins = places.map(place => place + path[shelf.size..])
+    if twins.any(twin => listing.get(twin) == :file and is_copy(path, twin)) { continue }
+
+    // A new file needs the folders above it too.
+    var needed: Str = path
+    while redundant.has(needed) {
+      _ = redundant.swap_remove(needed)
+      needed = needed.cut_last('/').0
+    }
+  }
+
+  redundant
+}
+
 // An extra is on its shelf, or else has a name that's no note's, chapter's or shelf's.
 spec fn is_out_of_the_way(item: Item, changes: Comparison) -> Bool {
-  item.role is :extra
+  item.role is :extra(_)
     and (is_on_shelf(item.to, extras_shelf)
       or (not item.to.has('/')
         and names.note_stem(item.to) is none
@@ -352,7 +384,7 @@ fn extras<E>(
   }
 
   var items = List<Item>(), taken = copy listing
-  for name, _ in revision {
+  for name, kind in revision {
     invariant every item in items {
       if item.to.has('/') { taken.has(item.to) } else { not _rest.has(item.to) }
     }
@@ -360,14 +392,21 @@ fn extras<E>(
     invariant every path, _ in listing { taken.has(path) }
 
     if name.has('/') or changes.after.any(chapter => chapter.name == name) { continue }
-    if earlier_places(name, listing).any(path => is_copy(name, path)) { continue }
+    var left_out = Set<Text>()
+    if is_shelf(name) and kind is :folder {
+      left_out = redundant_paths(name, listing, revision, is_copy)
+      if left_out.has(name) { continue }
+    } else if earlier_places(name, listing).any(path => is_copy(name, path)) {
+      continue
+    }
+
     to: Text = if listing.has(name) or is_reserved(name) {
       reserve_on_shelf(extras_shelf, name, edit taken)
     } else {
       name
     }
 
-    items.push(Item { role: :extra, from: name, to })
+    items.push(Item { role: :extra(left_out), from: name, to })
   }
 
   items

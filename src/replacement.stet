@@ -20,7 +20,7 @@ pub fn build(proposal: Proposal, parent: io.Folder, name: Str, at: Str) {
   // No item is skipped.
   claim if succeeds {
     every planned in proposal.items {
-      if planned.role is :new_chapter | :extra {
+      if planned.role is :new_chapter | :extra(_) {
         receive(item: planned, at: at) returned _
       } else {
         carry(item: planned, name: name, at: at) returned _
@@ -49,13 +49,15 @@ fn destination(at: Str, item: Item, entry: io.Entry) -> Text {
 
 spec fn is_received_if_file(entry: io.Entry, item: Item, at: Str) -> Bool {
   entry.stat.kind is not :file
+    or (item.role is :extra(left_out) and left_out.has(entry.name))
     or (item.from.size <= entry.name.size and any copying.receive(_, _, to) returned _ {
       to.bytes == at.bytes + "/" + item.to.bytes + entry.name.bytes[item.from.size..]
     })
 }
 
 fn receive(revision: Snapshot, item: Item, parent: io.Folder, at: Str) {
-  // Each of the author's files gets a copy, at the same place below the item's new path.
+  // Each of the author's files gets a copy, at the same place below the item's new path, unless the
+  // plan leaves it out.
   claim if succeeds {
     every listed in revision.entries {
       if snapshot.is_within(listed.name, item.from) { is_received_if_file(listed, item, at) }
@@ -66,6 +68,7 @@ fn receive(revision: Snapshot, item: Item, parent: io.Folder, at: Str) {
   for done, entry in entries {
     invariant every earlier in 0..done { is_received_if_file(entries[earlier], item, at) }
 
+    if item.leaves_out(entry.name) { continue }
     to = destination(at, item, entry)
     if entry.stat.kind is :folder {
       parent.make_folders(to, durable: false)

@@ -121,6 +121,11 @@ fn Snapshot.digest(self, path: Str) -> [u8; 32] {
 
 // True if the file or folder at `path` has the same contents as the one at `other_path`.
 pub fn Snapshot.is_copy_of(self, path: Str, other: Snapshot, other_path: Str) -> Bool {
+  // A returned shelf asks about each of its files, and `tree` goes through the whole listing.
+  if @folder.stat(path)?.kind == :file and other.folder.stat(other_path)?.kind == :file {
+    return @digest(path) == other.digest(other_path)
+  }
+
   (ours, theirs) = (@tree(path), other.tree(other_path))
   if ours.size != theirs.size { return false }
   for at, entry in ours {

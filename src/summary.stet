@@ -197,7 +197,7 @@ fn of_other_files(items: [Item]) -> Text {
       :note(:set_aside(reason)) => set_aside.push("{move} ({reason.explanation})")
       :note(_) => if item.from != item.to { followed.push(move) }
       :unrecognized => if not shelves_in_use.has(item.to) { unrecognized.push(item.to) }
-      :extra => extras.push(if item.from == item.to { item.to } else { move })
+      :extra(_) => extras.push(if item.from == item.to { item.to } else { move })
       :new_chapter | :reused_chapter => {}
     }
   }
