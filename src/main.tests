@@ -1,6 +1,7 @@
 // These tests run the real main on a simulated machine.
 import file_details
 import sim
+import system
 import server/scenarios {
   CommandResult, check_concurrent, power_loss, main_host, read_file, run_command, start_command,
   write_file,
@@ -840,6 +841,53 @@ test "a save is refused just when a linked note would mislead, however it's spel
     } else {
       expect run_command("save novel inbox").exit_code == 0
     }
+  })
+}
+
+fn make_links(links: [(Str, Str)]) {
+  on_machine(
+    () => for (at, target) in links {
+      file_details.make_symlink(system.any_path(target), system.any_path(at))
+    }
+  )
+}
+
+// She has two chapters, and a note that she keeps outside the folder.
+fn with_outside_note(scene: fn()) {
+  scenarios.run(main, autostart: false, () => {
+    write_files([("novel/1.md", boat), ("novel/2.md", storm), ("mine/n.md", "Whose boat?")])
+    scene()
+  })
+}
+
+fn expect_link_refused(message: Str) {
+  expect_refusal("preview novel inbox", message)
+  expect_refusal("save novel inbox", message)
+  on_machine(() => { expect not io.exists("novel.versions") })
+}
+
+test "a save is refused if a chain of links would end at another note" with scenarios {
+  with_outside_note(() => {
+    write_files([("novel/2.notes", "More rain."), ("inbox/1.md", storm), ("inbox/2.md", boat)])
+    write_files([("novel/3.md", money), ("inbox/3.md", money)])
+    make_links([("novel/1.notes", "../mine/n.md"), ("novel/3.notes", "../novel/1.notes")])
+    expect_link_refused("3.notes")
+  })
+}
+
+test "a save is refused if a linked note wouldn't open from the shelf" with scenarios {
+  with_outside_note(() => {
+    write_file("inbox/2.md", storm)
+    make_links([("novel/1.notes", "../mine/n.md")])
+    expect_link_refused("1.notes")
+  })
+}
+
+test "a save is refused if a note links to one that would be renamed" with scenarios {
+  with_outside_note(() => {
+    write_files([("novel/1.notes", "On both."), ("inbox/1-boat.md", boat), ("inbox/2.md", storm)])
+    make_links([("novel/2.notes", "1.notes")])
+    expect_link_refused("2.notes")
   })
 }
 
