@@ -891,6 +891,91 @@ test "a save is refused if a note links to one that would be renamed" with scena
   })
 }
 
+// Each of these is a file or a link. The first three are the notes on chapters 1 to 3.
+table Site    | folder: Str            | file: Str {
+  first_note  | "novel"                | "1.notes"
+  second_note | "novel"                | "2.notes"
+  third_note  | "novel"                | "3.notes"
+  at_top      | "novel"                | "n.md"
+  shelved     | "novel/unplaced-notes" | "n.md"
+  outside     | "mine"                 | "n.md"
+}
+
+type Route = direct | from_parent | absolute | by_alias | up_from_link
+
+fn link_between(from: Site, to: Site, route: Route) -> Text {
+  up = "../".repeat(from.folder.split('/').count())
+  match route {
+    :direct if from.folder == to.folder => to.file
+    :direct | :from_parent => "{up}{to.folder}/{to.file}"
+    :absolute => "/here/{to.folder}/{to.file}"
+    :by_alias => "{up}{to.folder.replace("novel", "alias")}/{to.file}"
+    :up_from_link => "{up}shelf/../../{to.folder}/{to.file}"
+  }
+}
+
+// Returns what she sees on opening a path, through any links.
+fn shown(path: Str) -> Text? {
+  main_host().run_function(() => {
+    some(io.read_text(system.any_path(path))) catch e {
+      if e.reason is :missing | :not_folder | :invalid { none } else { panic("{e}") }
+    }
+  })
+}
+
+type Outcome = kept | retitled | cut
+
+test "a save goes ahead just if each linked note that opens would open the same text" (
+  links: [(Site, Site, Route); 4],
+  outcomes: [Outcome; 3],
+  is_reordered: Bool,
+) with scenarios {
+  set_time_limit(120s)
+  scenarios.run(main, autostart: false, () => {
+    for site in Site.all { write_file("{site.folder}/{site.file}", site.name) }
+    make_links([("alias", "novel"), ("shelf", "novel/unplaced-notes")])
+    for (from, to, route) in links {
+      path = "{from.folder}/{from.file}"
+      on_machine(() => io.remove(system.any_path(path)))
+      make_links([(path, link_between(from, to, route))])
+    }
+
+    write_file("inbox/epilogue.md", "The end.")
+    var new_paths = List<Text>()
+    for at, outcome in outcomes {
+      number = if is_reordered { 3 - at } else { at + 1 }
+      stem = if outcome is :retitled { "{number}-new" } else { "{number}" }
+      write_file("novel/{at + 1}.md", "Chapter {at}.")
+      if outcome is :cut {
+        new_paths.push("novel/unplaced-notes/{at + 1}.notes")
+      } else {
+        write_file("inbox/{stem}.md", "Chapter {at}.")
+        new_paths.push("novel/{stem}.notes")
+      }
+    }
+
+    before = List.filled_by(3, at => shown("novel/{at + 1}.notes"))
+    result = run_command("save novel inbox")
+    if result.exit_code != 0 {
+      // Move the notes by hand, to see what the save would have done.
+      on_machine(() => {
+        for at in 0..3 { io.rename("novel/{at + 1}.notes", "mine/{at}") }
+        for at, path in new_paths { io.rename("mine/{at}", system.any_path(path)) }
+      })
+    }
+
+    harmed = [0, 1, 2].filter(at => before[at] is not none and shown(new_paths[at]) != before[at])
+    if result.stderr.contains("would then show another note") {
+      // A link to a name that another note takes is refused whether it opens or not.
+      expect result.exit_code == 1 and is_reordered
+    } else if harmed.first() is some(at) {
+      expect result.exit_code == 1 and result.stderr.contains("{at + 1}.notes")
+    } else {
+      expect result.exit_code == 0
+    }
+  })
+}
+
 type Edit = keep | revise | split | cut
 
 // The test plays the author, so it knows where each note belongs without matching anything.
