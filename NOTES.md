@@ -1,10 +1,7 @@
 # Notes
 
 ## Open questions about the spec
-- **Should a note that's a symbolic link be pointed afresh?** Links are carried over as they are, so a
-  relative one leads nowhere from `unplaced-notes/`, as does one to a note that's renamed. The text
-  itself is safe. A save is refused if the link would show a different note, but a chain of links that
-  ends outside the folder can escape that check. Rewriting targets would mend all three.
+None.
 
 ## Rules that must always hold
 1. Whenever the power fails, after recovery my folder holds one whole submission, never a mix.
@@ -19,6 +16,7 @@
    chapter that the revision surely replaces.
 9. A file that comes back unchanged in `unplaced-notes/` or `from-revision/` is never added again, and
    saving the same revision twice changes nothing.
+10. A linked note at the top that opens before a save opens the same note after it.
 
 ## Other rules
 - A name that starts like a date, `2026-11…`, isn't a chapter. Nor is a link, a folder or a hidden file.
@@ -47,8 +45,10 @@
   `from-revision/`, under any number. Only a regular file there counts as having the same bytes, and not
   a link. An empty folder in a returned one doesn't arrive.
 - A revision is refused if it has no chapter, holds a link or a special file, or overlaps the folder.
-- A save is refused if an unrecognized file has a name that it needs, or if a note is a symbolic link
-  to a name that another note would take.
+- A save is refused if an unrecognized file has a name that it needs.
+- A linked note opens if it leads to a file or a folder. One that dangles, loops or goes through a
+  folder that she can't enter doesn't. A revised chapter isn't the same file as the one it replaces.
+- Links aren't checked if the folder already holds the revision.
 - The folder has to be given by its own name, not as `.` or by a link. It may be empty.
 - If a new folder of that name appears between the renames, recovery replaces it only if it's empty.
 - Recovery doesn't separate files that an old release hard-linked between versions. The next save of a

@@ -49,11 +49,24 @@ Each version has its own copy of every file, so changing a file's contents or pe
 leaves the others as they were. Unchanged chapters, notes and unrecognized files keep the bytes,
 permissions, modification time and extended attributes of your copy. If there isn't the room or the
 permission for that, the save fails and changes nothing. Only symbolic links and special files, such
-as pipes, are shared between versions, by hard links. A symbolic link's target is never rewritten, so
-a note that's a link may lead nowhere once it, or the note that it leads to, has moved.
+as pipes, are shared between versions, by hard links.
 
 A save renames the old folder, so a shell that's inside it, or a program that holds one of its files
 open, is then working in the previous submission. Enter the folder or open the file again.
+
+## Notes that are symbolic links
+
+A link's target is never rewritten. So a save or a preview is refused, naming the link and changing
+nothing, if a note at the top of the folder is a link that:
+- opens now, and would then open something else or nothing, through however many links
+- leads to a name that another note would take
+- opens now, but the program can't tell where it would lead. That's so if it goes through `/proc`,
+  reaches your folder by a second mount, or passes something that can't be looked at by its full path,
+  such as one of over 4,095 bytes. On a disk that ignores case, a link is also refused if it spells your
+  folder, or a name in it, in another case.
+
+Replace the link with a copy, or point it somewhere that won't move, and save again. Any other link is
+carried over as it is. A relative link may not open from an earlier version.
 
 ## After a crash
 
@@ -115,4 +128,6 @@ take about 15 seconds.
 
 **Checked on every save:** that neither folder has changed since it was read, going by names, sizes
 and times, and by the permissions and attributes of files and folders. If one has, the save backs out,
-and you can run it again.
+and you can run it again. Also that each linked note will open what it does now. Working that out is only
+tested, against what the links open after a save, and it's done once, so it misses a link outside the
+folder that's changed during the save.

@@ -36,8 +36,13 @@ fn propose(bundle: Bundle, revision_path: Path) -> Proposal {
     revision.listing(),
     (name, path) => revision.is_copy_of(name, current, path),
   )
-  linked_notes.refuse_misleading(current, bundle.path, items)
-  Proposal { summary: summary.of_plan(changes, items), current, revision, items }
+  proposal = Proposal { summary: summary.of_plan(changes, items), current, revision, items }
+  if not proposal.changes_nothing() {
+    linked_notes.refuse_misleading(proposal.current, bundle.path, proposal.items)
+    linked_notes.refuse_broken(proposal.current, bundle.path, proposal.items)
+  }
+
+  proposal
 }
 
 pub fn preview(bundle: Bundle, revision: Path, edit output: Text) uses files.read {

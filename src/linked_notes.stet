@@ -1,21 +1,29 @@
-// A note may be a symbolic link to another. It's carried over as it is, so it goes on leading to
-// the same name, even if a different note has taken that.
-import file_details
+// A note may be a symbolic link. It's carried over as it is, so it may lead somewhere else once it,
+// or anything on its way, has moved.
 import io
-import system
+import ./forecast { End, Forecast }
 import ./plan { Item }
 import ./refusal { Refusal }
 import ./snapshot { Snapshot }
 
+fn among(items: [Item], current: Snapshot) -> List<Item> {
+  listing = current.listing()
+  items.filter(item => item.role is :note(_) and listing[item.from] is :link)
+}
+
+// The link is her own, and all that's read through it is which file it ends at.
+fn present_end(folder: Path, link: Str) -> io.Stat? {
+  path: Path = "{folder}/{link}"
+  io.stat(path.any_links()) catch io.Error { reason: :denied | :invalid, .. } { none }
+}
+
 // Returns the names at the top of the folder that a link leads to or into.
 fn names_reached(current: Snapshot, folder: Path, link: Str) -> List<Text> {
   // The name that it gives may be another link's, or nothing's yet.
-  target = system.decode_file_name(file_details.link_target_in(current.folder, link))
+  target = current.link_target(link)
   var reached: List<Text> = [target.trim_prefix("./").cut('/').0]
 
-  // The link is her own, and all that's read through it is which file it ends at.
-  path: Path = "{folder}/{link}"
-  end = io.stat(path.any_links()) catch io.Error { reason: :denied | :invalid, .. } { none }
+  end = present_end(folder, link)
   for entry in current.entries {
     if end is some(stat) and stat.is_same_file(entry.stat) { reached.push(entry.name.cut('/').0) }
   }
@@ -23,15 +31,30 @@ fn names_reached(current: Snapshot, folder: Path, link: Str) -> List<Text> {
   reached
 }
 
-// `current` is a snapshot of `folder`.
+// Refuses a link to a name that another note takes, whether or not it opens now. `current` is a
+// snapshot of `folder`.
 pub fn refuse_misleading(current: Snapshot, folder: Path, items: [Item]) {
-  notes = items.filter(item => item.role is :note(_))
-  new_names = Set.of(notes.filter(note => note.to != note.from).map(note => note.to))
-  listing = current.listing()
-  for note in notes {
-    if listing[note.from] is not :link { continue }
+  renamed = items.filter(item => item.role is :note(_) and item.to != item.from)
+  new_names = Set.of(renamed.map(note => note.to))
+  for note in among(items, current) {
     for name in names_reached(current, folder, note.from) {
       if name != note.from and new_names.has(name) { fail Refusal.misleading_link(note.from, name) }
+    }
+  }
+}
+
+// Refuses a link that opens now, unless it's sure to open the same thing afterward.
+pub fn refuse_broken(current: Snapshot, folder: Path, items: [Item]) {
+  opening =
+    among(items, current).filter_map(note => present_end(folder, note.from).map(now => (note, now)))
+  (first, _) = opening.first() else return
+  future = Forecast(current, folder, items) catch _ { fail Refusal.untraceable_link(first.from) }
+  for (note, now) in opening {
+    end = future.follow(note.to) catch _ { End.unknown }
+    match end {
+      :existing(then) if then.is_same_file(now) => {}
+      :unknown => fail Refusal.untraceable_link(note.from)
+      else => fail Refusal.broken_link(note.from)
     }
   }
 }

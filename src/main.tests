@@ -891,6 +891,32 @@ test "a save is refused if a note links to one that would be renamed" with scena
   })
 }
 
+test "links that would open what they do now are carried over as they are" with scenarios {
+  with_outside_note(() => {
+    write_files([("novel/2.notes", "More rain."), ("inbox/1-boat.md", boat)])
+    make_links([
+      ("novel/1.notes", "../mine/n.md"),
+      ("novel/2.notes.absolute", "/../here//mine/./n.md"),
+      ("novel/2.notes.beside", "2.notes"),
+      ("novel/2.notes.dangling", "../mine/n.md/"),
+    ])
+    expect run_command("save novel inbox").exit_code == 0
+    expect shown("novel/1-boat.notes") == "Whose boat?"
+    expect shown("novel/unplaced-notes/2.notes.absolute") == "Whose boat?"
+    expect shown("novel/unplaced-notes/2.notes.beside") == "More rain."
+  })
+}
+
+test "a note may link to a chapter for as long as that's unchanged" with scenarios {
+  with_outside_note(() => {
+    make_links([("novel/general.notes", "1.md")])
+    write_file("inbox/1.md", "{boat}\nIt sank.\n")
+    expect_link_refused("general.notes would then open something else")
+    write_file("inbox/1.md", boat)
+    expect run_command("save novel inbox").exit_code == 0 and shown("novel/general.notes") == boat
+  })
+}
+
 // Each of these is a file or a link. The first three are the notes on chapters 1 to 3.
 table Site    | folder: Str            | file: Str {
   first_note  | "novel"                | "1.notes"

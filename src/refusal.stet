@@ -6,6 +6,8 @@ pub type Refusal =
   | special_file(path: Text)
   | in_the_way(name: Text)
   | misleading_link(note: Text, target: Text)
+  | broken_link(note: Text)
+  | untraceable_link(note: Text)
   | indirect_name
   | needs_recovery
   | folder_recreated(name: Text)
@@ -20,6 +22,10 @@ pub Refusal is Shown {
       :in_the_way(name) => "the save needs the name {name} in your folder, so rename what has it"
       :misleading_link(note, target) =>
         "{note} links to {target}, which would then show another note: replace the link with a copy"
+      :broken_link(note) =>
+        "the link {note} would then open something else, or nothing: replace it with a copy"
+      :untraceable_link(note) =>
+        "can't tell where the link {note} would then lead: replace it with a copy"
       :indirect_name => "give the folder by its own name, and not by a link, . or .."
       :needs_recovery => "a save was interrupted, so run `manuscript recover` first"
       :folder_recreated(name) =>

@@ -93,6 +93,10 @@ pub fn Snapshot.listing(self) -> Listing {
   Map.of(@entries, entry => (entry.name, entry.stat.kind))
 }
 
+pub fn Snapshot.link_target(self, path: Str) -> Text {
+  system.decode_file_name(file_details.link_target_in(@folder, path))
+}
+
 pub spec fn is_within(path: [u8], top: [u8]) -> Bool { path == top or path.starts_with(top + "/") }
 
 // Returns the entry at `path` and all that's below it, with each folder before its contents.
