@@ -1,7 +1,11 @@
 # Notes
 
 ## Open questions about the spec
-None.
+- **Is a copy inside a copy, such as `from-revision/from-revision/unplaced-notes/`, an earlier returned
+  copy?** I counted only those directly in `from-revision/`, under any number. A returned file that she
+  has only in a deeper one arrives once more.
+- **Does she have a returned file if hers at that path is a link to the same text?** I took it that she
+  doesn't, since her links are never read through. The author's regular file arrives, once.
 
 ## Rules that must always hold
 1. Whenever the power fails, after recovery my folder holds one whole submission, never a mix.
@@ -41,9 +45,7 @@ None.
   Notes in `unplaced-notes/` stay there, even if their chapter comes back.
 - The revision's hidden files and notes go in `from-revision/`. A file that's already there isn't added
   again.
-- The earlier returned copies of `unplaced-notes/` or `from-revision/` are the ones directly in
-  `from-revision/`, under any number. Only a regular file there counts as having the same bytes, and not
-  a link. An empty folder in a returned one doesn't arrive.
+- An empty folder in a returned `unplaced-notes/` or `from-revision/` doesn't arrive.
 - A revision is refused if it has no chapter, holds a link or a special file, or overlaps the folder.
 - A save is refused if an unrecognized file has a name that it needs.
 - A linked note opens if it leads to a file or a folder. One that dangles, loops or goes through a

@@ -312,7 +312,7 @@ fn is_reserved(name: Str) -> Bool {
 fn earlier_places(name: Str, listing: Listing) -> List<Text> {
   var places = List<Text>()
 
-  // This save may move a note or add to a shelf, and the next would then find no copy.
+  // This save may move a note or add to a shelf, and the next would then find no whole copy.
   may_change = names.parse_note(name) is not none or is_shelf(name)
   if listing.has(name) and not may_change { places.push(name) }
 
