@@ -59,7 +59,7 @@ open, is then working in the previous submission. Enter the folder or open the f
 A link's target is never rewritten. So a save or a preview is refused, naming the link and changing
 nothing, if a note at the top of the folder is a link that:
 - opens now, and would then open something else or nothing, through however many links
-- leads to a name that another note would take
+- points straight to a name that another note would take, or ends at a file or in a folder that has one
 - opens now, but the program can't tell where it would lead. That's so if it goes through `/proc`,
   reaches your folder by a second mount, or passes something that can't be looked at by its full path,
   such as one of over 4,095 bytes. On a disk that ignores case, a link is also refused if it spells your

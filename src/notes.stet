@@ -33,8 +33,9 @@ fn fits_in_any_case(stem: [u8], chapter: Chapter) -> Bool {
 }
 
 spec fn is_only_owner(chapters: [Chapter], at: Int, stem: [u8]) -> Bool {
-  0 <= at < chapters.size
-    and every other, chapter in chapters { fits(stem, chapter) == (other == at) }
+  0 <= at < chapters.size and every other, chapter in chapters {
+    (chapter.stem == stem or chapter.name == stem) == (other == at)
+  }
 }
 
 fn only_owner(chapters: [Chapter], stem: Str) -> Size? {
