@@ -1,11 +1,12 @@
 # Notes
 
 ## Open questions about the spec
-- **Is a copy inside a copy, such as `from-revision/from-revision/unplaced-notes/`, an earlier returned
-  copy?** I counted only those directly in `from-revision/`, under any number. A returned file that she
-  has only in a deeper one arrives once more.
-- **Does she have a returned file if hers at that path is a link to the same text?** I took it that she
-  doesn't, since her links are never read through. The author's regular file arrives, once.
+- **If two of her comments on a chapter have the same text, and its match has only one, is a note made?**
+  I made none, since the match has "a comment of exactly that text". Where the second one stood is then
+  only in the previous submission.
+- **Should a Word chapter whose body imports another file (`altChunk`) be refused?** Some converters write
+  these. I refuse it, since the imported text isn't read, and the chapter could pass for an empty or a cut
+  one. Saving it in Word turns that text into ordinary paragraphs.
 
 ## Rules that must always hold
 1. Whenever the power fails, after recovery my folder holds one whole submission, never a mix.
@@ -21,15 +22,29 @@
 9. A file that comes back unchanged in `unplaced-notes/` or `from-revision/` is never added again, and
    saving the same revision twice changes nothing.
 10. A linked note at the top that opens before a save opens the same note after it.
+11. Every margin comment in my Word chapters is still in my folder after a save: in its chapter's match,
+    in a note on that match, or kept separately.
+12. A Word file is never rewritten: each is, byte for byte, mine or the author's.
+13. A Word chapter that can't be read is never taken for an empty or a cut one.
+14. No Word file can crash or hang the program, or make it read anything outside that file.
 
 ## Other rules
 - A name that starts like a date, `2026-11…`, isn't a chapter. Nor is a link, a folder or a hidden file.
-- Chapters may be in UTF-8, UTF-16 with a byte-order mark, or Latin-1. Lines may end in LF, CR LF, CR,
-  or a Unicode line or paragraph separator.
+- Text chapters may be in UTF-8, UTF-16 with a byte-order mark, or Latin-1. Lines may end in LF, CR LF,
+  CR, or a Unicode line or paragraph separator.
 - Blank lines or indents separate paragraphs. Line breaks do too, where there's neither, or in a block
   that has a line of over 120 characters. A blank line that only sets off a title doesn't count. A title
   is a first line that doesn't end in a full stop.
 - A heading is a line like `# One` or `## One`. With no space after the marks, as in `#1 fan`, it's prose.
+- In a Word chapter, only the style's ID makes a heading, so `# One` is prose, as is a style that's based on
+  a heading's. A paragraph of nothing but spaces is empty.
+- Word's hidden text, a field's result and the characters of an equation count. A pronunciation guide
+  (ruby) doesn't, nor does a deleted table row or cell. A deleted paragraph break joins nothing across the
+  edge of a cell.
+- A comment's text is its paragraphs, read as the body's are. Its author, its place and whether it's
+  resolved don't matter, and a reply is a comment too.
+- A part of a Word file is malformed if it has a DOCTYPE, isn't UTF-8 or UTF-16, is there twice, or is
+  named but isn't in the file.
 - Matching ignores case, spacing, punctuation and headings. A paragraph that's in more than two
   chapters of a submission never counts as shared, but is still part of its chapter. A chapter whose
   every paragraph is reworded is cut and added.
@@ -37,7 +52,8 @@
 - Two chapters are related if they share a quarter of the shorter one, by length. They match if they
   share over half of the shorter and a third of the longer, and neither is related to another.
 - Chapters with all the same paragraphs match despite lesser rivals, and an untouched file matches itself.
-- A chapter is revised if any byte differs. As few chapters as possible are called moved.
+- A chapter is revised if any byte differs, unless both are Word files with the same paragraphs and
+  headings. A heading's level doesn't matter there. As few chapters as possible are called moved.
 - A note on no chapter keeps its name, unless a new chapter would inherit it. Then it's kept separately,
   as is a note whose old or new name fits two chapters: `1.notes` fits `1.md` and `1.txt`, and
   `1.md.notes` fits `1.md` and `1.md.txt`.
@@ -46,6 +62,8 @@
 - The revision's hidden files and notes go in `from-revision/`. A file that's already there isn't added
   again.
 - An empty folder in a returned `unplaced-notes/` or `from-revision/` doesn't arrive.
+- Only a copy directly in `from-revision/` counts as an earlier returned copy, and a link of hers doesn't
+  count as having a returned file.
 - A revision is refused if it has no chapter, holds a link or a special file, or overlaps the folder.
 - A save is refused if an unrecognized file has a name that it needs.
 - A linked note opens if it leads to a file or a folder. One that dangles, loops or goes through a
