@@ -8,4 +8,5 @@ pub table Flaw  | explanation: LogLine {
   malformed     | "a part of it is malformed"
   bad_checksum  | "a part of it fails its checksum"
   too_large     | "a part of it unpacks to over 50,000,000 bytes"
+  imported_text | "it imports text from another file, so open it in Word and save it again"
 }
