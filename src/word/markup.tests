@@ -1,4 +1,5 @@
-// Writes Word's XML for other tests.
+// Writes Word files, and the XML in them, for other tests.
+import ./archives { Packing, zipped }
 
 const declaration = `xmlns:w="http://schemas.openxmlformats.org/wordprocessingml/2006/main"`
 
@@ -30,4 +31,35 @@ pub fn comments_part(comments: [Text]) -> Text {
   }
 
   "<w:comments {declaration}>{all}</w:comments>"
+}
+
+pub fn relationship(kind: Str, target: Str) -> Text {
+  address = "http://schemas.openxmlformats.org/officeDocument/2006/relationships/{kind}"
+  "<Relationship Id=\"r1\" Type=\"{address}\" Target=\"{target}\"/>"
+}
+
+pub fn relationships_part(contents: Str) -> Text {
+  address = "http://schemas.openxmlformats.org/package/2006/relationships"
+  "<Relationships xmlns=\"{address}\">{contents}</Relationships>"
+}
+
+pub fn parts_of(body: Str, comments: [Text]) -> Map<Text, Text> {
+  var parts = Map<Text, Text>()
+  parts["_rels/.rels"] = relationships_part(relationship("officeDocument", "word/document.xml"))
+  parts["word/document.xml"] = main_part(body)
+  if not comments.is_empty() {
+    parts["word/_rels/document.xml.rels"] =
+      relationships_part(relationship("comments", "comments.xml"))
+    parts["word/comments.xml"] = comments_part(comments.map(comment => paragraph(comment)))
+  }
+
+  parts
+}
+
+pub fn packed(parts: Map<Text, Text>, packing: Packing = :deflated) -> List<u8> {
+  zipped(parts.map((name, text) => (name, text)), packing)
+}
+
+pub fn docx(body: Str, comments: [Text] = [], packing: Packing = :deflated) -> List<u8> {
+  packed(parts_of(body, comments), packing)
 }
