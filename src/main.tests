@@ -7,6 +7,8 @@ import server/scenarios {
   write_file,
 }
 import ./samples { prose }
+import ./word/archives { Packing }
+import ./word/markup { deleted_break, docx, paragraph, style, tag }
 
 // The author has moved the ferry to the front, revised the storm, cut the dream and added an
 // ending.
@@ -1002,6 +1004,137 @@ test "a save goes ahead just if each linked note that opens would open the same 
   })
 }
 
+// Returns a Word file that has the paragraphs of a text.
+fn in_word(text: Str, comments: [Text] = [], packing: Packing = :deflated) -> List<u8> {
+  docx(text.trim().split_text("\n\n").map(line => paragraph(line)).join(""), comments, packing)
+}
+
+// Like `tree`, for files that aren't text.
+fn bytes_in(path: Path) -> Map<Text, List<u8>> {
+  main_host().run_function(() => {
+    Map.of(
+      io.walk(path, enter: _ => true),
+      entry => (
+        entry.name,
+        if entry.stat.kind is :folder { concat(["/"]) } else { io.read(entry.path) },
+      ),
+    ) catch e {
+      panic("{e}")
+    }
+  })
+}
+
+test "Word chapters match text ones, and no other Word file is opened" with scenarios {
+  scenarios.run(main, autostart: false, () => {
+    write_files([
+      ("novel/1.md", boat),
+      ("novel/2.md", storm + "\nSalt & rope.\n"),
+      ("novel/1.md.notes", "Whose boat?\n"),
+      ("novel/2.notes.docx", "Never opened.\n"),
+      ("novel/contract.docx", "Never opened.\n"),
+    ])
+    packing = each(Packing.stored, Packing.deflated)
+    divided = markup.run("The storm bro")
+      + "<w:r><w:rPr><w:i/></w:rPr><w:t>ke over</w:t></w:r><w:r><w:br/></w:r>"
+      + markup.run("the harbour.")
+    body = paragraph("The Storm", style("Heading1"))
+      + tag("p", divided)
+      + tag("tbl", tag("tr", tag("tc", paragraph("Mara lit the lamp."))))
+      + paragraph("&#83;alt &amp; rope.")
+    write_file("inbox/1.docx", docx(body, packing: packing))
+    write_file("inbox/2.DOCX", in_word(boat, packing: packing))
+    expect_first_save("""
+      2 chapters, 0 with unchanged text.
+
+      Moved:
+        2.DOCX, from position 1 to 2
+
+      Revised:
+        2.DOCX (no paragraph reworded)
+        1.docx (no paragraph reworded)
+
+      Renamed:
+        1.md -> 2.DOCX
+        2.md -> 1.docx
+
+      Notes that followed their chapters:
+        1.md.notes -> 2.DOCX.notes
+        2.notes.docx -> 1.notes.docx
+
+      Carried over unchanged:
+        contract.docx
+
+      """)
+
+    var expected = bytes_in("inbox")
+    expected["2.DOCX.notes"] = "Whose boat?\n".bytes
+    expected["1.notes.docx"] = "Never opened.\n".bytes
+    expected["contract.docx"] = "Never opened.\n".bytes
+    expect bytes_in("novel") == expected
+  })
+}
+
+test "a Word chapter is matched as if its tracked changes were accepted" with scenarios {
+  scenarios.run(main, autostart: false, () => {
+    box = tag("r", tag("pict", tag("txbxContent", paragraph("A map goes here."))))
+    edited = markup.field(tag("r", tag("instrText", "REF heroine")), markup.run("Mara"))
+      + tag("del", tag("r", tag("delText", " dropped")))
+      + tag("ins", markup.run(" lit"))
+      + markup.run(" the lamp.")
+      + tag("moveFrom", markup.run(" She waited."))
+    body = paragraph("The storm broke ", deleted_break)
+      + tag("p", markup.run("over the harbour.") + box)
+      + tag("p", edited)
+      + tag("p", tag("pPr", deleted_break) + tag("del", tag("r", tag("delText", "It went out."))))
+      + tag("p", tag("moveTo", markup.run("She waited.")))
+    write_file("novel/1.md", storm + "\nIt went out.\n")
+    write_file("inbox/1.docx", docx(body, packing: each(Packing.stored, Packing.deflated)))
+    expect run_command("preview novel inbox") == CommandResult {
+      stdout: """
+        1 chapter, 0 with unchanged text.
+
+        Revised:
+          1.docx (1 paragraph new, 1 gone)
+
+        Renamed:
+          1.md -> 1.docx
+
+        """,
+    }
+  })
+}
+
+test "a Word chapter that can't be read is refused, in either folder" with scenarios {
+  scenarios.run(main, autostart: false, () => {
+    write_files([
+      ("novel/1.md", boat),
+      ("novel/2.md", storm),
+      ("novel/2.notes", "More rain.\n"),
+      ("inbox/1.md", boat),
+    ])
+    whole = in_word(storm, packing: :stored)
+    flawed: List<(List<u8>, Str)> = [
+      (whole[..200], "it's cut short"),
+      (whole.replace("Mara", "Sara"), "a part of it fails its checksum"),
+      ([], "it isn't a Word document"),
+      (storm.bytes, "it isn't a Word document"),
+      ([0xd0, 0xcf, 0x11, 0xe0, 0xa1, 0xb1, 0x1a, 0xe1], "it needs a password"),
+      (docx("<w:p>"), "a part of it is malformed"),
+      (in_word(storm, ["&"]), "a part of it is malformed"),
+    ]
+    path = each("inbox/2.docx", "novel/1.docx")
+    for (bytes, reason) in flawed {
+      write_file(path, bytes)
+      before = bytes_in(".")
+      for command in ["save", "preview"] {
+        expect_refusal("{command} novel inbox", "can't read the chapter {path}: {reason}")
+      }
+
+      expect bytes_in(".") == before
+    }
+  })
+}
+
 type Edit = keep | revise | split | cut
 
 // The test plays the author, so it knows where each note belongs without matching anything.
@@ -1255,7 +1388,7 @@ test "two commands at once act as if one ran after the other" with scenarios {
 
 test "an unsuitable revision is refused" with scenarios {
   with_novel(() => {
-    write_file("word/1.docx", "PK")
+    write_file("word/1.doc", "PK")
     expect_refusal("preview novel word", "has no chapters")
     expect_refusal("preview novel nowhere", "no such file or folder")
     expect_refusal("preview nowhere inbox", "no such file or folder")

@@ -2,17 +2,38 @@
 // the submission in the folder, and `after` is about the revision.
 import ./names
 import ./paragraphs
+import ./word/document { Document }
 
 // A paragraph that's in more chapters of one submission than this is a refrain or a header. It says
 // nothing about which chapter is which.
 const max_chapters_per_paragraph = 2
 
-pub data Chapter { name: Text, stem: Text, bytes: List<u8>, paragraphs: Set<Text> }
+pub data Chapter {
+  name: Text,
+  stem: Text,
+  bytes: List<u8>,
+  paragraphs: Set<Text>,
+  word: Document?,  // none for a text file
+}
 
 pub fn Chapter.new(name: Str, take bytes: List<u8>) -> Chapter {
-  claim result.name == name and result.stem == names.stem(name) and result.bytes == bytes
+  claim if succeeds {
+    result.name == name and result.stem == names.stem(name) and result.bytes == bytes
+  }
 
-  Chapter { name, stem: names.stem(name), paragraphs: Set.of(paragraphs.split(bytes)), bytes }
+  // A Word file that can't be read never becomes a chapter, and no other file is refused.
+  claim fails == (names.is_word_file(name) and Document.read(bytes) fails _)
+  claim if succeeds {
+    if names.is_word_file(name) { result.word == Document.read(bytes) } else { result.word is none }
+  }
+
+  word = if names.is_word_file(name) { some(Document.read(bytes)) } else { none }
+  wordings = match word {
+    some(contents) => paragraphs.of_document(contents)
+    none => paragraphs.split(bytes)
+  }
+
+  Chapter { name, stem: names.stem(name), bytes, paragraphs: Set.of(wordings), word }
 }
 
 // Each chapter is at the top of its folder, has an extension, and can't be taken for a note.

@@ -118,13 +118,16 @@ fn section(name: Str) -> Section? {
   }
 }
 
+fn extension(name: Str) -> Text { name[stem(name).size..].lower_ascii() }
+
+pub fn is_word_file(name: Str) -> Bool { extension(name) == ".docx" }
+
 pub fn is_chapter(name: Str) -> Bool {
   // No name is both a chapter's and a note's.
   claim if result { is_plain(name) }
   claim if result { stem(name) != name }
 
-  extension = name[stem(name).size..].lower_ascii()
-  extension is ".txt" | ".md" | ".markdown"
+  (extension(name) is ".txt" | ".md" | ".markdown" or is_word_file(name))
     and section(name) is not none
     and not is_hidden(name)
     and parse_note(name) is none

@@ -5,6 +5,13 @@ test "a chapter is a text file with a numbered name" {
   expect is_chapter(each("Prologue.md", "epilogue - after.txt", "2026-the-end.md"))
 }
 
+test "a Word file is a chapter if it's named like one" {
+  expect is_chapter(each("01-arrival.docx", "2.DOCX", "Prologue.Docx"))
+  expect not is_chapter(
+    each("contract.docx", "2.notes.docx", "2.notes.comments (2).docx", "~$2.docx")
+  )
+}
+
 test "anything but a letter can come between a chapter's label and its title" {
   mark = each(" !\"#$%&'()*+,-.2:;<=>?@[]^_|~—\u{a0}：".char_list())
   expect is_chapter("{each("3", "Chapter 3", "Prologue", "epilogue")}{mark}Rain.md")
@@ -13,7 +20,7 @@ test "anything but a letter can come between a chapter's label and its title" {
 expect not is_chapter(each("prologues.md", "epiloguée.txt"))
 
 test "the agent's other files aren't chapters" {
-  expect not is_chapter(each("contract.txt", "characters.md", "01-arrival.docx", "01", "", ".md"))
+  expect not is_chapter(each("contract.txt", "characters.md", "01-arrival.doc", "01", "", ".md"))
   expect not is_chapter(each("01.md~", ".01.md", "2026-11-03 call.txt", "01-arrival.notes.md"))
 }
 

@@ -1,6 +1,7 @@
 // Splits a chapter into paragraphs, and reduces each to its wording, so that it's still recognized
 // after a trip through another editor.
 import unicode
+import ./word/document { Document }
 
 // Editors wrap text at a narrower width than this, so a longer line is a whole paragraph.
 const widest_wrapped_line = 120
@@ -77,6 +78,17 @@ pub fn split(bytes: [u8]) -> List<Text> {
         paragraphs.push(wording(line))
       }
     }
+  }
+
+  paragraphs.retain(paragraph => not paragraph.is_empty())
+  paragraphs
+}
+
+// The same for a Word document, which says for itself where its paragraphs and headings are.
+pub fn of_document(word: Document) -> List<Text> {
+  var paragraphs = List<Text>()
+  for paragraph in word.paragraphs {
+    if not paragraph.is_heading { paragraphs.push(wording(paragraph.text)) }
   }
 
   paragraphs.retain(paragraph => not paragraph.is_empty())

@@ -1,3 +1,5 @@
+import ./word/markup
+
 test "wrapping, quotes, case and line endings don't change a paragraph" {
   text = each(
     "\"It's late,\" she said.\n\nRain fell.\n",
@@ -90,4 +92,12 @@ test "other scripts have wording too" {
 test "any bytes can be split" (bytes: List<u8>) {
   expect split(bytes).all(paragraph => not paragraph.is_empty())
   expect split(concat([[0xff, 0xfe], bytes])).all(paragraph => not paragraph.is_empty())
+}
+
+test "a Word document's headings and scene breaks are left out, and # is no heading there" {
+  body = markup.paragraph("The Storm", markup.style("Title"))
+    + markup.paragraph("# One")
+    + markup.paragraph("* * *")
+    + markup.paragraph("“Rain\u{a0}FELL!”")
+  expect of_document(Document.read(markup.docx(body))) == split("One\n\nRain fell.\n")
 }

@@ -1,9 +1,11 @@
 // The reasons to refuse a command, apart from a failure of the disk.
+import ./word/flaw { Flaw }
 
 pub type Refusal =
   | overlapping
   | no_chapters(folder: Text)
   | special_file(path: Text)
+  | unreadable(path: Text, Flaw)
   | in_the_way(name: Text)
   | misleading_link(note: Text, target: Text)
   | broken_link(note: Text)
@@ -19,6 +21,7 @@ pub Refusal is Shown {
       :overlapping => "the folder and the revision have to be apart, with neither inside the other"
       :no_chapters(folder) => "{folder} has no chapters, which have names like 01-arrival.md"
       :special_file(path) => "{path} is a link or a special file, which a revision can't include"
+      :unreadable(path, reason) => "can't read the chapter {path}: {reason.explanation}"
       :in_the_way(name) => "the save needs the name {name} in your folder, so rename what has it"
       :misleading_link(note, target) =>
         "{note} links to {target}, which would then show another note: replace the link with a copy"

@@ -7,6 +7,7 @@ import unix { FileInfo, Metadata }
 import ./matching { Chapter }
 import ./names
 import ./plan { Listing }
+import ./refusal { Refusal }
 
 pub type Snapshot {
   pub readonly folder: io.Folder,
@@ -83,7 +84,12 @@ pub fn Snapshot.read_chapters(self) -> List<Chapter> {
     // The chapters' names are distinct because they're these.
     invariant every done in 0..at { chapters[done].name == in_order[done] }
 
-    chapters.push(Chapter(name, @folder.read(name)))
+    bytes = @folder.read(name)
+    chapter = Chapter(name, bytes) catch flaw {
+      fail Refusal.unreadable(@folder.name_of(name), flaw)
+    }
+
+    chapters.push(chapter)
   }
 
   chapters
