@@ -1135,6 +1135,31 @@ test "a Word chapter that can't be read is refused, in either folder" with scena
   })
 }
 
+test "a Word chapter that was only saved again isn't revised, but replaces hers" with scenarios {
+  scenarios.run(main, autostart: false, () => {
+    bold = "<w:r><w:rPr><w:b/></w:rPr><w:t>came in at dawn.</w:t></w:r>"
+    body = tag("p", markup.run("The boat ") + bold) + "<w:p/>" + paragraph("Nobody was aboard.")
+    write_file("novel/1.docx", in_word(boat))
+    write_file("novel/2.docx", in_word(storm))
+    write_file("inbox/1-boat.docx", docx(body))
+    write_file("inbox/2.docx", in_word(storm.replace("lamp.", "lamp!")))
+    expect_first_save("""
+      2 chapters, 1 with unchanged text.
+
+      Revised:
+        2.docx (no paragraph reworded)
+
+      Same text, in a changed file:
+        1-boat.docx
+
+      Renamed:
+        1.docx -> 1-boat.docx
+
+      """)
+    expect bytes_in("novel") == bytes_in("inbox")
+  })
+}
+
 type Edit = keep | revise | split | cut
 
 // The test plays the author, so it knows where each note belongs without matching anything.

@@ -98,9 +98,23 @@ fn moved_lines(changes: Comparison) -> List<Text> {
   lines
 }
 
+// Word changes a file's bytes at every save.
+fn have_same_word_text(before: Chapter, after: Chapter) -> Bool {
+  before.word is some(was) and after.word is some(now) and was.paragraphs == now.paragraphs
+}
+
+spec fn is_saved_again(source: Int, changes: Comparison) -> Bool {
+  changes.fates.get(source) is some(:matched(target))
+    and changes.before[source].bytes != changes.after[target].bytes
+    and changes.before[source].word is some(was)
+    and changes.after[target].word is some(now)
+    and was.paragraphs == now.paragraphs
+}
+
 spec fn is_revised(source: Int, changes: Comparison) -> Bool {
   changes.fates.get(source) is some(:matched(target))
     and changes.before[source].bytes != changes.after[target].bytes
+    and not is_saved_again(source, changes)
 }
 
 fn revised_lines(changes: Comparison) -> List<Text> {
@@ -117,9 +131,29 @@ fn revised_lines(changes: Comparison) -> List<Text> {
     :matched(target) = fate else continue
     before = changes.before[source]
     after = changes.after[target]
-    if before.bytes != after.bytes {
+    if before.bytes != after.bytes and not have_same_word_text(before, after) {
       lines.push("{after.name} ({describe_revision(before, after)})")
     }
+  }
+
+  lines
+}
+
+fn saved_again_lines(changes: Comparison) -> List<Text> {
+  claim result.size
+    == range_list(0, changes.fates.size).count(source => is_saved_again(source, changes))
+  claim every source, fate in changes.fates {
+    if fate is :matched(target) and is_saved_again(source, changes) {
+      result.has(changes.after[target].name)
+    }
+  }
+
+  var lines = List<Text>()
+  for source, fate in changes.fates {
+    :matched(target) = fate else continue
+    before = changes.before[source]
+    after = changes.after[target]
+    if before.bytes != after.bytes and have_same_word_text(before, after) { lines.push(after.name) }
   }
 
   lines
@@ -168,6 +202,7 @@ fn of_chapters(changes: Comparison) -> Text {
     and result.contains(section("Cut", cut_lines(changes)))
     and result.contains(section("Moved", moved_lines(changes)))
     and result.contains(section("Revised", revised_lines(changes)))
+    and result.contains(section("Same text, in a changed file", saved_again_lines(changes)))
     and result.contains(section("Renamed", renamed_lines(changes)))
     and result.contains(section("Uncertain", uncertain_lines(changes)))
 
@@ -179,6 +214,7 @@ fn of_chapters(changes: Comparison) -> Text {
     section("Cut", cut_lines(changes)),
     section("Moved", moved_lines(changes)),
     section("Revised", revised),
+    section("Same text, in a changed file", saved_again_lines(changes)),
     section("Renamed", renamed_lines(changes)),
     section("Uncertain", uncertain_lines(changes)),
   ]

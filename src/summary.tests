@@ -1,4 +1,5 @@
 import ./samples { book }
+import ./word/markup { docx, paragraph, style }
 
 test "the summary names each kind of change" {
   changes = Comparison(book("abc def ghi jkl mnop"), book("ghi abc dex mn op uvw"))
@@ -53,4 +54,33 @@ test "a chapter that's moved, revised and renamed is listed under each" {
   expect text.contains("Moved:\n  1.md, from position 3 to 1\n\n")
   expect text.contains("Revised:\n  1.md (2 paragraphs new, 1 gone)\n\n")
   expect text.ends_with("  3.md -> 1.md\n")
+}
+
+fn of_word_chapter(before: [Text], after: [Text]) -> Text {
+  (was, now) = (docx(before.join("")), docx(after.join("")))
+  of_chapters(Comparison([Chapter("1.docx", was)], [Chapter("1.docx", now)]))
+}
+
+test "a Word chapter's text is the same only if every paragraph and heading is, in order" {
+  title = paragraph("One", style("Heading1"))
+  (rain, stars, wind) = (paragraph("Rain fell."), paragraph("***"), paragraph("The wind rose."))
+  was = [title, rain, stars, wind]
+  expect of_word_chapter(was, was) == "1 chapter, 1 with unchanged text.\n"
+  expect of_word_chapter(was, [paragraph("One", style("Title")), rain, stars, "<w:p/>", wind])
+    == "1 chapter, 1 with unchanged text.\n\nSame text, in a changed file:\n  1.docx\n"
+
+  revisions: List<List<Text>> = [
+    [paragraph("Two", style("Heading1")), rain, stars, wind],
+    [paragraph("One"), rain, stars, wind],
+    [title, paragraph("Rain  fell."), stars, wind],
+    [title, paragraph("rain fell."), stars, wind],
+    [title, wind, stars, rain],
+    [title, rain, wind],
+    [title, rain, stars, wind, wind],
+  ]
+  for now in revisions {
+    text = of_word_chapter(was, now)
+    expect text.starts_with("1 chapter, 0 with unchanged text.\n\nRevised:\n")
+    expect not text.contains("Same text")
+  }
 }
