@@ -1160,6 +1160,75 @@ test "a Word chapter that was only saved again isn't revised, but replaces hers"
   })
 }
 
+test "her commented chapters are kept as notes, and only once" with scenarios {
+  scenarios.run(main, autostart: false, () => {
+    packing = each(Packing.stored, Packing.deflated)
+    write_file("novel/1.docx", in_word(boat, ["Whose boat?"], packing))
+    write_file("novel/1.notes.comments.docx", "From the last round.\n")
+    write_file("novel/2.docx", in_word(storm, ["More rain."], packing))
+    write_file("inbox/1.md", money)
+    write_file("inbox/2.docx", in_word(boat + "\nIt was hers.", [], packing))
+    before = bytes_in("novel")
+    expect_first_save("""
+      2 chapters, 0 with unchanged text.
+
+      Added:
+        1.md
+
+      Cut:
+        2.docx
+
+      Revised:
+        2.docx (1 paragraph new, 0 gone)
+
+      Renamed:
+        1.docx -> 2.docx
+
+      Notes that followed their chapters:
+        1.docx -> 2.notes.comments (2).docx
+        1.notes.comments.docx -> 2.notes.comments.docx
+
+      Notes kept separately:
+        2.docx -> unplaced-notes/2.docx (its chapter was cut)
+
+      """)
+
+    var expected = bytes_in("inbox")
+    expected["2.notes.comments (2).docx"] = before["1.docx"]
+    expected["2.notes.comments.docx"] = before["1.notes.comments.docx"]
+    expected["unplaced-notes"] = "/".bytes
+    expected["unplaced-notes/2.docx"] = before["2.docx"]
+    expect bytes_in("novel") == expected and bytes_in("novel.versions/1") == before
+    expect run_command("save novel inbox")
+      == CommandResult { stdout: "The folder already holds this revision.\n" }
+
+    // Afterward it's an ordinary note.
+    on_machine(() => io.rename("inbox/2.docx", "inbox/3.docx"))
+    expect run_command("save novel inbox").exit_code == 0
+    expect bytes_in("novel").get("3.notes.comments (2).docx") == before["1.docx"]
+  })
+}
+
+test "no note is made if her comments come back" with scenarios {
+  scenarios.run(main, autostart: false, () => {
+    write_file("novel/1.docx", in_word(boat, ["Whose boat?"]))
+    write_file("inbox/1.docx", in_word(boat, ["Hers.", "Whose boat?"]))
+    expect_first_save(
+      "1 chapter, 1 with unchanged text.\n\nSame text, in a changed file:\n  1.docx\n"
+    )
+    expect bytes_in("novel") == bytes_in("inbox")
+  })
+}
+
+test "a linked note can't come to show a chapter's comments" with scenarios {
+  scenarios.run(main, autostart: false, () => {
+    write_file("novel/1.docx", in_word(boat, ["Whose boat?"]))
+    write_file("inbox/2.md", boat)
+    make_links([("novel/general.notes", "2.notes.comments.docx")])
+    expect_refusal("save novel inbox", "would then show another note")
+  })
+}
+
 type Edit = keep | revise | split | cut
 
 // The test plays the author, so it knows where each note belongs without matching anything.

@@ -85,6 +85,12 @@ pub proof fn renamed_note_reads_back(name: [u8], old_stem: [u8], new_stem: [u8])
   prove every at in 0..new_stem.size { not has_mark_at(renamed, at) }
 }
 
+// Names the note that holds a chapter's margin comments. Later attempts are numbered.
+pub fn comments_note(chapter_stem: Str, attempt: Int) -> Text {
+  number: Text = if attempt == 1 { "" } else { " ({attempt})" }
+  "{chapter_stem}.notes.comments{number}.docx"
+}
+
 // True if the name has the word "note" or "notes", in any case, with no ASCII letter next to it.
 pub fn mentions_notes(name: Str) -> Bool {
   lower = name.lower_ascii()

@@ -2,6 +2,7 @@
 // comes before ".notes".
 import ./comparison { Comparison }
 import ./matching { Chapter }
+import ./names
 
 // Why a note is kept separately.
 pub table Reason | explanation: Str {
@@ -129,5 +130,59 @@ pub fn place(stem: Str, changes: Comparison) -> Verdict {
       owner = only_owner(changes.after, stem_for(changes.after[target], form))
       if owner == target { :follows(target, form) } else { :set_aside(:shared_stem) }
     }
+  }
+}
+
+pub spec fn has_comment(chapter: Chapter, text: Text) -> Bool {
+  chapter.word is some(word) and word.comments.has(text)
+}
+
+// True if an old chapter has a margin comment, and no sure match with a comment of that text.
+pub spec fn would_lose_a_comment(source: Int, changes: Comparison) -> Bool {
+  0 <= source < changes.before.size
+    and changes.before[source].word is some(word)
+    and any text in word.comments {
+      not (changes.fates[source] is :matched(target) and has_comment(changes.after[target], text))
+    }
+}
+
+fn has_comments(chapter: Chapter) -> Bool {
+  chapter.word is some(word) and not word.comments.is_empty()
+}
+
+fn keeps_comments(before: Chapter, after: Chapter) -> Bool {
+  hers = before.word else return true
+  hers.comments.all(text => after.word is some(theirs) and theirs.comments.has(text))
+}
+
+// Whether an old chapter's own file is kept as a note. `beside` holds a position in the revision.
+pub type Keeping = not_needed | beside(Size) | separately(Reason)
+
+// A name can't tell "03-storm-notes.md" from "07-field-notes.md", so either is kept unless the
+// revision surely replaces it.
+pub fn keeping(source: Size, changes: Comparison) -> Keeping {
+  require source < changes.before.size
+  spec fate = changes.fates[source]
+  spec may_be_a_note = fate is not :matched(_) and names.mentions_notes(changes.before[source].name)
+  claim (result is not :not_needed) == (may_be_a_note or would_lose_a_comment(source, changes))
+  claim (result == :separately(:named_as_note)) == may_be_a_note
+
+  // It goes beside its own match and no other chapter, unless its name there would fit two.
+  claim if result is :beside(target) { fate == :matched(target) }
+  claim if fate is :matched(target) and result is not :not_needed {
+    (result is :beside(_)) == is_only_owner(changes.after, target, changes.after[target].stem)
+  }
+
+  chapter = changes.before[source]
+  match changes.fates[source] {
+    :matched(target) if keeps_comments(chapter, changes.after[target]) => :not_needed
+    :matched(target) => {
+      owner = only_owner(changes.after, changes.after[target].stem)
+      if owner == target { :beside(target) } else { :separately(:shared_stem) }
+    }
+    _ if names.mentions_notes(chapter.name) => :separately(:named_as_note)
+    _ if not has_comments(chapter) => :not_needed
+    :cut => :separately(:cut)
+    :uncertain(_) => :separately(:uncertain)
   }
 }

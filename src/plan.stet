@@ -99,20 +99,20 @@ fn carried_item(name: Str, changes: Comparison, edit taken: Listing) -> Item {
   Item { role: :note(verdict), from: name, to }
 }
 
-// Plans for a file that was read as a chapter. A name can't tell "03-storm-notes.md" from
-// "07-field-notes.md", so either is kept unless the revision surely replaces it.
-fn possible_note_item(source: Size, changes: Comparison, edit taken: Listing) -> Item? {
+// Plans for a file that was read as a chapter, if it's to be kept separately.
+fn shelved_chapter_item(source: Size, changes: Comparison, edit taken: Listing) -> Item? {
   require source < changes.before.size
   proved require matching.are_well_named(changes.before)
   claim if succeeds and result is some(item) { is_in_its_place(item, changes) }
 
+  :separately(reason) = notes.keeping(source, changes) else return none
   name = changes.before[source].name
-  if changes.fates[source] is :matched(_) or not names.mentions_notes(name) { return none }
   to = reserve_on_shelf(notes_shelf, name, edit taken)
-  Item { role: :note(:set_aside(:named_as_note)), from: name, to }
+  Item { role: :note(:set_aside(reason)), from: name, to }
 }
 
-// Plans for anything at the top of the agent's folder. Returns none for a chapter that isn't kept.
+// Plans for anything at the top of the agent's folder. Returns none for a chapter that isn't kept
+// separately.
 fn kept_item(name: Str, changes: Comparison, edit taken: Listing) -> Item? {
   proved require matching.are_well_named(changes.before), matching.are_well_named(changes.after)
   proved require not name.has('/')
@@ -134,7 +134,7 @@ fn kept_item(name: Str, changes: Comparison, edit taken: Listing) -> Item? {
   claim taken.get(notes_shelf) == (old taken).get(notes_shelf)
 
   match changes.before.find_where(chapter => chapter.name == name) {
-    some(source) => possible_note_item(source, changes, edit taken)
+    some(source) => shelved_chapter_item(source, changes, edit taken)
     none => carried_item(name, changes, edit taken)
   }
 }
@@ -298,6 +298,33 @@ fn make(changes: Comparison, listing: Listing) -> List<Item> {
   items
 }
 
+// Keeps a commented chapter as a note on its match, under the first name that's free.
+fn comments_item(source: Size, target: Size, changes: Comparison, planned: [Item]) -> Item {
+  require source < changes.before.size, target < changes.after.size
+
+  var attempt = 1
+  loop {
+    to = names.comments_note(changes.after[target].stem, attempt)
+    if not planned.any(item => item.to == to) {
+      role: Role = :note(:follows(target, :without_extension))
+      return Item { role, from: changes.before[source].name, to }
+    }
+
+    attempt += 1
+  }
+}
+
+// These notes come last, so that her other notes get their names first.
+fn with_comments_notes(planned: [Item], changes: Comparison) -> List<Item> {
+  var items = copy planned
+  for source in 0..changes.before.size {
+    :beside(target) = notes.keeping(source, changes) else continue
+    items.push(comments_item(source, target, changes, items))
+  }
+
+  items
+}
+
 fn is_shelf(name: Str) -> Bool { name == notes_shelf or name == extras_shelf }
 
 // At the top of the folder, these would pass for the agent's own notes, settings or shelves.
@@ -434,5 +461,5 @@ pub fn whole<E>(
   others = extras(changes, listing, revision, is_copy)
   items = make(changes, listing)
   proof extras_are_harmless(items, others, changes, listing)
-  items + others
+  with_comments_notes(items + others, changes)
 }

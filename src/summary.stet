@@ -227,7 +227,7 @@ fn of_other_files(items: [Item]) -> Text {
   var extras = List<Text>()
   shelves_in_use =
     Set.of(items.filter(item => item.to.has('/')).map(item => Text(item.to.cut('/').0)))
-  for item in items {
+  for item in items.sorted_by(item => item.from[..]) {
     move = "{item.from} -> {item.to}"
     match item.role {
       :note(:set_aside(reason)) => set_aside.push("{move} ({reason.explanation})")
