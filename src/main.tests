@@ -1272,6 +1272,61 @@ test "notes end up where the author's edits say" (edits: [(Edit, u8); 5]) with s
   })
 }
 
+type Return = as_text | without_comments | with_one_comment | with_both_comments
+
+test "each comment is in its chapter's match, in a note on that, or kept separately" (
+  edits: [(Edit, Return, Bool); 3],
+) with scenarios {
+  set_time_limit(120s)
+  scenarios.run(main, autostart: false, () => {
+    var notes = Map<Text, List<u8>>(), lines = List<Text>()
+    for number, (change, returned, has_earlier_round) in edits {
+      (start, end) = ("Rain {number}.\n\nWind {number}.\n\n", "Calm {number}.")
+      comments: List<Text> = ["Why?", "On {number}."]
+      hers = in_word(start + end, comments)
+      write_file("novel/{number}.docx", hers)
+
+      stem = (number + 1) % 3
+      text = match change {
+        :keep => start + end
+        :revise => start + "Snow {number}."
+        :split => start
+        :cut => "Something else, {number}."
+      }
+
+      if change is :split { write_file("inbox/{stem}b.md", end) }
+      if returned is :as_text {
+        write_file("inbox/{stem}.md", text)
+      } else {
+        write_file("inbox/{stem}.docx", in_word(text, comments[..Int(returned) - 1]))
+      }
+
+      is_matched = change is :keep | :revise
+      place = if is_matched { "{stem}.notes.comments" } else { "unplaced-notes/{number}" }
+      if has_earlier_round {
+        was = if is_matched { "{number}.notes.comments" } else { place }
+        write_file("novel/{was}.docx", "Earlier {number}.")
+        notes["{place}.docx"] = "Earlier {number}.".bytes
+      }
+
+      if not (is_matched and returned is :with_both_comments) {
+        path = if has_earlier_round { "{place} (2).docx" } else { "{place}.docx" }
+        notes[path] = hers
+        lines.push("  {number}.docx -> {path}")
+      }
+
+      if not is_matched { notes["unplaced-notes"] = "/".bytes }
+    }
+
+    summary = run_command("save novel inbox").stdout
+    expect lines.all(line => summary.contains(line))
+    var expected = bytes_in("inbox")
+    for path, bytes in notes { expected[path] = bytes }
+    expect bytes_in("novel") == expected
+    expect run_command("save novel inbox").stdout == "The folder already holds this revision.\n"
+  })
+}
+
 test "a save that runs out of room changes nothing" with scenarios {
   with_novel(() => {
     before = tree("novel")
