@@ -87,8 +87,19 @@ pub proof fn renamed_note_reads_back(name: [u8], old_stem: [u8], new_stem: [u8])
 
 // Names the note that holds a chapter's margin comments. Later attempts are numbered.
 pub fn comments_note(chapter_stem: Str, attempt: Int) -> Text {
+  claim if is_plain(chapter_stem) { note_stem(result) == some(chapter_stem.bytes) }
+  claim if not chapter_stem.has('/') { not result.has('/') }
+
   number: Text = if attempt == 1 { "" } else { " ({attempt})" }
-  "{chapter_stem}.notes.comments{number}.docx"
+  name = "{chapter_stem}.notes.comments{number}.docx"
+  prove has_mark_at(name, chapter_stem.size)
+  proof first_mark(chapter_stem)
+  proof first_mark(name)
+  prove if is_plain(chapter_stem) {
+    every at in 0..chapter_stem.size { not has_mark_at(name, at) }
+  }
+
+  name
 }
 
 // True if the name has the word "note" or "notes", in any case, with no ASCII letter next to it.

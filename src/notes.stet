@@ -146,6 +146,12 @@ pub spec fn would_lose_a_comment(source: Int, changes: Comparison) -> Bool {
     }
 }
 
+// True if an old chapter has a sure match, whose stem fits no other chapter.
+pub spec fn can_go_beside_match(source: Int, changes: Comparison) -> Bool {
+  changes.fates.get(source) is some(:matched(target))
+    and is_only_owner(changes.after, target, changes.after[target].stem)
+}
+
 fn has_comments(chapter: Chapter) -> Bool {
   chapter.word is some(word) and not word.comments.is_empty()
 }
@@ -169,9 +175,8 @@ pub fn keeping(source: Size, changes: Comparison) -> Keeping {
 
   // It goes beside its own match and no other chapter, unless its name there would fit two.
   claim if result is :beside(target) { fate == :matched(target) }
-  claim if fate is :matched(target) and result is not :not_needed {
-    (result is :beside(_)) == is_only_owner(changes.after, target, changes.after[target].stem)
-  }
+  claim (result is :beside(_))
+    == (would_lose_a_comment(source, changes) and can_go_beside_match(source, changes))
 
   chapter = changes.before[source]
   match changes.fates[source] {

@@ -2,7 +2,7 @@
 part proofs/plan
 
 import system { FileKind }
-import ./comparison { Comparison }
+import ./comparison { Comparison, Fate }
 import ./matching { Chapter }
 import ./names
 import ./notes { Verdict }
@@ -126,6 +126,14 @@ fn kept_item(name: Str, changes: Comparison, edit taken: Listing) -> Item? {
     }
   }
 
+  claim if succeeds and matching.have_distinct_names(changes.before) {
+    every source, chapter in changes.before {
+      if chapter.name == name and has_comments_to_shelve(source, changes) {
+        result is some(item) and shelves(item, name)
+      }
+    }
+  }
+
   claim if fails {
     is_blocked(notes_shelf, old taken) or is_in_a_chapters_way(name, changes)
   }
@@ -156,6 +164,14 @@ pub spec fn have_distinct_paths(items: [Item]) -> Bool {
 
 spec fn carries(item: Item, name: Str) -> Bool {
   item.from == name and (item.role is :note(_) or (item.role is :unrecognized and item.to == name))
+}
+
+spec fn has_comments_to_shelve(source: Int, changes: Comparison) -> Bool {
+  notes.would_lose_a_comment(source, changes) and not notes.can_go_beside_match(source, changes)
+}
+
+spec fn shelves(item: Item, name: Str) -> Bool {
+  item.role is :note(_) and item.from == name and is_on_shelf(item.to, notes_shelf)
 }
 
 spec fn supplies(item: Item, chapter: Chapter, before: [Chapter]) -> Bool {
@@ -189,9 +205,9 @@ spec fn is_in_its_place(item: Item, changes: Comparison) -> Bool {
       :set_aside(_) => is_on_shelf(item.to, notes_shelf)
       :stays => item.to == item.from
     }
-    (:note(:set_aside(:named_as_note)), none) => is_on_shelf(item.to, notes_shelf)
-      and any source, fate in changes.fates {
-        changes.before[source].name == item.from and fate is not :matched(_)
+    (:note(:set_aside(reason)), none) => is_on_shelf(item.to, notes_shelf)
+      and any source, chapter in changes.before {
+        chapter.name == item.from and notes.keeping(source, changes) == :separately(reason)
       }
     (:unrecognized, none) => item.to == item.from
       and every chapter in changes.after { chapter.name != item.to }
@@ -209,7 +225,8 @@ spec fn is_on_no_wrong_chapter(item: Item, changes: Comparison) -> Bool {
   every target, chapter in changes.after {
     if is_note_on(item.to, chapter) {
       item.role is :note(_) and any source, fate in changes.fates {
-        is_note_on(item.from, changes.before[source]) and fate == :matched(target)
+        (is_note_on(item.from, changes.before[source]) or item.from == changes.before[source].name)
+          and fate == :matched(target)
       }
     }
   }
@@ -274,6 +291,15 @@ fn make(changes: Comparison, listing: Listing) -> List<Item> {
     }
   }
 
+  // So is a chapter whose comments would be lost, if it can't be a note on its match.
+  claim if succeeds and matching.have_distinct_names(changes.before) {
+    every source, chapter in changes.before {
+      if listing.has(chapter.name) and has_comments_to_shelve(source, changes) {
+        any item in result { shelves(item, chapter.name) }
+      }
+    }
+  }
+
   var items = List.filled_by(changes.after.size, target => chapter_item(changes, target))
   var taken = copy listing
   for name, _ in listing {
@@ -283,6 +309,13 @@ fn make(changes: Comparison, listing: Listing) -> List<Item> {
     invariant every item in items { not (item.to.has('/') and listing.has(item.to)) }
     invariant every path, _ in listing { taken.has(path) }
     invariant taken.get(notes_shelf) == listing.get(notes_shelf)
+    invariant if matching.have_distinct_names(changes.before) {
+      every source, chapter in changes.before {
+        if listing.has(chapter.name) and has_comments_to_shelve(source, changes) {
+          _rest.has(chapter.name) or any item in items { shelves(item, chapter.name) }
+        }
+      }
+    }
 
     if name.has('/') { continue }
     spec was_taken = taken
@@ -298,9 +331,20 @@ fn make(changes: Comparison, listing: Listing) -> List<Item> {
   items
 }
 
+spec fn makes_a_note(item: Item, before: Chapter, after: Chapter) -> Bool {
+  item.role is :note(_)
+    and item.from == before.name
+    and is_note_on(item.to, after)
+    and not item.to.has('/')
+}
+
 // Keeps a commented chapter as a note on its match, under the first name that's free.
 fn comments_item(source: Size, target: Size, changes: Comparison, planned: [Item]) -> Item {
   require source < changes.before.size, target < changes.after.size
+  proved require matching.are_well_named(changes.after)
+  claim makes_a_note(result, changes.before[source], changes.after[target])
+  claim names.note_stem(result.to) == some(changes.after[target].stem.bytes)
+  claim every item in planned { item.to != result.to }
 
   var attempt = 1
   loop {
@@ -314,10 +358,39 @@ fn comments_item(source: Size, target: Size, changes: Comparison, planned: [Item
   }
 }
 
+spec fn has_note_if_needed(source: Int, items: [Item], changes: Comparison) -> Bool {
+  if notes.would_lose_a_comment(source, changes)
+      and notes.can_go_beside_match(source, changes)
+      and changes.fates[source] is :matched(target) {
+    any item in items {
+      makes_a_note(item, changes.before[source], changes.after[target])
+    }
+  } else {
+    true
+  }
+}
+
 // These notes come last, so that her other notes get their names first.
 fn with_comments_notes(planned: [Item], changes: Comparison) -> List<Item> {
+  proved require matching.are_well_named(changes.after)
+  claim planned.is_prefix_of(result)
+  claim if have_distinct_paths(planned) { have_distinct_paths(result) }
+  claim every at in planned.size..result.size {
+    is_on_no_wrong_chapter(result[at], changes) and not result[at].to.has('/')
+  }
+
+  claim every source in 0..changes.before.size { has_note_if_needed(source, result, changes) }
+
   var items = copy planned
   for source in 0..changes.before.size {
+    invariant planned.is_prefix_of(items)
+    invariant if have_distinct_paths(planned) { have_distinct_paths(items) }
+    invariant every at in planned.size..items.size {
+      is_on_no_wrong_chapter(items[at], changes) and not items[at].to.has('/')
+    }
+
+    invariant every done in 0..source { has_note_if_needed(done, items, changes) }
+
     :beside(target) = notes.keeping(source, changes) else continue
     items.push(comments_item(source, target, changes, items))
   }
@@ -446,6 +519,24 @@ pub spec fn is_harmless(items: [Item], changes: Comparison, listing: Listing) ->
   }
 }
 
+// A comment on an old chapter is in its match, in a note on that match, or kept separately.
+spec fn keeps_comment(
+  items: [Item],
+  text: Text,
+  chapter: Chapter,
+  fate: Fate,
+  changes: Comparison,
+) -> Bool {
+  any item in items {
+    shelves(item, chapter.name)
+      or (fate is :matched(target)
+        and target < changes.after.size
+        and (makes_a_note(item, chapter, changes.after[target])
+          or (notes.has_comment(changes.after[target], text)
+            and supplies(item, changes.after[target], changes.before))))
+  }
+}
+
 // `is_copy` says whether a name in the revision has the same contents as a path in the folder.
 pub fn whole<E>(
   changes: Comparison,
@@ -455,8 +546,21 @@ pub fn whole<E>(
 ) -> List<Item> fails E | Refusal {
   proved require matching.are_well_named(changes.before), matching.are_well_named(changes.after)
   proved require matching.have_distinct_names(changes.after)
+  proved require matching.have_distinct_names(changes.before)
+  proved require every chapter in changes.before { listing.has(chapter.name) }
   claim if succeeds { make(changes, listing).is_prefix_of(result) }
   claim if succeeds { is_harmless(result, changes, listing) }
+
+  // No margin comment is lost.
+  claim if succeeds {
+    every source, chapter in changes.before {
+      every text: Text {
+        if notes.has_comment(chapter, text) {
+          keeps_comment(result, text, chapter, changes.fates[source], changes)
+        }
+      }
+    }
+  }
 
   others = extras(changes, listing, revision, is_copy)
   items = make(changes, listing)

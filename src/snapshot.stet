@@ -76,6 +76,10 @@ pub fn Snapshot.read_chapters(self) -> List<Chapter> {
     matching.are_well_named(result) and matching.have_distinct_names(result)
   }
 
+  claim if succeeds {
+    every chapter in result { @listing().has(chapter.name) }
+  }
+
   in_order = chapter_names(@listing())
   var chapters = List<Chapter>()
   for at, name in in_order {
