@@ -8,6 +8,8 @@ import ./matching { Chapter }
 import ./names
 import ./plan { Listing }
 import ./refusal { Refusal }
+import ./word/flaw { Flaw }
+import ./word/zip
 
 pub type Snapshot {
   pub readonly folder: io.Folder,
@@ -67,6 +69,20 @@ fn chapter_names(listing: Listing) -> List<Text> {
     .sorted_by(name => names.reading_order(name))
 }
 
+fn Snapshot.read_chapter(self, name: Str) -> Chapter {
+  // A chapter is held whole, and a file that's only named like a Word one may not fit in memory.
+  if names.is_word_file(name) {
+    file = @folder.open(name)
+    size = file.size()
+    count = min(size, zip.max_end_bytes)
+    first = file.read_exact(0, count) else fail file.error(:changed)
+    last = file.read_exact(size - count, count) else fail file.error(:changed)
+    zip.check_ends(first, last)
+  }
+
+  Chapter(name, @folder.read(name))
+}
+
 pub fn Snapshot.read_chapters(self) -> List<Chapter> {
   claim if succeeds {
     result.map(chapter => chapter.name) == chapter_names(@listing())
@@ -88,9 +104,8 @@ pub fn Snapshot.read_chapters(self) -> List<Chapter> {
     // The chapters' names are distinct because they're these.
     invariant every done in 0..at { chapters[done].name == in_order[done] }
 
-    bytes = @folder.read(name)
-    chapter = Chapter(name, bytes) catch flaw {
-      fail Refusal.unreadable(@folder.name_of(name), flaw)
+    chapter = @read_chapter(name) catch Flaw(reason) {
+      fail Refusal.unreadable(@folder.name_of(name), reason)
     }
 
     chapters.push(chapter)

@@ -15,6 +15,9 @@ const zip64_end_record = "PK\u{6}\u{6}"
 const zip64_locator = "PK\u{6}\u{7}"
 const compound_file = 0xd0cf11e0
 
+// The end record is among the last this many bytes.
+pub const max_end_bytes = 22 + 0xffff
+
 // A size or an offset with this value is really in the entry's Zip64 field.
 const see_zip64 = 0xffff_ffff
 
@@ -55,7 +58,7 @@ fn record_at(bytes: [u8], at: Int, signature: Str = "") -> [u8] {
 // are allowed, if no record ends just where the file does.
 fn find_end_record(bytes: [u8]) -> Size {
   var found: Size? = none
-  for at in max(bytes.size - 22 - 0xffff, 0)..bytes.size {
+  for at in max(bytes.size - max_end_bytes, 0)..bytes.size {
     if not bytes[at..].starts_with(end_record) { continue }
     comment_size = bytes.le16(at + 20) else continue
     end = at + 22 + comment_size
@@ -112,13 +115,22 @@ fn read_entry(header: [u8]) -> (Entry, Int) {
   (entry, 46 + name_size + extra_size + u16_at(header, 32))
 }
 
+fn check_start(bytes: [u8]) {
+  if bytes.be32(0) == compound_file { fail Flaw.locked_or_old }
+  if not bytes.starts_with("PK") { fail Flaw.not_word }
+}
+
+// Refuses what's plainly no whole archive, from just its first and last `max_end_bytes`.
+pub fn check_ends(first: [u8], last: [u8]) {
+  check_start(first)
+  _ = find_end_record(last)
+}
+
 // Reads the list of parts, and unpacks none of them.
 pub fn Archive.new(bytes: [u8]) -> Archive {
   claim terminates
 
-  if bytes.be32(0) == compound_file { fail Flaw.locked_or_old }
-  if not bytes.starts_with("PK") { fail Flaw.not_word }
-
+  check_start(bytes)
   (directory, count) = find_directory(bytes)
   var rest = directory, entries = List<Entry>()
   for _ in 0..count {
