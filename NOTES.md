@@ -7,6 +7,9 @@
 - **Should a Word chapter whose body imports another file (`altChunk`) be refused?** Some converters write
   these. I refuse it, since the imported text isn't read, and the chapter could pass for an empty or a cut
   one. Saving it in Word turns that text into ordinary paragraphs.
+- **Should there be a limit on a Word chapter's whole size?** None was given, so I set none. Chapters are
+  held in memory, so a whole archive that's larger than the machine's memory ends the program with 102,
+  and changes nothing. That's the one known exception to rule 14.
 
 ## Rules that must always hold
 1. Whenever the power fails, after recovery my folder holds one whole submission, never a mix.

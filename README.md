@@ -23,8 +23,9 @@ separately.
 
 | Path | What it is |
 |-|-|
-| `novel/03-storm.md` | A chapter: a .md, .markdown or .txt file at the top, whose name starts with a number (or `Chapter 3`, `ch3`), or with the word `prologue` or `epilogue` |
+| `novel/03-storm.md` | A chapter: a .md, .markdown, .txt or .docx file at the top, whose name starts with a number (or `Chapter 3`, `ch3`), or with the word `prologue` or `epilogue` |
 | `novel/03-storm.notes.md` | Your note on it: the chapter's name, with or without its extension, and then `.notes` or `.notes.ANYTHING` |
+| `novel/03-storm.notes.comments.docx` | Your earlier copy of the chapter, kept as a note for its margin comments |
 | `novel/unplaced-notes/` | Notes whose chapter was cut or has no sure match, as after a split or a merge |
 | `novel/from-revision/` | The author's other files, where they'd displace yours or pass for yours |
 | anything else in `novel/` | Carried over unchanged |
@@ -39,7 +40,8 @@ A file of yours that's named like a chapter is read and matched as one. If it ha
 its name has the word `note` or `notes` (in any case, with no ASCII letter next to it), as
 `03-storm-notes.md` does, it's kept in `unplaced-notes/`. It's still listed as cut or uncertain.
 **Any other file of yours that's named like a chapter, such as `10 editors.txt`, is taken for a cut
-chapter, and stays only in the previous submission.**
+chapter, and stays only in the previous submission. That covers Word files too, such as
+`10 editors.docx`, unless the file has a margin comment.**
 
 If the author sends back `unplaced-notes/` or `from-revision/`, a file in it is left out if you already
 have the same bytes at the same path, in your own folder of that name or in an earlier returned copy,
@@ -53,6 +55,30 @@ as pipes, are shared between versions, by hard links.
 
 A save renames the old folder, so a shell that's inside it, or a program that holds one of its files
 open, is then working in the previous submission. Enter the folder or open the file again.
+
+## Word chapters
+
+A .docx chapter is matched with Word and text chapters alike, and is never rewritten. Other Word files,
+such as `2.notes.docx` or `contract.docx`, are never opened as documents.
+
+The paragraphs of the body are read, including those in tables, as if all tracked changes were accepted.
+One that's styled `Title` or `Heading1` to `Heading9` is a heading. **Footnotes, endnotes, headers,
+footers, text boxes, pictures, field codes, formatting and empty paragraphs aren't read,** and comments
+aren't part of the text. If two matched Word files differ, but their paragraphs and headings don't, the
+chapter is listed under `Same text, in a changed file:`. So that's where you'll find one with only a new
+footnote. The author's file still replaces yours.
+
+If your chapter has a margin comment, by anyone, and no sure match with a comment of exactly that text,
+your whole file is kept as a note. If its match is `2.docx` or `2.md`, it's named `2.notes.comments.docx`,
+or `2.notes.comments (2).docx` if another note has that name. It goes in `unplaced-notes/` under its own
+name if the chapter is cut or uncertain, or the new name would fit two chapters. **Your tracked changes
+alone don't make a note, and stay only in the previous submission.**
+
+A save or a preview is refused, naming the file and changing nothing, if a Word chapter in either folder:
+- isn't a Word document, is cut short or needs a password
+- has a part that has to be read, and is malformed, fails its checksum or unpacks to over 50,000,000
+  bytes. Those parts are the body, the comments and the two lists that lead to them
+- imports its text from another file, as some converters' output does. Save it in Word first.
 
 ## Notes that are symbolic links
 
@@ -81,6 +107,9 @@ An edit that you made in the instant before the first rename is then only in the
 - **Names.** The chapters are the regular files at the top that were found to have a chapter's name,
   and none can be taken for a note. A note's name is read as the table says. Which names are a
   chapter's, where an extension starts, and the order of the chapters are only tested.
+- **Word files.** No bytes make the reader panic or loop forever, and it can use nothing but those bytes.
+  A Word file that it refuses never becomes a chapter. Which files it refuses, and the paragraphs and
+  comments that it finds, are only tested. Its time and memory are only measured.
 - **Matching.** Matched chapters share a paragraph, or have the same name and bytes. An untouched file
   matches itself, and no two old chapters match the same new one. Two related chapters are matched
   exactly when they share more than a part, and any rival has a weaker kind of evidence, so a reworded
@@ -90,10 +119,10 @@ An edit that you made in the instant before the first rename is then only in the
 - **Your notes.** In the plan for the replacement, a note takes the name of its chapter's match, in the
   form that you used, unless the old name or the new one fits two chapters. A note that fits no old or
   new chapter, even in another case, keeps its name, and any other goes in `unplaced-notes/`. Whatever
-  is then named as a note on a chapter, in either form, was your note on the chapter that it matches.
-  No two things get the same path, and none gets a path that's in use in `unplaced-notes/` or
-  `from-revision/`. How they're named and numbered there, the reasons that are given, and what a note
-  that's a symbolic link then shows, are only tested.
+  is then named as a note on a chapter, in either form, was your note on the chapter that it matches,
+  or your copy of that chapter. No two things get the same path, and none gets a path that's in use in
+  `unplaced-notes/` or `from-revision/`. How they're named and numbered there, the reasons that are
+  given, and what a note that's a symbolic link then shows, are only tested.
 - **Other files.** The plan includes every chapter that was read from the revision, and reuses an old
   one only if the bytes are identical. It includes everything else that was listed at the top of your
   folder, and renames only notes. It gives none of the author's other files a path that you use.
@@ -101,9 +130,13 @@ An edit that you made in the instant before the first rename is then only in the
 - **Notes that are named like chapters.** The plan keeps each file at the top whose name was found to
   have the word "note" or "notes", unless it's a chapter with a sure match. Finding the word, and where
   the file goes, are only tested.
+- **Margin comments.** For each comment that was found in your chapter, the plan has the chapter's match
+  with a comment of that text, or your file as a note on that match, or your file in `unplaced-notes/`.
+  The rest of that note's name, the reason that's given, and that no needless note is made are only tested.
 - **The summary.** Its text has a line for each chapter that was found to be added, cut, moved, revised,
   renamed or uncertain, under that heading, and names an uncertain one's candidates. A matched chapter
-  is revised exactly when a byte differs, and if two have changed places, at least one is called moved.
+  whose bytes differ is listed as the same text if both are Word files in which the same paragraphs and
+  headings were found, and else as revised. If two have changed places, at least one is called moved.
   That as few as possible are, the counts, the lists of other files, and printing it are only tested.
 - **Copying.** A build that succeeds has made a copy for each regular file that the plan includes, yours
   or the author's, at any depth, at its planned path. Nothing that was listed as a regular file is
@@ -123,8 +156,10 @@ submission and the previous one are left after recovery. Tests on a simulated di
 cut the power at each file operation, fail the disk, run two commands at once, and edit files during a
 save. Scripts kill the real program at both renames, and save 2,000 chapters of 3 million words in
 all, which takes about a second. Both submissions' chapters are held in memory, at about three times
-their size. Time grows with the square of the number of files at the top of the folder: 40,000 of them
-take about 15 seconds.
+their size. A Word chapter is held both packed and as text. The worst 50 MB parts that were tried took
+4 seconds each, and up to 1 GB. Chapters that don't fit in memory end the program with 102, before a
+save has changed anything. Time grows with the square of the number of files at the top of the folder:
+40,000 of them take about 15 seconds.
 
 **Checked on every save:** that neither folder has changed since it was read, going by names, sizes
 and times, and by the permissions and attributes of files and folders. If one has, the save backs out,
