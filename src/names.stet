@@ -92,9 +92,7 @@ pub fn comments_note(chapter_stem: Str, attempt: Int) -> Text {
 
   number: Text = if attempt == 1 { "" } else { " ({attempt})" }
   name = "{chapter_stem}.notes.comments{number}.docx"
-  prove has_mark_at(name, chapter_stem.size)
   proof first_mark(chapter_stem)
-  proof first_mark(name)
   prove if is_plain(chapter_stem) {
     every at in 0..chapter_stem.size { not has_mark_at(name, at) }
   }

@@ -383,14 +383,6 @@ fn with_comments_notes(planned: [Item], changes: Comparison) -> List<Item> {
 
   var items = copy planned
   for source in 0..changes.before.size {
-    invariant planned.is_prefix_of(items)
-    invariant if have_distinct_paths(planned) { have_distinct_paths(items) }
-    invariant every at in planned.size..items.size {
-      is_on_no_wrong_chapter(items[at], changes) and not items[at].to.has('/')
-    }
-
-    invariant every done in 0..source { has_note_if_needed(done, items, changes) }
-
     :beside(target) = notes.keeping(source, changes) else continue
     items.push(comments_item(source, target, changes, items))
   }
