@@ -109,7 +109,8 @@ An edit that you made in the instant before the first rename is then only in the
   chapter's, where an extension starts, and the order of the chapters are only tested.
 - **Word files.** No bytes make the reader panic or loop forever, and it can use nothing but those bytes.
   A Word file that it refuses never becomes a chapter. Which files it refuses, and the paragraphs and
-  comments that it finds, are only tested. Its time and memory are only measured.
+  comments that it finds, are only tested, on files that the tests write and none from Word itself. Its
+  time and memory are only measured.
 - **Matching.** Matched chapters share a paragraph, or have the same name and bytes. An untouched file
   matches itself, and no two old chapters match the same new one. Two related chapters are matched
   exactly when they share more than a part, and any rival has a weaker kind of evidence, so a reworded
