@@ -1,18 +1,14 @@
 # Notes
 
 ## Open questions about the spec
-- **If two of her comments on a chapter have the same text, and its match has only one, is a note made?**
-  I made none, since the match has "a comment of exactly that text". Where the second one stood is then
-  only in the previous submission.
-- **Should a Word chapter whose body imports another file (`altChunk`) be refused?** Some converters write
-  these. I refuse it, since the imported text isn't read, and the chapter could pass for an empty or a cut
-  one. Saving it in Word turns that text into ordinary paragraphs.
-- **Should there be a limit on a Word chapter's whole size?** None was given, so I set none. Chapters are
-  held in memory, so a whole archive that's larger than the machine's memory ends the program with 102,
-  and changes nothing. That's the one known exception to rule 14.
+- **With `--partial`, should a kept chapter's note stay if its name fits a second chapter too?** `1.notes`
+  fits a kept `1.md` and also a `1.docx`, whether that was sent or was already there. The ticket says that a
+  kept chapter's notes stay, but rule 4 says that a note in doubt is kept separately. I kept rule 4, so it goes
+  in `unplaced-notes/`, as it would beside an untouched chapter. So does `ch1.notes` beside a kept `Ch1.md`.
 
 ## Rules that must always hold
-1. Whenever the power fails, after recovery my folder holds one whole submission, never a mix.
+1. Whenever the power fails, after recovery my folder holds one whole submission, never a mix. With
+   `--partial`, that's the whole book as it was before the save, or as the summary describes it.
 2. The submission that was replaced is still there for me to open.
 3. None of my notes is ever lost or overwritten.
 4. A note never lands on the wrong chapter, whether I've named it with the chapter's extension, without
@@ -29,7 +25,10 @@
     in a note on that match, or kept separately.
 12. A Word file is never rewritten: each is, byte for byte, mine or the author's.
 13. A Word chapter that can't be read is never taken for an empty or a cut one.
-14. No Word file can crash or hang the program, or make it read anything outside that file.
+14. No Word file can crash or hang the program, or make it read anything outside that file. But a whole
+    file has no size limit, so one that's larger than memory ends the program with 102, changing nothing.
+15. With `--partial`, a chapter of mine stays in my folder, byte for byte, unless it has a sure match, is
+    uncertain, or was rewritten under its own name.
 
 ## Other rules
 - A name that starts like a date, `2026-11…`, isn't a chapter. Nor is a link, a folder or a hidden file.
@@ -45,7 +44,7 @@
   (ruby) doesn't, nor does a deleted table row or cell. A deleted paragraph break joins nothing across the
   edge of a cell.
 - A comment's text is its paragraphs, read as the body's are. Its author, its place and whether it's
-  resolved don't matter, and a reply is a comment too.
+  resolved don't matter, and a reply is a comment too. Comments with the same text count as one.
 - A part of a Word file is malformed if it has a DOCTYPE, isn't UTF-8 or UTF-16, is there twice, or is
   named but isn't in the file.
 - Matching ignores case, spacing, punctuation and headings. A paragraph that's in more than two
@@ -57,6 +56,9 @@
 - Chapters with all the same paragraphs match despite lesser rivals, and an untouched file matches itself.
 - A chapter is revised if any byte differs, unless both are Word files with the same paragraphs and
   headings. A heading's level doesn't matter there. As few chapters as possible are called moved.
+- With `--partial`, a kept chapter counts as an untouched one, so it can be called moved if sent ones pass it.
+- With `--partial`, a sent chapter that has the name of one that would be kept is a rewrite even if it's a
+  candidate for an uncertain one. A name that differs in case or extension is another name.
 - A note on no chapter keeps its name, unless a new chapter would inherit it. Then it's kept separately,
   as is a note whose old or new name fits two chapters: `1.notes` fits `1.md` and `1.txt`, and
   `1.md.notes` fits `1.md` and `1.md.txt`.
