@@ -1,14 +1,19 @@
 // What has happened to each chapter between two submissions.
 import diff
 import ./matching { Chapter, Pair }
+import ./names
+import ./refusal { Refusal }
 
-// What became of an old chapter. The numbers are positions in the revision.
+// What became of an old chapter. The numbers are positions in `after`.
 pub type Fate = matched(Size) | uncertain(List<Size>) | cut
 
+// `after` is the whole book after the save. That's the revision's chapters, and any that are `kept`
+// though they weren't sent. Each of those is matched with itself, as an untouched one is.
 pub type Comparison {
   pub readonly before: List<Chapter>,
   pub readonly after: List<Chapter>,
   pub readonly fates: List<Fate>,
+  pub readonly kept: List<Text>,  // their names, in reading order
 } where fates.size == before.size
   // A chapter is never taken for one that it has nothing in common with.
   claim every source, fate in @fates {
@@ -106,7 +111,49 @@ pub fn Comparison.new(take before: List<Chapter>, take after: List<Chapter>) -> 
     }
   }
 
-  Comparison { before, after, fates }
+  Comparison { before, after, fates, kept: [] }
+}
+
+// Returns the old chapters that are cut, and whose names the revision doesn't use.
+fn Comparison.unsent(self) -> List<Chapter> {
+  var unsent = List<Chapter>()
+  for source, chapter in @before {
+    if @fates[source] is not :cut { continue }
+    match @after.find_where(sent => sent.name == chapter.name) {
+      none => unsent.push(chapter)
+      some(target) => if @fates.has(:matched(target)) { fail Refusal.renumbered(chapter.name) }
+    }
+  }
+
+  unsent
+}
+
+fn position_in(book: [Chapter], name: Str) -> Size {
+  book.find_where(chapter => chapter.name == name) else panic("the book has each of its chapters")
+}
+
+// Compares the folder with a revision that has only some of the chapters. The others join the book
+// after the matching, so that they have no say in it.
+pub fn Comparison.partial(take before: List<Chapter>, take sent: List<Chapter>) -> Comparison {
+  changes = Comparison(before, sent)
+  unsent = changes.unsent()
+  kept = unsent.map(chapter => chapter.name)
+
+  // A tie goes by name, as it does in a folder's listing.
+  var book = unsent + changes.after
+  book.sort_by(chapter => (names.reading_order(chapter.name), chapter.name[..]))
+  places = changes.after.map(chapter => position_in(book, chapter.name))
+
+  var fates = List<Fate>()
+  for source, chapter in changes.before {
+    fates.push(match changes.fates[source] {
+      :matched(target) => :matched(places[target])
+      :uncertain(candidates) => :uncertain(candidates.map(target => places[target]))
+      :cut => if kept.has(chapter.name) { :matched(position_in(book, chapter.name)) } else { :cut }
+    })
+  }
+
+  Comparison { before: changes.before, after: book, fates, kept }
 }
 
 fn Fate.leads_to(self, position: Size) -> Bool {

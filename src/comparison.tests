@@ -1,5 +1,5 @@
 import random
-import ./samples { book }
+import ./samples { book, named }
 
 test "each old chapter is matched, uncertain or cut" {
   changes = Comparison(book("abc defg hij"), book("de xyz abc fg"))
@@ -47,4 +47,40 @@ test "as few as possible are called moved in a long serial too" {
   )
   moved = Comparison(book(outlines[0]), book(outlines[1])).moved()
   expect moved.size == size - most_in_order(order)
+}
+
+test "a chapter that a partial revision would have cut is kept, and matched with itself" {
+  changes = Comparison.partial(book("abc def ghij klm"), named("0.md:klx 3a.md:gh 10.md:ij"))
+  expect changes.after == named("0.md:klx 1.md:abc 2.md:def 3a.md:gh 10.md:ij")
+  expect changes.fates == [:matched(1), :matched(2), :uncertain([3, 4]), :matched(0)]
+  expect changes.kept == ["1.md", "2.md"]
+}
+
+test "a sent chapter with the name of one that would be kept is a rewrite, unless it's a match" {
+  hers = book("abc defg")
+  expect Comparison.partial(hers, named("1.md:xyz")).fates == [:cut, :matched(1)]
+  expect Comparison.partial(hers, named("1.md:de 2.md:fg")).fates == [:cut, :uncertain([0, 1])]
+  expect Comparison.partial(hers, named("1.md:defx")) fails Refusal.renumbered("1.md")
+
+  // Neither of these would be kept, so their names are free.
+  expect Comparison.partial(hers, book("defg abc")).fates == [:matched(1), :matched(0)]
+  expect Comparison.partial(hers, named("2.md:abc 3.md:de 4.md:fg")).kept.is_empty()
+}
+
+test "a name that differs in case or extension is another name" {
+  for name in ["01.md", "1.MD", "1.txt"] {
+    changes = Comparison.partial(book("abc def"), named("{name}:{each("def", "xyz")}"))
+    expect changes.kept.has("1.md")
+    expect changes.after[..2].map(chapter => chapter.name) == [Text(name), "1.md"].sorted()
+  }
+}
+
+test "kept chapters have no say in the matching" {
+  // Had 2.md been sent too, a, b and c would be in three chapters, and wouldn't count as shared.
+  hers = book("abc abcdefghijklmnop")
+  changes = Comparison.partial(hers, named("0.md:abc 0a.md:abcqrstuvwxyz"))
+  expect changes.fates[0] == :matched(0)
+
+  // A copy of her chapter that she didn't get back is no rival to the one that she did.
+  expect Comparison.partial(book("abc abc"), named("2.md:abc")).fates == [:matched(0), :matched(1)]
 }

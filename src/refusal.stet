@@ -6,6 +6,7 @@ pub type Refusal =
   | no_chapters(folder: Text)
   | special_file(path: Text)
   | unreadable(path: Text, Flaw)
+  | renumbered(name: Text)
   | in_the_way(name: Text)
   | misleading_link(note: Text, target: Text)
   | broken_link(note: Text)
@@ -22,6 +23,7 @@ pub Refusal is Shown {
       :no_chapters(folder) => "{folder} has no chapters, which have names like 01-arrival.md"
       :special_file(path) => "{path} is a link or a special file, which a revision can't include"
       :unreadable(path, reason) => "can't read the chapter {path}: {reason.explanation}"
+      :renumbered(name) => "the author has renumbered: the revision's {name} is another of your chapters, so yours can't be kept"
       :in_the_way(name) => "the save needs the name {name} in your folder, so rename what has it"
       :misleading_link(note, target) =>
         "{note} links to {target}, which would then show another note: replace the link with a copy"

@@ -15,3 +15,11 @@ pub fn book(outline: Str) -> List<Chapter> {
 
   chapters
 }
+
+// "2.md:abc 5.txt:def" is those two chapters, with the paragraphs that come after each name.
+pub fn named(outline: Str) -> List<Chapter> {
+  outline.words().map(word => {
+    (name, letters) = word.cut(':')
+    Chapter(name, prose(letters else panic("no paragraphs")).into_bytes())
+  })
+}

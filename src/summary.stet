@@ -200,6 +200,7 @@ fn of_chapters(changes: Comparison) -> Text {
   // Each list is in the text, under its own heading.
   claim result.contains(section("Added", added_lines(changes)))
     and result.contains(section("Cut", cut_lines(changes)))
+    and result.contains(section("Not sent, and kept", changes.kept))
     and result.contains(section("Moved", moved_lines(changes)))
     and result.contains(section("Revised", revised_lines(changes)))
     and result.contains(section("Same text, in a changed file", saved_again_lines(changes)))
@@ -212,6 +213,7 @@ fn of_chapters(changes: Comparison) -> Text {
     "{changes.after.size.with_noun("chapter")}, {unchanged.with_commas()} with unchanged text.\n",
     section("Added", added_lines(changes)),
     section("Cut", cut_lines(changes)),
+    section("Not sent, and kept", changes.kept),
     section("Moved", moved_lines(changes)),
     section("Revised", revised),
     section("Same text, in a changed file", saved_again_lines(changes)),

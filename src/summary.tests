@@ -1,4 +1,4 @@
-import ./samples { book }
+import ./samples { book, named }
 import ./word/markup { docx, paragraph, style }
 
 test "the summary names each kind of change" {
@@ -25,6 +25,24 @@ test "the summary names each kind of change" {
 
     Uncertain:
       5.md shares paragraphs with 4.md, 5.md
+
+    """
+}
+
+test "kept chapters are counted, take up positions and can be moved, as untouched ones are" {
+  changes = Comparison.partial(book("abc def ghi"), named("0.md:def 0a.md:ghi"))
+  expect of_chapters(changes) == """
+    3 chapters, 3 with unchanged text.
+
+    Not sent, and kept:
+      1.md
+
+    Moved:
+      1.md, from position 1 to 3
+
+    Renamed:
+      2.md -> 0.md
+      3.md -> 0a.md
 
     """
 }
