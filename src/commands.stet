@@ -23,12 +23,13 @@ fn open_revision(path: Path) -> Snapshot {
   revision
 }
 
-fn propose(bundle: Bundle, revision_path: Path) -> Proposal {
+fn propose(bundle: Bundle, revision_path: Path, is_partial: Bool) -> Proposal {
   current = Snapshot(bundle.parent.subfolder(bundle.name))
   revision = open_revision(revision_path)
   chapters = revision.read_chapters()
   if chapters.is_empty() { fail Refusal.no_chapters(revision.folder.name) }
-  changes = Comparison(current.read_chapters(), chapters)
+  hers = current.read_chapters()
+  changes = if is_partial { Comparison.partial(hers, chapters) } else { Comparison(hers, chapters) }
   listing = current.listing()
   items = plan.whole(
     changes,
@@ -45,18 +46,19 @@ fn propose(bundle: Bundle, revision_path: Path) -> Proposal {
   proposal
 }
 
-pub fn preview(bundle: Bundle, revision: Path, edit output: Text) uses files.read {
+pub fn preview(bundle: Bundle, revision: Path, is_partial: Bool, edit output: Text)
+    uses files.read {
   if bundle.needs_recovery() { fail Refusal.needs_recovery }
-  output += propose(bundle, revision).summary
+  output += propose(bundle, revision, is_partial).summary
 }
 
-pub fn save(bundle: Bundle, revision: Path, edit output: Text) {
+pub fn save(bundle: Bundle, revision: Path, is_partial: Bool, edit output: Text) {
   claim before Bundle.replace(_, _) { Bundle.recover returned _ }
 
   recovery = bundle.recover()
   if recovery is not :not_needed { output += summary.of_recovery(recovery) + "\n" }
 
-  proposal = propose(bundle, revision)
+  proposal = propose(bundle, revision, is_partial)
   if proposal.changes_nothing() {
     output += "The folder already holds this revision.\n"
   } else {

@@ -164,6 +164,10 @@ fn Fate.leads_to(self, position: Size) -> Bool {
   }
 }
 
+pub fn Comparison.has_sent_chapter(self, name: Str) -> Bool {
+  @after.any(chapter => chapter.name == name) and not @kept.has(name)
+}
+
 pub fn Comparison.is_added(self, target: Size) -> Bool {
   not @fates.any(fate => fate.leads_to(target))
 }

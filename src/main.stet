@@ -8,10 +8,14 @@ import ./replacement
 
 // Swaps a revised submission into a folder of chapters, and carries your notes over.
 type Command =
-  | preview(folder: cli.File, revision: cli.File)  // show what a save would change
+  | preview(folder: cli.File, revision: cli.File, Options)  // show what a save would change
   // swap the revision in, and keep the previous submission
-  | save(folder: cli.File, revision: cli.File)
+  | save(folder: cli.File, revision: cli.File, Options)
   | recover(folder: cli.File)  // finish or undo a save that was interrupted
+
+data Options {
+  partial: Bool,  // keep the chapters that weren't sent
+}
 
 Command is cli.Cli
 
@@ -51,19 +55,21 @@ fn parent(folder: cli.File) -> Path { "{folder.setting().parent_folder()}" }
 
 fn run(command: Command, edit output: Text) {
   match command {
-    :preview(folder, revision) => {
+    :preview(folder, revision, options) => {
       commands.check_apart(folder.path(), revision.path())
       commands.preview(
         Bundle.open_to_read(parent(folder), folder.path()),
         revision.path(),
+        options.partial,
         edit output,
       )
     }
-    :save(folder, revision) => {
+    :save(folder, revision, options) => {
       commands.check_apart(folder.path(), revision.path())
       commands.save(
         Bundle.open_to_edit(parent(folder), folder.path()),
         revision.path(),
+        options.partial,
         edit output,
       )
     }

@@ -254,8 +254,8 @@ test "a shelf that comes back unchanged doesn't arrive, even as the save adds to
 const boat = "The boat came in at dawn.\n\nNobody was aboard.\n"
 const storm = "The storm broke over the harbour.\n\nMara lit the lamp.\n"
 
-fn expect_first_save(summary: Str) {
-  expect run_command("save novel inbox")
+fn expect_first_save(summary: Str, command: Str = "save novel inbox") {
+  expect run_command(command)
     == CommandResult { stdout: "{summary}\nThe previous submission is in novel.versions/1\n" }
 }
 
@@ -1327,6 +1327,271 @@ test "each comment is in its chapter's match, in a note on that, or kept separat
   })
 }
 
+const ferry = "The ferry left before dawn.\n\nMara counted the lamps on the quay.\n\n"
+  + "Nobody came to see her off.\n"
+
+const sound = "The storm broke over the sound.\n\nWater stood in the bilge.\n\n"
+  + "The mate would not turn back.\n"
+
+const island = "The island smelled of tar.\n\nHer brother had sold the house.\n\n"
+  + "She slept in the net loft.\n"
+
+const winter =
+  "Winter closed the harbour.\n\nA letter came with no stamp.\n\nShe burned it unread.\n"
+
+const gull = "A gull followed them out.\n"
+const bell = "The cook told of a drowned bell.\n"
+const partial_save = "save --partial novel inbox"
+
+fn with_three_chapters(scene: fn()) {
+  scenarios.run(main, autostart: false, () => {
+    write_files([("novel/1.md", ferry), ("novel/2.md", sound), ("novel/3.md", island)])
+    scene()
+  })
+}
+
+test "a partial save keeps the chapters that weren't sent, with their notes" with scenarios {
+  with_three_chapters(() => {
+    write_files([
+      ("novel/1.notes", "Start later.\n"),
+      ("novel/2.notes", "More fear.\n"),
+      ("novel/3.md.notes", "Who bought it?\n"),
+      ("inbox/2.md", "{sound}\n{gull}"),
+    ])
+    before = tree("novel")
+    summary = """
+      3 chapters, 2 with unchanged text.
+
+      Not sent, and kept:
+        1.md
+        3.md
+
+      Revised:
+        2.md (1 paragraph new, 0 gone)
+
+      """
+    expect_first_save(summary, partial_save)
+    var expected = copy before
+    expected["2.md"] = "{sound}\n{gull}"
+    expect tree("novel") == expected and tree("novel.versions/1") == before
+
+    saved = tree(".")
+    expect run_command(partial_save)
+      == CommandResult { stdout: "The folder already holds this revision.\n" }
+    expect run_command("preview novel inbox") == CommandResult {
+      stdout: """
+        1 chapter, 1 with unchanged text.
+
+        Cut:
+          1.md
+          3.md
+
+        Notes kept separately:
+          1.notes -> unplaced-notes/1.notes (its chapter was cut)
+          3.md.notes -> unplaced-notes/3.md.notes (its chapter was cut)
+
+        """,
+    }
+
+    expect tree(".") == saved
+  })
+}
+
+test "a partial preview describes the whole book" with scenarios {
+  with_three_chapters(() => {
+    write_files([
+      ("novel/10.md", winter),
+      ("novel/1.notes", "Better as a flashback?\n"),
+      ("novel/10.notes", "Good ending.\n"),
+      ("inbox/2a.md", "{gull}\n{bell}"),
+      ("inbox/5.md", ferry),
+    ])
+    before = tree(".")
+    expect run_command("preview --partial novel inbox") == CommandResult {
+      stdout: """
+        5 chapters, 4 with unchanged text.
+
+        Added:
+          2a.md
+
+        Not sent, and kept:
+          2.md
+          3.md
+          10.md
+
+        Moved:
+          5.md, from position 1 to 4
+
+        Renamed:
+          1.md -> 5.md
+
+        Notes that followed their chapters:
+          1.notes -> 5.notes
+
+        """,
+    }
+
+    expect tree(".") == before
+  })
+}
+
+test "a rewritten chapter and an uncertain one go, even in a partial save" with scenarios {
+  with_three_chapters(() => {
+    write_files([
+      ("novel/3.md", "{island}\n{winter}"),
+      ("novel/1.notes", "Start again.\n"),
+      ("novel/2.notes", "More fear.\n"),
+      ("novel/3.notes", "Too long.\n"),
+      ("inbox/1.md", "It began with a debt.\n\nThe bank wrote twice.\n"),
+      ("inbox/3a.md", island),
+      ("inbox/3b.md", winter),
+    ])
+    summary = """
+      4 chapters, 1 with unchanged text.
+
+      Added:
+        1.md
+
+      Cut:
+        1.md
+
+      Not sent, and kept:
+        2.md
+
+      Uncertain:
+        3.md shares paragraphs with 3a.md, 3b.md
+
+      Notes kept separately:
+        1.notes -> unplaced-notes/1.notes (its chapter was cut)
+        3.notes -> unplaced-notes/3.notes (its chapter's match is uncertain)
+
+      """
+    expect_first_save(summary, partial_save)
+    var expected = tree("inbox")
+    expected["2.md"] = sound
+    expected["2.notes"] = "More fear.\n"
+    expected["unplaced-notes"] = "/"
+    expected["unplaced-notes/1.notes"] = "Start again.\n"
+    expected["unplaced-notes/3.notes"] = "Too long.\n"
+    expect tree("novel") == expected
+  })
+}
+
+test "a kept chapter doesn't become a note, whatever its name or comments" with scenarios {
+  scenarios.run(main, autostart: false, () => {
+    write_file("novel/1.docx", in_word(ferry, ["Start later."], :stored))
+    write_file("novel/2.docx", in_word(sound, ["More fear."], :stored))
+    write_files([
+      ("novel/2-notes.md", "Ask about the tides.\n"),
+      ("novel/10 editors.txt", "Try the small presses first.\n"),
+      ("novel/contract.pdf", "Signed.\n"),
+      ("inbox/1.md", "{ferry}\n{gull}"),
+      ("inbox/letter.txt", "Only the opening this time.\n"),
+    ])
+    before = bytes_in("novel")
+    summary = """
+      4 chapters, 3 with unchanged text.
+
+      Not sent, and kept:
+        2.docx
+        2-notes.md
+        10 editors.txt
+
+      Revised:
+        1.md (1 paragraph new, 0 gone)
+
+      Renamed:
+        1.docx -> 1.md
+
+      Notes that followed their chapters:
+        1.docx -> 1.notes.comments.docx
+
+      Other files from the revision:
+        letter.txt
+
+      Carried over unchanged:
+        contract.pdf
+
+      """
+    expect_first_save(summary, partial_save)
+    var expected = bytes_in("inbox")
+    for name, bytes in before {
+      expected[name.replace("1.docx", "1.notes.comments.docx")] = bytes
+    }
+
+    expect bytes_in("novel") == expected
+  })
+}
+
+test "a partial revision is refused if the author has renumbered" with scenarios {
+  with_three_chapters(() => {
+    write_files([
+      ("novel/3.notes", "Who bought it?\n"),
+      ("inbox/2.md", "{gull}\n{bell}"),
+      ("inbox/3.md", sound),
+    ])
+    before = tree(".")
+    expect_refusal("{each("save", "preview")} --partial novel inbox", "the revision's 3.md")
+    expect tree(".") == before
+  })
+}
+
+test "a partial revision with no chapter is refused" with scenarios {
+  scenarios.run(main, autostart: false, () => {
+    write_files([
+      ("novel/1.md", ferry),
+      ("novel/1.notes", "Start later.\n"),
+      ("inbox/letter.txt", "The chapters will follow.\n"),
+    ])
+    before = tree(".")
+    expect_refusal(partial_save, "has no chapters")
+    expect tree(".") == before
+  })
+}
+
+test "a kept chapter's note is kept separately if it would fit a sent chapter too" with scenarios {
+  with_three_chapters(() => {
+    write_files([
+      ("novel/1.notes", "Start later."),
+      ("novel/1.md.notes", "Whose ferry?"),
+      ("novel/2.notes", "More fear."),
+      ("inbox/1.txt", sound),
+    ])
+    expect run_command(partial_save).stdout.contains("""
+      Notes kept separately:
+        1.notes -> unplaced-notes/1.notes (two chapters' names differ only in their extensions)
+        2.notes -> unplaced-notes/2.notes (two chapters' names differ only in their extensions)
+      """)
+    expect files_in("novel") == Map.of_pairs([
+      ("1.md", ferry),
+      ("1.md.notes", "Whose ferry?"),
+      ("1.txt", sound),
+      ("3.md", island),
+      ("unplaced-notes/1.notes", "Start later."),
+      ("unplaced-notes/2.notes", "More fear."),
+    ])
+  })
+}
+
+test "the author's folder arrives even if it's named like a kept chapter" with scenarios {
+  with_three_chapters(() => {
+    write_files([("inbox/1.md", ferry), ("inbox/3.md/map.png", "PNG")])
+    expect run_command(partial_save).stdout.contains("  3.md -> from-revision/3.md\n")
+    expect read_file("novel/3.md") == island
+    expect read_file("novel/from-revision/3.md/map.png") == "PNG"
+    expect run_command(partial_save).stdout == "The folder already holds this revision.\n"
+  })
+}
+
+test "a kept chapter's linked note opens what it did" with scenarios {
+  with_outside_note(() => {
+    write_file("inbox/2.md", "{storm}\nIt went out.\n")
+    make_links([("novel/1.notes", "../mine/n.md"), ("novel/general.notes", "1.md")])
+    expect run_command(partial_save).exit_code == 0
+    expect shown("novel/1.notes") == "Whose boat?" and shown("novel/general.notes") == boat
+  })
+}
+
 test "a save that runs out of room changes nothing" with scenarios {
   with_novel(() => {
     before = tree("novel")
@@ -1638,6 +1903,7 @@ test "the folder has to be given by its own name" with scenarios {
 test "a wrong command line exits with 2" with scenarios {
   with_novel(() => {
     expect run_command("preview novel").exit_code == 2
+    expect run_command("recover --partial novel").exit_code == 2
     expect run_command("--help").stdout.contains("usage")
   })
 }

@@ -483,7 +483,7 @@ fn extras<E>(
 
     invariant every path, _ in listing { taken.has(path) }
 
-    if name.has('/') or changes.after.any(chapter => chapter.name == name) { continue }
+    if name.has('/') or changes.has_sent_chapter(name) { continue }
     var left_out = Set<Text>()
     if is_shelf(name) and kind is :folder {
       left_out = redundant_paths(name, listing, revision, is_copy)
