@@ -1592,6 +1592,92 @@ test "a kept chapter's linked note opens what it did" with scenarios {
   })
 }
 
+type Sending = nothing | same | revised | halves | new_text
+type Number = Int where 0 <= it <= 6
+
+// The test plays the author, who sends something for each chapter under any number that's free.
+test "a partial save is a whole one in which the unsent chapters came back untouched" (
+  sendings: [(Sending, Number); 5],
+) with scenarios {
+  set_time_limit(120s)
+  scenarios.run(main, autostart: false, () => {
+    var sent = Map.of_pairs([(Text("epilogue.md"), Text("The end."))])
+    var matches = Set<Text>(), unrelated = List<Int>()
+    for at, (drawn, number) in sendings {
+      (start, end) = ("Rain {at}.\n\nWind {at}.\n\n", "Calm {at}.\n")
+      for folder in ["novel", "whole/novel"] {
+        write_file("{folder}/{at}.md", start + end)
+        write_file("{folder}/{at}.notes", "On {at}.")
+      }
+
+      name = "{number}.md"
+      sending = if sent.has(name) { Sending.nothing } else { drawn }
+      match sending {
+        :nothing => {}
+        :same => sent[name] = start + end
+        :revised => sent[name] = "{start}Snow {at}."
+        :halves => {
+          sent[name] = start
+          sent["{number}b.md"] = end
+        }
+        :new_text => sent[name] = "Something else, {at}."
+      }
+
+      if sending is :same | :revised { matches.add(name) }
+      if sending is :nothing | :new_text { unrelated.push(at) }
+    }
+
+    for name, text in sent {
+      for folder in ["inbox", "whole/inbox"] { write_file("{folder}/{name}", text) }
+    }
+
+    before = tree("novel")
+    if unrelated.first_where(at => matches.has("{at}.md")) is some(at) {
+      expect_refusal(partial_save, "the revision's {at}.md")
+      expect tree("novel") == before
+      return
+    }
+
+    result = run_command(partial_save)
+    after = tree("novel")
+    var listed = ""
+    for at in unrelated.filter(at => not sent.has("{at}.md")) {
+      expect after.get("{at}.md") == before["{at}.md"] and after.get("{at}.notes") == "On {at}."
+      write_file("whole/inbox/{at}.md", before["{at}.md"])
+      listed += "  {at}.md\n"
+    }
+
+    section: Text = if listed == "" { "" } else { "\nNot sent, and kept:\n{listed}" }
+    expect result.exit_code == 0 and result.stdout.contains(section)
+    expect result.stdout.replace("\nNot sent, and kept:\n{listed}", "")
+      == run_command("save whole/novel whole/inbox").stdout
+    expect after == tree("whole/novel") and tree("novel.versions/1") == before
+    expect run_command(partial_save).stdout == "The folder already holds this revision.\n"
+  })
+}
+
+test "whatever fails in a partial save, the whole book is left" with scenarios {
+  set_time_limit(120s)
+  with_three_chapters(() => {
+    write_file("inbox/4.md", sound)
+    before = tree("novel")
+    exit_code = simulate(() => run_command(partial_save).exit_code)
+    expect run_command("recover novel").exit_code == 0
+    if exit_code == 0 or tree("novel") != before {
+      expect tree("novel") == Map.of_pairs([("1.md", ferry), ("3.md", island), ("4.md", sound)])
+      expect tree("novel.versions/1") == before
+    }
+  })
+}
+
+test "two partial saves at once act as if one ran after the other" with scenarios {
+  set_time_limit(120s)
+  with_three_chapters(() => {
+    write_files([("inbox/1.md", "{ferry}\n{gull}"), ("other/3.md", "{island}\n{bell}")])
+    check_concurrent(partial_save, "save --partial novel other")
+  })
+}
+
 test "a save that runs out of room changes nothing" with scenarios {
   with_novel(() => {
     before = tree("novel")

@@ -29,3 +29,13 @@ grep -qx '2,000 chapters, 1,000 with unchanged text.' out
 grep -qx 'On 301' novel/106-retitled.notes
 [ ! -e novel/unplaced-notes ]
 diff -r novel/research novel.versions/1/research
+
+# Then the author sends just one chapter.
+mkdir one
+{ cat novel/106-retitled.md; echo 'The end.'; } > one/106-again.md
+"$PROGRAM" save --partial novel one > out
+grep -qx '2,000 chapters, 1,999 with unchanged text.' out
+grep -qx 'On 301' novel/106-again.notes
+cmp one/106-again.md novel/106-again.md
+[ ! -e novel/106-retitled.md ]
+diff -r -x '106-*' novel novel.versions/2
