@@ -37,6 +37,16 @@ pub type Comparison {
     }
   }
 
+  // A kept chapter is in the book just as it was.
+  claim every name in @kept {
+    any source, fate in @fates {
+      @before[source].name == name
+        and fate is :matched(target)
+        and target < @after.size
+        and identical(@before[source], @after[target])
+    }
+  }
+
 spec fn is_paired(source: Int, target: Int, pairs: [Pair]) -> Bool {
   any pair in pairs { pair.before == source and pair.after == target }
 }
@@ -69,6 +79,7 @@ fn fate_of(source: Size, sure: [Pair], related: [Pair]) -> Fate {
 
 pub fn Comparison.new(take before: List<Chapter>, take after: List<Chapter>) -> Comparison {
   claim identical(result.before, before) and identical(result.after, after)
+  claim result.kept.is_empty()
 
   // Two chapters are matched exactly when their pair is beyond doubt.
   claim every source, fate in result.fates {
@@ -114,8 +125,37 @@ pub fn Comparison.new(take before: List<Chapter>, take after: List<Chapter>) -> 
   Comparison { before, after, fates, kept: [] }
 }
 
-// Returns the old chapters that are cut, and whose names the revision doesn't use.
+// True if an old chapter is cut, and the revision doesn't use its name.
+spec fn is_unsent(source: Int, changes: Comparison) -> Bool {
+  changes.fates.get(source) is some(:cut)
+    and every chapter in changes.after { chapter.name != changes.before[source].name }
+}
+
+// True if a cut chapter's name has gone to another chapter's sure match.
+spec fn is_renumbered(changes: Comparison) -> Bool {
+  any source, fate in changes.fates {
+    fate is :cut and any other in changes.fates {
+      other is :matched(target) and changes.after[target].name == changes.before[source].name
+    }
+  }
+}
+
 fn Comparison.unsent(self) -> List<Chapter> {
+  proved require matching.have_distinct_names(@before), matching.have_distinct_names(@after)
+  claim fails == is_renumbered(self)
+  claim if succeeds { matching.have_distinct_names(result) }
+  claim if succeeds {
+    every found in result {
+      any source, chapter in @before { is_unsent(source, self) and identical(chapter, found) }
+    }
+  }
+
+  claim if succeeds {
+    every source, chapter in @before {
+      if is_unsent(source, self) { has_file(result, chapter) }
+    }
+  }
+
   var unsent = List<Chapter>()
   for source, chapter in @before {
     if @fates[source] is not :cut { continue }
@@ -129,12 +169,106 @@ fn Comparison.unsent(self) -> List<Chapter> {
 }
 
 fn position_in(book: [Chapter], name: Str) -> Size {
+  claim result < book.size and book[result].name == name
+
   book.find_where(chapter => chapter.name == name) else panic("the book has each of its chapters")
+}
+
+// True if `fate` leads to the same files in `book` as `was` does in `sent`.
+spec fn is_same_fate(fate: Fate, book: [Chapter], was: Fate, sent: [Chapter]) -> Bool {
+  match (fate, was) {
+    (:matched(place), :matched(target)) =>
+      place < book.size and target < sent.size and identical(book[place], sent[target])
+    (:uncertain(places), :uncertain(targets)) => places.size == targets.size
+      and every at, place in places {
+        place < book.size and targets[at] < sent.size and identical(book[place], sent[targets[at]])
+      }
+    (:cut, :cut) => true
+    else => false
+  }
+}
+
+spec fn has_file(book: [Chapter], chapter: Chapter) -> Bool {
+  any other in book { identical(chapter, other) }
+}
+
+spec fn is_fate_in(book: [Chapter], fate: Fate, source: Int, changes: Comparison) -> Bool {
+  if is_unsent(source, changes) {
+    fate is :matched(place) and place < book.size and identical(book[place], changes.before[source])
+  } else {
+    changes.fates.get(source) is some(was) and is_same_fate(fate, book, was, changes.after)
+  }
+}
+
+// Returns an old chapter's fate, with its positions counted in the whole book.
+fn Comparison.fate_in(self, book: [Chapter], source: Size, kept: [Text]) -> Fate {
+  require source < @before.size
+  proved require matching.have_distinct_names(book)
+  proved require every chapter in @after { has_file(book, chapter) }
+  proved require kept.has(@before[source].name) == is_unsent(source, self)
+  proved require if is_unsent(source, self) { has_file(book, @before[source]) }
+  claim is_fate_in(book, result, source, self)
+
+  name = @before[source].name
+  match @fates[source] {
+    :matched(target) => :matched(position_in(book, @after[target].name))
+    :uncertain(candidates) =>
+      :uncertain(candidates.map(target => position_in(book, @after[target].name)))
+    :cut => if kept.has(name) { :matched(position_in(book, name)) } else { :cut }
+  }
+}
+
+proof fn stay_distinct(changes: Comparison, book: [Chapter], fates: [Fate]) {
+  require matching.have_distinct_names(changes.before), matching.have_distinct_names(changes.after)
+  require every source, fate in fates { is_fate_in(book, fate, source, changes) }
+  claim every first, fate in fates {
+    every second, other in fates {
+      if fate is :matched(_) and other == fate { first == second }
+    }
+  }
 }
 
 // Compares the folder with a revision that has only some of the chapters. The others join the book
 // after the matching, so that they have no say in it.
 pub fn Comparison.partial(take before: List<Chapter>, take sent: List<Chapter>) -> Comparison {
+  proved require matching.are_well_named(before), matching.have_distinct_names(before)
+  proved require matching.are_well_named(sent), matching.have_distinct_names(sent)
+  spec whole = Comparison(old before, old sent)
+  claim fails == is_renumbered(whole)
+  claim if succeeds { identical(result.before, before) }
+  claim if succeeds {
+    matching.are_well_named(result.after) and matching.have_distinct_names(result.after)
+  }
+
+  // The book is what was sent and what's kept.
+  claim if succeeds {
+    every chapter in sent { has_file(result.after, chapter) }
+  }
+
+  claim if succeeds {
+    every chapter in result.after { result.kept.has(chapter.name) or has_file(sent, chapter) }
+  }
+
+  // Just the unsent chapters are kept, and the others fare as they would in a whole revision.
+  claim if succeeds {
+    every source, chapter in before { result.kept.has(chapter.name) == is_unsent(source, whole) }
+  }
+
+  claim if succeeds {
+    every source, fate in result.fates {
+      is_unsent(source, whole) or is_same_fate(fate, result.after, whole.fates[source], sent)
+    }
+  }
+
+  // No chapter is cut unless a sent one has its name.
+  claim if succeeds {
+    every source, fate in result.fates {
+      if fate is :cut {
+        any chapter in sent { chapter.name == before[source].name }
+      }
+    }
+  }
+
   changes = Comparison(before, sent)
   unsent = changes.unsent()
   kept = unsent.map(chapter => chapter.name)
@@ -142,17 +276,8 @@ pub fn Comparison.partial(take before: List<Chapter>, take sent: List<Chapter>) 
   // A tie goes by name, as it does in a folder's listing.
   var book = unsent + changes.after
   book.sort_by(chapter => (names.reading_order(chapter.name), chapter.name[..]))
-  places = changes.after.map(chapter => position_in(book, chapter.name))
-
-  var fates = List<Fate>()
-  for source, chapter in changes.before {
-    fates.push(match changes.fates[source] {
-      :matched(target) => :matched(places[target])
-      :uncertain(candidates) => :uncertain(candidates.map(target => places[target]))
-      :cut => if kept.has(chapter.name) { :matched(position_in(book, chapter.name)) } else { :cut }
-    })
-  }
-
+  fates = List.filled_by(changes.fates.size, source => changes.fate_in(book, source, kept))
+  proof stay_distinct(changes, book, fates)
   Comparison { before: changes.before, after: book, fates, kept }
 }
 

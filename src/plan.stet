@@ -33,6 +33,12 @@ fn chapter_item(changes: Comparison, target: Size) -> Item {
   proved require matching.are_well_named(changes.before), matching.are_well_named(changes.after)
   claim supplies(result, changes.after[target], changes.before)
   claim is_in_its_place(result, changes)
+  claim every source, fate in changes.fates {
+    if fate == :matched(target)
+        and matching.is_same_file(changes.before[source], changes.after[target]) {
+      keeps_chapter(result, changes.before[source].name)
+    }
+  }
 
   chapter = changes.after[target]
   if changes.fates.find(:matched(target)) is some(source)
@@ -184,6 +190,10 @@ spec fn supplies(item: Item, chapter: Chapter, before: [Chapter]) -> Bool {
   }
 }
 
+spec fn keeps_chapter(item: Item, name: Str) -> Bool {
+  item.role is :reused_chapter and item.from == name and item.to == name
+}
+
 spec fn has_a_source(item: Item, changes: Comparison, listing: Listing) -> Bool {
   (carries(item, item.from) and listing.has(item.from) and not item.from.has('/'))
     or any chapter in changes.after { supplies(item, chapter, changes.before) }
@@ -232,6 +242,21 @@ spec fn is_on_no_wrong_chapter(item: Item, changes: Comparison) -> Bool {
   }
 }
 
+spec fn fits_only(name: Str, stem: [u8], chapters: [Chapter]) -> Bool {
+  every chapter in chapters { notes.fits(stem, chapter) == (chapter.name == name) }
+}
+
+spec fn stays_if_on_kept_chapter(item: Item, changes: Comparison) -> Bool {
+  every name in changes.kept {
+    if names.note_stem(item.from) is some(stem)
+        and matching.have_distinct_names(changes.before)
+        and fits_only(name, stem, changes.before)
+        and fits_only(name, stem, changes.after) {
+      item.to == item.from
+    }
+  }
+}
+
 // Plans for the revision's chapters and the agent's files.
 fn make(changes: Comparison, listing: Listing) -> List<Item> {
   proved require matching.are_well_named(changes.before), matching.are_well_named(changes.after)
@@ -271,6 +296,18 @@ fn make(changes: Comparison, listing: Listing) -> List<Item> {
     every chapter in changes.after {
       any item in result { supplies(item, chapter, changes.before) }
     }
+  }
+
+  // A kept chapter is her own file, under its own name.
+  claim if succeeds {
+    every name in changes.kept {
+      any item in result { keeps_chapter(item, name) }
+    }
+  }
+
+  // A note on it keeps its name too, unless that fits another chapter.
+  claim if succeeds {
+    every item in result { stays_if_on_kept_chapter(item, changes) }
   }
 
   // Nothing but the old chapters is left behind, and only a note can change its name.
@@ -326,6 +363,10 @@ fn make(changes: Comparison, listing: Listing) -> List<Item> {
 
   prove every item in items { is_on_no_wrong_chapter(item, changes) } by {
     lands_on_no_wrong_chapter(item, changes)
+  }
+
+  prove every item in items { stays_if_on_kept_chapter(item, changes) } by {
+    stays_beside_kept_chapter(item, changes)
   }
 
   items
@@ -465,6 +506,8 @@ fn extras<E>(
   revision: Listing,
   is_copy: fn(Str, Str) -> Bool fails E,
 ) -> List<Item> fails E | Refusal {
+  proved require every chapter in changes.before { listing.has(chapter.name) }
+
   // The author's files never take the place of the agent's.
   claim if succeeds {
     every item in result { not listing.has(item.to) }

@@ -10,6 +10,11 @@ proof fn lands_on_no_wrong_chapter(item: Item, changes: Comparison) {
   }
 }
 
+proof fn stays_beside_kept_chapter(item: Item, changes: Comparison) {
+  require is_in_its_place(item, changes), matching.have_distinct_names(changes.after)
+  claim stays_if_on_kept_chapter(item, changes)
+}
+
 // What an item's name at the top of the replacement is read as.
 proof fn name_shows_role(item: Item, changes: Comparison) {
   require is_in_its_place(item, changes), matching.are_well_named(changes.after)
