@@ -10,6 +10,8 @@ Build it with `stet release -o out/manuscript`.
     manuscript save novel inbox      # swap the chapters in inbox/ into novel/
     manuscript recover novel         # after a crash; `save` also does this first
 
+If the author sent only some of the chapters, give `save` or `preview` the option `--partial`.
+
 The summary lists the chapters added, cut, moved, revised, renamed or uncertain, and where each note
 went. The exit code is 1 for a refusal or a failure, 2 for a wrong command line, and 3 if the work
 was done but its summary couldn't be printed. A pipe that's closed, as by `| head`, gives 141.
@@ -41,7 +43,8 @@ its name has the word `note` or `notes` (in any case, with no ASCII letter next 
 `03-storm-notes.md` does, it's kept in `unplaced-notes/`. It's still listed as cut or uncertain.
 **Any other file of yours that's named like a chapter, such as `10 editors.txt`, is taken for a cut
 chapter, and stays only in the previous submission. That covers Word files too, such as
-`10 editors.docx`, unless the file has a margin comment.**
+`10 editors.docx`, unless the file has a margin comment.** With `--partial`, a file that would be cut
+is kept like any unsent chapter.
 
 If the author sends back `unplaced-notes/` or `from-revision/`, a file in it is left out if you already
 have the same bytes at the same path, in your own folder of that name or in an earlier returned copy,
@@ -55,6 +58,25 @@ as pipes, are shared between versions, by hard links.
 
 A save renames the old folder, so a shell that's inside it, or a program that holds one of its files
 open, is then working in the previous submission. Enter the folder or open the file again.
+
+## A revision with only the changed chapters
+
+    manuscript save --partial novel inbox
+
+Chapters are matched as usual, between your whole folder and what was sent. But one that would have been
+cut is kept under its own name, with its notes beside it under theirs. It doesn't become a note, whatever
+its name or margin comments. An uncertain chapter still goes, and a revision with no chapter is still refused.
+
+If a sent chapter has exactly the name, extension included, of one that would be kept:
+- and it's the sure match of another of your chapters, the author has renumbered. The save or preview is
+  refused, naming the file and changing nothing. Rename the sent file, or ask for the whole book.
+- and it isn't, it's a rewrite, and yours is cut as usual.
+
+The summary describes the whole book after the save. Kept chapters are listed under `Not sent, and kept:`,
+and count in its first line, in positions and in moves, as untouched ones do.
+
+**A kept chapter's note still goes in `unplaced-notes/` if there's doubt whose it is,** as when `1.notes`
+fits both a kept `1.md` and a sent `1.docx`, or a note's name only fits in another case.
 
 ## Word chapters
 
@@ -117,6 +139,13 @@ An edit that you made in the instant before the first rename is then only in the
   chapter can have no rival. Any other old chapter is uncertain if it's related to an unmatched new
   one, and else is cut. Splitting paragraphs, finding every related pair and weighing it are only
   tested, the last two against a plain model.
+- **Partial revisions.** A chapter is kept exactly when it would have been cut and no sent chapter has its
+  name. Any other has the match or the candidates that it would have without `--partial`, and is only cut
+  if a sent chapter has its name. The book is the sent chapters and the kept ones, and it's refused as
+  renumbered exactly when a cut chapter's name has gone to another's match. The plan has your own file for
+  each kept chapter, under its own name, and a note that fits no other chapter, old or new, keeps its name.
+  The order of the book and of the kept chapters' list, and that a kept chapter isn't also made a note,
+  are only tested.
 - **Your notes.** In the plan for the replacement, a note takes the name of its chapter's match, in the
   form that you used, unless the old name or the new one fits two chapters. A note that fits no old or
   new chapter, even in another case, keeps its name, and any other goes in `unplaced-notes/`. Whatever
@@ -134,8 +163,8 @@ An edit that you made in the instant before the first rename is then only in the
 - **Margin comments.** For each comment that was found in your chapter, the plan has the chapter's match
   with a comment of that text, or your file as a note on that match, or your file in `unplaced-notes/`.
   The rest of that note's name, the reason that's given, and that no needless note is made are only tested.
-- **The summary.** Its text has a line for each chapter that was found to be added, cut, moved, revised,
-  renamed or uncertain, under that heading, and names an uncertain one's candidates. A matched chapter
+- **The summary.** Its text has a line for each chapter that was found to be added, cut, kept, moved,
+  revised, renamed or uncertain, under that heading, and names an uncertain one's candidates. A matched chapter
   whose bytes differ is listed as the same text if both are Word files in which the same paragraphs and
   headings were found, and else as revised. If two have changed places, at least one is called moved.
   That as few as possible are, the counts, the lists of other files, and printing it are only tested.
