@@ -125,7 +125,8 @@ An edit that you made in the instant before the first rename is then only in the
 
 ## How sure it is
 
-**Proved,** for every input. Each item ends with where its proof stops.
+**Proved,** for every input. Each item ends with where its proof stops. "The plan" is the list that a save
+makes of what goes in your new folder, and under which names.
 - **Names.** The chapters are the regular files at the top that were found to have a chapter's name,
   and none can be taken for a note. A note's name is read as the table says. Which names are a
   chapter's, where an extension starts, and the order of the chapters are only tested.
@@ -134,51 +135,55 @@ An edit that you made in the instant before the first rename is then only in the
   comments that it finds, are only tested, on files that the tests write and none from Word itself. Its
   time and memory are only measured.
 - **Matching.** Matched chapters share a paragraph, or have the same name and bytes. An untouched file
-  matches itself, and no two old chapters match the same new one. Two related chapters are matched
-  exactly when they share more than a part, and any rival has a weaker kind of evidence, so a reworded
-  chapter can have no rival. Any other old chapter is uncertain if it's related to an unmatched new
-  one, and else is cut. Splitting paragraphs, finding every related pair and weighing it are only
-  tested, the last two against a plain model.
+  matches itself, and no two old chapters match the same new one. Call an old and a new chapter related
+  if they were found to share a good part of their text. Two that share most of it match just if neither
+  is related to another chapter. Two with all the same paragraphs match unless another is as close or
+  closer. An old chapter with no match is uncertain if it's related to an unmatched new one, and else is
+  cut. Splitting a chapter into paragraphs and measuring what's shared are only tested, so it isn't proved
+  that a revised chapter is recognized.
 - **Partial revisions.** A chapter is kept exactly when it would have been cut and no sent chapter has its
-  name. Any other has the match or the candidates that it would have without `--partial`, and is only cut
-  if a sent chapter has its name. The book is the sent chapters and the kept ones, and it's refused as
-  renumbered exactly when a cut chapter's name has gone to another's match. The plan has your own file for
-  each kept chapter, under its own name, and a note that fits no other chapter, old or new, keeps its name.
-  The order of the book and of the kept chapters' list, and that a kept chapter isn't also made a note,
-  are only tested.
-- **Your notes.** In the plan for the replacement, a note takes the name of its chapter's match, in the
-  form that you used, unless the old name or the new one fits two chapters. A note that fits no old or
+  name. Any other is matched, uncertain or cut as it would be without `--partial`, so **an uncertain chapter
+  isn't kept, even if it wasn't sent.** The book is the sent chapters and the kept ones. A revision is
+  refused as renumbered exactly when another chapter's match has the name of one that would be cut. The
+  plan has your own file for each kept chapter, under its own name. Its notes keep their names too, unless
+  they also fit another chapter, old or new. The order of the book and of the kept chapters' list, and that
+  a kept chapter isn't also made a note, are only tested.
+- **Your notes.** In the plan, a note takes the name of its chapter's match, in the form that you
+  used, unless the old name or the new one fits two chapters. A note that fits no old or
   new chapter, even in another case, keeps its name, and any other goes in `unplaced-notes/`. Whatever
   is then named as a note on a chapter, in either form, was your note on the chapter that it matches,
   or your copy of that chapter. No two things get the same path, and none gets a path that's in use in
   `unplaced-notes/` or `from-revision/`. How they're named and numbered there, the reasons that are
   given, and what a note that's a symbolic link then shows, are only tested.
 - **Other files.** The plan includes every chapter that was read from the revision, and reuses an old
-  one only if the bytes are identical. It includes everything else that was listed at the top of your
-  folder, and renames only notes. It gives none of the author's other files a path that you use.
-  Which of those are brought in, and which are left out as ones that you have, is only tested.
+  one only if the bytes are identical. It includes all that was listed at the top of your folder and
+  wasn't taken for a chapter, and of those it renames only notes. It gives none of the author's other
+  files a path that you use. Which of those are brought in, and which are left out as ones that you have,
+  is only tested.
 - **Notes that are named like chapters.** The plan keeps each file at the top whose name was found to
   have the word "note" or "notes", unless it's a chapter with a sure match. Finding the word, and where
   the file goes, are only tested.
 - **Margin comments.** For each comment that was found in your chapter, the plan has the chapter's match
   with a comment of that text, or your file as a note on that match, or your file in `unplaced-notes/`.
   The rest of that note's name, the reason that's given, and that no needless note is made are only tested.
-- **The summary.** Its text has a line for each chapter that was found to be added, cut, kept, moved,
-  revised, renamed or uncertain, under that heading, and names an uncertain one's candidates. A matched chapter
-  whose bytes differ is listed as the same text if both are Word files in which the same paragraphs and
-  headings were found, and else as revised. If two have changed places, at least one is called moved.
-  That as few as possible are, the counts, the lists of other files, and printing it are only tested.
-- **Copying.** A build that succeeds has made a copy for each regular file that the plan includes, yours
-  or the author's, at any depth, at its planned path. Nothing that was listed as a regular file is
-  hard-linked, and no symbolic link is created. That a copy has the right bytes, permissions, time and
-  attributes, and that links and empty folders come through, are only tested.
+- **The summary.** It has an entry for each chapter that was found to be added, cut, kept, moved, revised,
+  renamed or uncertain, under that heading. An uncertain one's entry names the chapters that it may have
+  become. A matched chapter whose bytes differ is listed as the same text if both are Word files in which
+  the same paragraphs and headings were found, and else as revised. If two have changed places, at least
+  one is called moved. That as few as possible are, the counts, the lists of notes and other files, and
+  printing each entry as a line are only tested.
+- **Copying.** Building the new folder skips no regular file in the plan, yours or the author's, at any
+  depth: it only succeeds if the step that copies each to its planned path does. Nothing that was listed as
+  a regular file is hard-linked, and no symbolic link is created. That the step writes the right bytes,
+  permissions, time and attributes, and that links and empty folders come through, are only tested.
 - **The swap.** A save recovers first. It moves your folder only after building the replacement, syncing
   it and checking both folders for edits have succeeded, and it checks yours again afterward. Recovery
   discards a replacement only if it judged the save to be still building, which it never does when it
   finds the folder missing. It installs one only if it judged the first rename done, and always tries
   to if it judged the save to be between its renames. No rename replaces anything, and all that's ever
-  removed is an empty folder, or a path that ends in `-replacement` or `-summary.txt`. What the checks
-  for edits see, and what's on the disk after a crash, are only tested.
+  removed is an empty folder, or a path that ends in `-replacement` or `-summary.txt`. That such a path is
+  the save's own, in `novel.versions/`, what the checks for edits see, and what's on the disk after a crash
+  are only tested.
 
 **Only tested, from end to end:** listing the folders, handing each step's answer to the next, that an
 edit to one version reaches no other, that saving a revision again changes nothing, and that one whole
