@@ -1678,6 +1678,79 @@ test "two partial saves at once act as if one ran after the other" with scenario
   })
 }
 
+test "a chapter with indented dialogue is revised, and keeps its note" with scenarios {
+  scenarios.run(main, autostart: false, () => {
+    door = "Rain fell.\n\t\"Who is it?\"\n\t\"Only me.\"\n\t\"Come in.\"\n\t\"Thank you.\"\n"
+    road = "\t\"Is it far?\"\n\t\"A mile.\"\n\t\"Then walk.\"\n\t\"In this wind?\"\n"
+    letter = "    The letter came on a\n    Monday in March.\n\n"
+      + "    She read it twice, and\n    put it in the stove.\n"
+    unwrapped =
+      "The letter came on a Monday in March.\n\nShe read it twice, and put it in the stove.\n"
+    write_files([
+      ("novel/1.txt", door),
+      ("novel/2.txt", road),
+      ("novel/3.txt", letter),
+      ("inbox/1.txt", door.replace("Only", "Just")),
+      ("inbox/2.txt", "The Road\n{road}"),
+      ("inbox/3.txt", unwrapped),
+    ])
+    var expected = tree("inbox")
+    for number in 1..=3 {
+      write_file("novel/{number}.notes", "On {number}.")
+      expected["{number}.notes"] = "On {number}."
+    }
+
+    expect_first_save("""
+      3 chapters, 0 with unchanged text.
+
+      Revised:
+        1.txt (1 paragraph new, 1 gone)
+        2.txt (1 paragraph new, 0 gone)
+        3.txt (no paragraph reworded)
+
+      """)
+    expect tree("novel") == expected
+  })
+}
+
+test "a retitled chapter with indented dialogue isn't there twice after a partial save"
+    with scenarios {
+  scenarios.run(main, autostart: false, () => {
+    indented = "  \"Who is it?\"\n  Nobody answered, and the\nrain went on.\n"
+      + "  \"Come in.\"\n  The door opened, and a\nman stood there.\n"
+    spaced = "\"Who is it?\"\n\nNobody answered, and the rain went on.\n\n"
+      + "\"Come in.\"\n\nThe door opened, and a man stood there.\n"
+    write_files([
+      ("novel/1-door.txt", indented),
+      ("novel/1-door.notes", "Who is he?"),
+      ("novel/2.txt", "They met.\n"),
+      ("inbox/1-the-door.txt", spaced),
+    ])
+    summary = """
+      2 chapters, 1 with unchanged text.
+
+      Not sent, and kept:
+        2.txt
+
+      Revised:
+        1-the-door.txt (no paragraph reworded)
+
+      Renamed:
+        1-door.txt -> 1-the-door.txt
+
+      Notes that followed their chapters:
+        1-door.notes -> 1-the-door.notes
+
+      """
+    expect_first_save(summary, partial_save)
+    expect tree("novel") == Map.of_pairs([
+      ("1-the-door.notes", "Who is he?"),
+      ("1-the-door.txt", spaced),
+      ("2.txt", "They met.\n"),
+    ])
+  })
+}
+
 test "a save that runs out of room changes nothing" with scenarios {
   with_novel(() => {
     before = tree("novel")
