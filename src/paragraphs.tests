@@ -43,6 +43,27 @@ test "a title or a heading leaves the paragraphs as they were" (
   expect split(parts.join("")) == expected
 }
 
+type LineCount = Int where 1 <= it <= 3
+
+// The test plays the typist, so it knows where each paragraph starts.
+test "indented paragraphs are found, however many lines each has" (typed: List<(LineCount, Bool)>) {
+  margin = each("", "    ", "\t")
+  step = each(" ", "\t")
+
+  // As in print, the first paragraph is flush with the margin, unless it's wrapped.
+  var text = each("{margin}Rain fell.\n", "{margin}{step}Rain\n{margin}fell.\n")
+  var expected: List<Text> = ["rainfell"]
+  for at, (line_count, is_deeper) in typed {
+    lines = List.filled_by(line_count, line => "said{at}x{line}")
+    text += margin + step.repeat(if is_deeper { 2 } else { 1 }) + lines.join("\n{margin}") + "\n"
+    expected.push(lines.join(""))
+  }
+
+  // What comes after a blank line or a heading has its own margin.
+  expect split(text) == expected
+  expect split("{text}{each("", "# Later")}\nThe end.") == expected + ["theend"]
+}
+
 test "every line ending gives the same paragraphs" (layout: Layout, count: ParagraphCount) {
   text = "# One\n" + laid_out(layout, count).join("")
   expect split(text.replace("\n", each("\r\n", "\r\r\n", "\r", "\u{2028}", "\u{2029}")))
