@@ -37,6 +37,7 @@
 - Blank lines or indents separate paragraphs. Line breaks do too, where there's neither, or in a block
   that has a line of over 120 characters. A blank line that only sets off a title doesn't count. A title
   is a first line that doesn't end in a full stop.
+- An indent is a count of ASCII spaces and tabs, in which a tab counts as one.
 - A heading is a line like `# One` or `## One`. With no space after the marks, as in `#1 fan`, it's prose.
 - In a Word chapter, only the style's ID makes a heading, so `# One` is prose, as is a style that's based on
   a heading's. A paragraph of nothing but spaces is empty.

@@ -16,10 +16,19 @@ The summary lists the chapters added, cut, moved, revised, renamed or uncertain,
 went. The exit code is 1 for a refusal or a failure, 2 for a wrong command line, and 3 if the work
 was done but its summary couldn't be printed. A pipe that's closed, as by `| head`, gives 141.
 
-Matching has two limits. Verse is matched by stanza, so a poem that gains its first stanza break, or an
-edit in each stanza, is cut and added. A refrain or a running header counts toward a chapter's length,
-so a revised chapter that's half boilerplate is uncertain or cut. Either way, its notes are kept
-separately.
+In a text chapter, among lines with no blank line or heading between them, every line that's indented
+more than the least indented one starts a paragraph.
+
+Matching has three limits. In each case, the chapter's notes are kept separately.
+- Verse is matched by stanza, so a poem that gains its first stanza break, or an edit in each stanza, is
+  cut and added.
+- A refrain or a running header counts toward a chapter's length, so a revised chapter that's half
+  boilerplate is uncertain or cut.
+- An indent only shows against a line that has less. So in a chapter that has blank lines between its
+  paragraphs, a run of short, equally indented lines with a blank line or a heading on each side is one
+  paragraph, even if it's dialogue. And a wrapped passage with every line indented, straight after or
+  before a less indented line, is a paragraph to each line. A chapter that's mostly like that may be
+  uncertain or cut once it's edited or wrapped again.
 
 ## The folder
 

@@ -67,12 +67,14 @@ pub fn split(bytes: [u8]) -> List<Text> {
   is_spaced = has_spaced_paragraphs(lines)
   var paragraphs = List<Text>()
   for block in blocks {
+    margin = block.map(line => indent(line)).min() else panic("no block is empty")
+
     // A text with no blank lines or indents can only be separating its paragraphs by line breaks.
-    has_indents = block.any(line => indent(line) != indent(block[0]))
+    has_indents = block.any(line => indent(line) > margin)
     is_wrapped =
       (is_spaced or has_indents) and block.all(line => line.char_count() <= widest_wrapped_line)
     for at, line in block {
-      if is_wrapped and at > 0 and indent(line) <= indent(block[at - 1]) {
+      if is_wrapped and at > 0 and indent(line) == margin {
         paragraphs[paragraphs.size - 1].add(wording(line))
       } else {
         paragraphs.push(wording(line))
