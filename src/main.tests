@@ -630,6 +630,72 @@ test "a note whose name differs from a chapter's in case is kept separately" wit
   })
 }
 
+test "a note that differs from its chapter in another alphabet's case is kept separately"
+    with scenarios {
+  scenarios.run(main, autostart: false, () => {
+    write_files([
+      ("novel/1-Глава.md", "Rain fell.\n"),
+      ("novel/1-глава.notes", "Cut the rain."),
+      ("novel/1-Глава.notes.md", "Or keep it."),
+      ("inbox/1-Глава.md", "They met.\n"),
+      ("inbox/2-Глава.md", "Rain fell.\n"),
+    ])
+    expect_first_save("""
+      2 chapters, 1 with unchanged text.
+
+      Added:
+        1-Глава.md
+
+      Renamed:
+        1-Глава.md -> 2-Глава.md
+
+      Notes that followed their chapters:
+        1-Глава.notes.md -> 2-Глава.notes.md
+
+      Notes kept separately:
+        1-глава.notes -> unplaced-notes/1-глава.notes (its name differs from a chapter's in case)
+
+      """)
+    var expected = tree("inbox")
+    expected["2-Глава.notes.md"] = "Or keep it."
+    expected["unplaced-notes/1-глава.notes"] = "Cut the rain."
+    expect files_in("novel") == expected
+  })
+}
+
+test "a note that differs from its chapter in an accent's encoding is kept separately"
+    with scenarios {
+  scenarios.run(main, autostart: false, () => {
+    write_files([
+      ("novel/1-capi\u{301}tulo.md", "Rain fell.\n"),
+      ("novel/1-capítulo.notes", "Cut the rain."),
+      ("novel/2-CAPÍTULO.md.notes", "Still to come."),
+      ("novel/1-capitulo.notes", "On no chapter."),
+      ("inbox/1-capi\u{301}tulo.md", "They met.\n"),
+      ("inbox/2-capi\u{301}tulo.md", "Rain fell.\n"),
+    ])
+    expect_first_save("""
+      2 chapters, 1 with unchanged text.
+
+      Added:
+        1-capi\u{301}tulo.md
+
+      Renamed:
+        1-capi\u{301}tulo.md -> 2-capi\u{301}tulo.md
+
+      Notes kept separately:
+        1-capítulo.notes -> unplaced-notes/1-capítulo.notes (its name differs from a chapter's in encoding)
+        2-CAPÍTULO.md.notes -> unplaced-notes/2-CAPÍTULO.md.notes (its name differs from a chapter's in encoding)
+
+      """)
+    var expected = tree("inbox")
+    expected["1-capitulo.notes"] = "On no chapter."
+    expected["unplaced-notes/1-capítulo.notes"] = "Cut the rain."
+    expected["unplaced-notes/2-CAPÍTULO.md.notes"] = "Still to come."
+    expect files_in("novel") == expected
+  })
+}
+
 test "nothing is added when the author sends her whole folder back" with scenarios {
   scenarios.run(main, autostart: false, () => {
     for folder in ["novel", "inbox"] {
