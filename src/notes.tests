@@ -1,3 +1,4 @@
+import system
 import ./samples { book, prose }
 import ./word/markup
 
@@ -31,6 +32,66 @@ test "case is only the reason if a note fits no chapter, old or new" {
   expect place("1.md", changes) == :follows(0, :with_extension)
   expect place("1.MD", changes) == :set_aside(:stem_taken)
   expect place("1.Md", changes) == :set_aside(:other_case)
+}
+
+// Each title is typed by hand, in small letters and capitals, and again with its accents apart.
+table Title  | spellings: [Str; 4] {
+  latin      | ["é", "É", "e\u{301}", "E\u{301}"]
+  unaccented | ["e", "E", "e", "E"]
+  grave      | ["è", "È", "e\u{300}", "E\u{300}"]
+  spaced     | ["e ", "E ", "e ", "E "]
+  vietnamese | ["ệ", "Ệ", "e\u{302}\u{323}", "E\u{323}\u{302}"]
+  german     | ["größe", "GRÖSSE", "gro\u{308}ße", "GRO\u{308}ẞE"]
+  turkish    | ["ışık ii", "IŞIK II", "ıs\u{327}ık ii", "IS\u{327}IK I\u{307}I\u{307}"]
+  dotted     | ["içki", "İÇKİ", "ic\u{327}ki", "I\u{307}C\u{327}KI\u{307}"]
+  cyrillic   | ["бой", "БОЙ", "бои\u{306}", "БОИ\u{306}"]
+  no_breve   | ["бои", "БОИ", "бои", "БОИ"]
+  greek      | ["οδός", "ΟΔΌΣ", "οδο\u{301}ς", "ΟΔΟ\u{301}Σ"]
+  japanese   | ["が", "が", "か\u{3099}", "か\u{3099}"]
+}
+
+// Returns the verdicts on a note when a chapter with that stem is in just one of the submissions.
+fn verdicts(note: Str, stem: Str) -> List<Verdict> {
+  chapters = [Chapter("{stem}.md", [])]
+  [Comparison(chapters, []), Comparison([], chapters)].flat_map(changes => [
+    place(note, changes),
+    place("{note}.MD", changes),
+  ])
+}
+
+test "a note is kept separately just if it has a chapter's title, however that's cased or encoded" {
+  (hers, theirs) = (each(Title.all), each(Title.all))
+  for at, note in hers.spellings {
+    for other, stem in theirs.spellings {
+      if note == stem { continue }
+      is_encoded_alike = at / 2 == other / 2 or hers.spellings[0] == hers.spellings[2]
+      for verdict in verdicts("1-{note}", "1-{stem}") {
+        if hers != theirs {
+          expect verdict == :stays
+        } else {
+          expect verdict is :set_aside(reason)
+            and reason.explanation.ends_with(if is_encoded_alike { "case" } else { "encoding" })
+        }
+      }
+    }
+  }
+}
+
+test "an accent may be encoded in Latin-1 too" {
+  latin1 = system.decode_file_name(['1', each(0xe9, 0xc9)])
+  other = each("1é", "1E\u{301}")
+  for verdict in verdicts(latin1, other) + verdicts(other, latin1) {
+    expect verdict is :set_aside(reason) and reason.explanation.ends_with("encoding")
+  }
+
+  expect verdicts(latin1, each("1e", "1è")).all(verdict => verdict == :stays)
+}
+
+test "an exact fit comes first, however many chapters nearly fit" {
+  stems = Title.latin.spellings
+  chapters = List.filled_by(4, at => Chapter("1{stems[at]}.md", []))
+  at = each(0..4)
+  expect place("1{stems[at]}", Comparison(chapters, chapters)) == :follows(at, :without_extension)
 }
 
 test "a note doesn't follow a signature, when the rest of each chapter starts with #" {
