@@ -12,7 +12,8 @@
 2. The submission that was replaced is still there for me to open.
 3. None of my notes is ever lost or overwritten.
 4. A note never lands on the wrong chapter, whether I've named it with the chapter's extension, without
-   it, or in another case. If the chapter was cut, or there's doubt, the note is kept separately.
+   it, and however its name is cased or encoded. If the chapter was cut, or there's doubt, the note is
+   kept separately.
 5. Files that the program doesn't recognize come through unchanged.
 6. The summary accounts for every chapter that was added, cut, moved or revised.
 7. Nothing that I later do to the files in my folder changes an earlier submission.
@@ -63,6 +64,8 @@
 - A note on no chapter keeps its name, unless a new chapter would inherit it. Then it's kept separately,
   as is a note whose old or new name fits two chapters: `1.notes` fits `1.md` and `1.txt`, and
   `1.md.notes` fits `1.md` and `1.md.txt`.
+- Where a note's case is ignored, `ß` is `ss`, and Turkish `ı` and `İ` are both `i`. A name that isn't UTF-8
+  is read as Latin-1. If a note nearly fits two chapters, and one only in case, the reason given is case.
 - A name that's taken in `unplaced-notes/` or `from-revision/` gets a number, as in `map (2).png`.
   Notes in `unplaced-notes/` stay there, even if their chapter comes back.
 - The revision's hidden files and notes go in `from-revision/`. A file that's already there isn't added

@@ -44,8 +44,10 @@ Matching has three limits. In each case, the chapter's notes are kept separately
 | `novel.versions/1-summary.txt` | That save's summary |
 
 A note follows its chapter in the form that you used: if `1.md` becomes `2.txt`, then `1.notes` becomes
-`2.notes`, and `1.md.notes` becomes `2.txt.notes`. A note that would only fit a chapter if ASCII case
-were ignored, such as `ch1.notes` beside `Ch1.md`, is kept in `unplaced-notes/`.
+`2.notes`, and `1.md.notes` becomes `2.txt.notes`. A note that would only fit an old or new chapter if
+case, in any alphabet, or the encoding of accents were ignored is kept in `unplaced-notes/`. That's so of
+`ch1.notes` beside `Ch1.md`, or of an `í` that's one character in one name and two in the other. An exact
+fit comes first, and `e` isn't `é`.
 
 A file of yours that's named like a chapter is read and matched as one. If it has no sure match, and
 its name has the word `note` or `notes` (in any case, with no ASCII letter next to it), as
@@ -85,7 +87,7 @@ The summary describes the whole book after the save. Kept chapters are listed un
 and count in its first line, in positions and in moves, as untouched ones do.
 
 **A kept chapter's note still goes in `unplaced-notes/` if there's doubt whose it is,** as when `1.notes`
-fits both a kept `1.md` and a sent `1.docx`, or a note's name only fits in another case.
+fits both a kept `1.md` and a sent `1.docx`, or a note's name only fits in another case or encoding.
 
 ## Word chapters
 
@@ -159,11 +161,12 @@ makes of what goes in your new folder, and under which names.
   a kept chapter isn't also made a note, are only tested.
 - **Your notes.** In the plan, a note takes the name of its chapter's match, in the form that you
   used, unless the old name or the new one fits two chapters. A note that fits no old or
-  new chapter, even in another case, keeps its name, and any other goes in `unplaced-notes/`. Whatever
-  is then named as a note on a chapter, in either form, was your note on the chapter that it matches,
-  or your copy of that chapter. No two things get the same path, and none gets a path that's in use in
-  `unplaced-notes/` or `from-revision/`. How they're named and numbered there, the reasons that are
-  given, and what a note that's a symbolic link then shows, are only tested.
+  new chapter, and wasn't found to fit one in another case or encoding, keeps its name, and any other
+  goes in `unplaced-notes/`. Whatever is then named exactly as a note on a chapter, in either form, was
+  your note on the chapter that it matches, or your copy of that chapter. No two things get the same
+  path, and none gets a path that's in use in `unplaced-notes/` or `from-revision/`. How they're named and
+  numbered there, which names differ only in case or encoding, the reasons that are given, and what a note
+  that's a symbolic link then shows, are only tested.
 - **Other files.** The plan includes every chapter that was read from the revision, and reuses an old
   one only if the bytes are identical. It includes all that was listed at the top of your folder and
   wasn't taken for a chapter, and of those it renames only notes. It gives none of the author's other

@@ -11,6 +11,8 @@ const max_chapters_per_paragraph = 2
 pub data Chapter {
   name: Text,
   stem: Text,
+  loose_name: Text,  // Every note that fits no chapter is compared with these two keys.
+  loose_stem: Text,
   bytes: List<u8>,
   paragraphs: Set<Text>,
   word: Document?,  // none for a text file
@@ -19,6 +21,10 @@ pub data Chapter {
 pub fn Chapter.new(name: Str, take bytes: List<u8>) -> Chapter {
   claim if succeeds {
     result.name == name and result.stem == names.stem(name) and result.bytes == bytes
+  }
+
+  claim if succeeds {
+    result.loose_name == names.loose_key(name) and result.loose_stem == names.loose_key(result.stem)
   }
 
   // A Word file that can't be read never becomes a chapter, and no other file is refused.
@@ -33,7 +39,9 @@ pub fn Chapter.new(name: Str, take bytes: List<u8>) -> Chapter {
     none => paragraphs.split(bytes)
   }
 
-  Chapter { name, stem: names.stem(name), bytes, paragraphs: Set.of(wordings), word }
+  stem = names.stem(name)
+  (loose_name, loose_stem) = (names.loose_key(name), names.loose_key(stem))
+  Chapter { name, stem, loose_name, loose_stem, bytes, paragraphs: Set.of(wordings), word }
 }
 
 // Each chapter is at the top of its folder, has an extension, and can't be taken for a note.

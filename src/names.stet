@@ -1,5 +1,6 @@
 // What a file's name says: whether it's a chapter, where it comes in the book, and which chapter a
 // note is on.
+import system
 import unicode
 
 const digits = ascii_set("0123456789")
@@ -106,6 +107,28 @@ pub fn mentions_notes(name: Str) -> Bool {
   lower.bytes
     .split_where(byte => not byte.is_letter())
     .any(word => word == "note".bytes or word == "notes".bytes)
+}
+
+// Like a chapter's text, a name that isn't UTF-8 is read as Latin-1.
+fn as_written(name: Str) -> Text {
+  bytes = system.encode_file_name(name) else return name
+  if bytes.utf8() is none { Text.from_latin1(bytes) } else { name }
+}
+
+// Turkish pairs I with ı and İ with i, and other alphabets pair I with i, so all four count as one.
+fn without_case(name: Str) -> Text {
+  unicode.fold_full(name).replace("ı", "i").replace("i\u{307}", "i")
+}
+
+// A key that ignores case and how accents are encoded, and nothing else. `unicode.name_key` would
+// ignore spaces at the ends too, and miss Turkish capitals.
+pub fn loose_key(name: [u8]) -> Text {
+  unicode.nfd(without_case(unicode.nfd(as_written(name.utf8_lossy()))))
+}
+
+// Folding takes a few accented letters apart, so it can hide a difference that's only of encoding.
+pub fn differ_only_in_case(a: Str, b: Str) -> Bool {
+  without_case(a) == without_case(b) and unicode.nfd(a) != unicode.nfd(b)
 }
 
 // Returns the stem in lower case, without a leading word for "chapter".

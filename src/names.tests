@@ -39,6 +39,17 @@ test "a name mentions notes only by a whole word" {
 
 expect not mentions_notes(each("", "1-not.md", "1-no-tes.md", "1-notess.md", "1-notebook.md"))
 
+test "every letter has one key, in either case and either encoding" {
+  for code in 0..0x20000 {
+    char = Char.of(u32(code)) else continue
+    if not unicode.is_letter(char) { continue }
+    name = "1{char}x.md"
+    for other in [unicode.upper(name), unicode.lower(name), unicode.nfc(name), unicode.nfd(name)] {
+      expect loose_key(other) == loose_key(name)
+    }
+  }
+}
+
 test "any name can be read, and a note's parts make up its name" (start: Text, end: Text) {
   name = start + each("", ".notes.", "1.md") + end
   if parse_note(name) is some(note) { expect note.stem + note.suffix == name }

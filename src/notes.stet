@@ -11,6 +11,7 @@ pub table Reason | explanation: Str {
   shared_stem    | "two chapters' names differ only in their extensions"
   stem_taken     | "it was on no chapter, and a chapter has now taken its name"
   other_case     | "its name differs from a chapter's in case"
+  other_encoding | "its name differs from a chapter's in encoding"
   named_as_note  | "its name says that it may be a note"
 }
 
@@ -29,8 +30,20 @@ pub fn stem_for(chapter: Chapter, form: Form) -> Str {
 
 pub fn fits(stem: [u8], chapter: Chapter) -> Bool { chapter.stem == stem or chapter.name == stem }
 
-fn fits_in_any_case(stem: [u8], chapter: Chapter) -> Bool {
-  stem.equals_no_case_ascii(chapter.stem) or stem.equals_no_case_ascii(chapter.name)
+fn fits_loosely(key: Str, chapter: Chapter) -> Bool {
+  chapter.loose_stem == key or chapter.loose_name == key
+}
+
+fn fits_in_other_case(stem: Str, chapter: Chapter) -> Bool {
+  names.differ_only_in_case(stem, chapter.stem) or names.differ_only_in_case(stem, chapter.name)
+}
+
+spec fn could_be_on(stem: [u8], chapter: Chapter) -> Bool {
+  fits(stem, chapter) or fits_loosely(names.loose_key(stem), chapter)
+}
+
+fn any_chapter(changes: Comparison, is_wanted: fn(Chapter) -> Bool) -> Bool {
+  changes.before.any(is_wanted) or changes.after.any(is_wanted)
 }
 
 spec fn is_only_owner(chapters: [Chapter], at: Int, stem: [u8]) -> Bool {
@@ -60,8 +73,8 @@ pub spec fn leads_to(stem: [u8], target: Int, form: Form, changes: Comparison) -
 }
 
 spec fn is_on_no_chapter(stem: [u8], changes: Comparison) -> Bool {
-  every chapter in changes.before { not fits_in_any_case(stem, chapter) }
-    and every chapter in changes.after { not fits_in_any_case(stem, chapter) }
+  every chapter in changes.before { not could_be_on(stem, chapter) }
+    and every chapter in changes.after { not could_be_on(stem, chapter) }
 }
 
 pub spec fn is_right(verdict: Verdict, stem: [u8], changes: Comparison) -> Bool {
@@ -106,14 +119,21 @@ pub fn place(stem: Str, changes: Comparison) -> Verdict {
 
   // A note keeps its place just if it can't be mistaken for a note on a chapter, old or new.
   claim (result is :stays) == every chapter in changes.before + changes.after {
-    not stem.equals_no_case_ascii(chapter.stem) and not stem.equals_no_case_ascii(chapter.name)
+    stem != chapter.stem
+      and stem != chapter.name
+      and names.loose_key(stem) != chapter.loose_stem
+      and names.loose_key(stem) != chapter.loose_name
   }
 
   if not changes.before.any(chapter => fits(stem, chapter)) {
     if changes.after.any(chapter => fits(stem, chapter)) { return :set_aside(:stem_taken) }
-    nearly_fits = changes.before.any(chapter => fits_in_any_case(stem, chapter))
-      or changes.after.any(chapter => fits_in_any_case(stem, chapter))
-    return if nearly_fits { :set_aside(:other_case) } else { :stays }
+    key = names.loose_key(stem)
+    if not any_chapter(changes, chapter => fits_loosely(key, chapter)) { return :stays }
+    is_case = any_chapter(
+      changes,
+      chapter => fits_loosely(key, chapter) and fits_in_other_case(stem, chapter),
+    )
+    return :set_aside(if is_case { :other_case } else { :other_encoding })
   }
 
   source = only_owner(changes.before, stem) else return :set_aside(:shared_stem)

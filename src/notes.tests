@@ -40,7 +40,7 @@ table Title  | spellings: [Str; 4] {
   unaccented | ["e", "E", "e", "E"]
   grave      | ["è", "È", "e\u{300}", "E\u{300}"]
   spaced     | ["e ", "E ", "e ", "E "]
-  vietnamese | ["ệ", "Ệ", "e\u{302}\u{323}", "E\u{323}\u{302}"]
+  vietnamese | ["ệ", "Ệ", "e\u{302}\u{323}", "E\u{302}\u{323}"]
   german     | ["größe", "GRÖSSE", "gro\u{308}ße", "GRO\u{308}ẞE"]
   turkish    | ["ışık ii", "IŞIK II", "ıs\u{327}ık ii", "IS\u{327}IK I\u{307}I\u{307}"]
   dotted     | ["içki", "İÇKİ", "ic\u{327}ki", "I\u{307}C\u{327}KI\u{307}"]
