@@ -959,6 +959,23 @@ test "a save is refused if a note links to one that would be renamed" with scena
   })
 }
 
+test "a save is refused if a dangling note would open one that's renamed" with scenarios {
+  with_outside_note(() => {
+    write_files([("novel/1.notes", "On the boat."), ("inbox/5.md", boat), ("inbox/2.md", storm)])
+    target = each("5.notes", "../novel/5.notes", "/here/novel/5.notes", "latest")
+    make_links([("novel/3.notes", target), ("novel/latest", "5.notes")])
+    expect_link_refused("\"3.notes\" links to")
+  })
+}
+
+test "a save is refused if a dangling note would open one that's kept separately" with scenarios {
+  with_outside_note(() => {
+    write_files([("novel/1.notes", "On the boat."), ("inbox/2.md", storm)])
+    make_links([("novel/2.notes", "unplaced-notes/1.notes")])
+    expect_link_refused("\"2.notes\" links to")
+  })
+}
+
 test "links that would open what they do now are carried over as they are" with scenarios {
   with_outside_note(() => {
     write_files([("novel/2.notes", "More rain."), ("inbox/1-boat.md", boat)])
