@@ -1087,6 +1087,84 @@ test "a save goes ahead just if each linked note that opens would open the same 
   })
 }
 
+// Where a link in the folder may point. Most of these only appear with the save.
+table Aim            | path: Str {
+  renamed_note       | "5.notes"
+  in_renamed_folder  | "5.notes.d/plot"
+  renamed_link       | "5.notes.link"
+  renamed_dead_link  | "5.notes.dead"
+  newly_shelved      | "unplaced-notes/2.notes"
+  already_shelved    | "unplaced-notes/7.notes"
+  beside_on_shelf    | "7.notes"
+  up_from_shelf      | "../general.notes"
+  previous_note      | "../novel.versions/1/1.notes"
+  previous_chapter   | "../novel.versions/1/1.md"
+  past_new_folder    | "maps/../5.notes"
+  below_renamed_note | "5.notes/plot"
+  new_chapter        | "5.md"
+  authors_file       | "maps/island"
+  nowhere            | "9.notes"
+}
+
+type Spelling = plain | from_parent | absolute | by_alias | by_inner_link | by_outer_link
+
+fn make_link_to(aim: Aim, spelling: Spelling, at: Str) {
+  make_links([
+    ("alias", "novel"),
+    ("novel/latest", aim.path),
+    ("mine/latest", "../novel/{aim.path}"),
+  ])
+  target: Text = match spelling {
+    :plain => aim.path
+    :from_parent => "../novel/{aim.path}"
+    :absolute => "/here/novel/{aim.path}"
+    :by_alias => "/here/alias/{aim.path}"
+    :by_inner_link => "latest"
+    :by_outer_link => "/here/mine/latest"
+  }
+
+  make_links([(at, target)])
+}
+
+// The link is added to one save's result by hand, so the disk says what it would open.
+test "a save is refused just if a dangling note would open another, whatever its path"
+    with scenarios {
+  set_time_limit(120s)
+  (aim, spelling) = (each(Aim.all), each(Spelling.all))
+  (link, is_shelved) = each(("3.notes", false), ("2.notes.link", true))
+  var would_show: Text? = none
+  for is_rehearsal in [true, false] {
+    scenarios.run(main, autostart: false, () => {
+      write_files([("novel/1.md", boat), ("novel/2.md", storm), ("mine/n.md", "A note.")])
+      write_files([("inbox/5.md", boat), ("inbox/maps/island", "A map.")])
+      for path in [
+        "1.notes", "1.notes.d/plot", "2.notes", "general.notes", "unplaced-notes/7.notes",
+      ] {
+        write_file("novel/{path}", "A note.")
+      }
+
+      make_links([("novel/1.notes.link", "../mine/n.md"), ("novel/1.notes.dead", "nowhere")])
+      if is_rehearsal {
+        expect run_command("save novel inbox").exit_code == 0
+        moved = if is_shelved { "novel/unplaced-notes/{link}" } else { "novel/{link}" }
+        make_link_to(aim, spelling, moved)
+        would_show = shown(moved)
+        return
+      }
+
+      make_link_to(aim, spelling, "novel/{link}")
+      if shown("novel/{link}") is not none { return }
+
+      // A link that gives a renamed note's new name is refused even if it wouldn't open.
+      if would_show == "A note." or (spelling is :plain and aim.path.starts_with("5.notes")) {
+        expect_link_refused("\"{link}\" links to")
+      } else {
+        expect run_command("save novel inbox").exit_code == 0
+      }
+    })
+  }
+}
+
 // Returns a Word file that has the paragraphs of a text.
 fn in_word(text: Str, comments: [Text] = [], packing: Packing = :deflated) -> List<u8> {
   docx(text.trim().split_text("\n\n").map(line => paragraph(line)).join(""), comments, packing)
