@@ -21,7 +21,8 @@
    chapter that the revision surely replaces.
 9. A file that comes back unchanged in `unplaced-notes/` or `from-revision/` is never added again, and
    saving the same revision twice changes nothing.
-10. A linked note at the top that opens before a save opens the same note after it.
+10. A linked note at the top that opens before a save opens the same note after it, and one that doesn't
+    never comes to open another note.
 11. Every margin comment in my Word chapters is still in my folder after a save: in its chapter's match,
     in a note on that match, or kept separately.
 12. A Word file is never rewritten: each is, byte for byte, mine or the author's.
@@ -77,6 +78,8 @@
 - A save is refused if an unrecognized file has a name that it needs.
 - A linked note opens if it leads to a file or a folder. One that dangles, loops or goes through a
   folder that she can't enter doesn't. A revised chapter isn't the same file as the one it replaces.
+- A dangling linked note may come to open a chapter or another file, even an author's note in
+  `from-revision/`, unless it gets there through another of her notes.
 - Links aren't checked if the folder already holds the revision.
 - The folder has to be given by its own name, not as `.` or by a link. It may be empty.
 - If a new folder of that name appears between the renames, recovery replaces it only if it's empty.

@@ -118,6 +118,8 @@ A save or a preview is refused, naming the file and changing nothing, if a Word 
 A link's target is never rewritten. So a save or a preview is refused, naming the link and changing
 nothing, if a note at the top of the folder is a link that:
 - opens now, and would then open something else or nothing, through however many links
+- dangles or loops now, and would then open another of your notes, by whatever path. That includes one in
+  `unplaced-notes/`, or in the submission that the save replaces
 - points straight to a name that another note would take, or ends at a file or in a folder that has one
 - opens now, but the program can't tell where it would lead. That's so if it goes through `/proc`,
   reaches your folder by a second mount, or passes something that can't be looked at by its full path,
@@ -125,7 +127,8 @@ nothing, if a note at the top of the folder is a link that:
   folder, or a name in it, in another case.
 
 Replace the link with a copy, or point it somewhere that won't move, and save again. Any other link is
-carried over as it is. A relative link may not open from an earlier version.
+carried over as it is. That includes a dangling one whose way passes something that can't be looked at by
+its full path, or goes through `/proc` without naming your folder. A relative link may not open from an earlier version.
 
 ## After a crash
 
@@ -210,6 +213,6 @@ save has changed anything. Time grows with the square of the number of files at 
 
 **Checked on every save:** that neither folder has changed since it was read, going by names, sizes
 and times, and by the permissions and attributes of files and folders. If one has, the save backs out,
-and you can run it again. Also that each linked note will open what it does now. Working that out is only
-tested, against what the links open after a save, and it's done once, so it misses a link outside the
-folder that's changed during the save.
+and you can run it again. Also that each linked note at the top will open what it does now, or if it
+dangles, no other note. Working that out is only tested, against what the links open after a save, and
+it's done once, so it misses a link outside the folder that's changed during the save.

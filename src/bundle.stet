@@ -180,6 +180,9 @@ fn Bundle.next_save(self) -> Save {
   @numbered_save(number)
 }
 
+// Returns the path, from the parent, at which a save would keep the folder.
+pub fn Bundle.next_version(self) -> Text { @next_save().previous }
+
 fn Bundle.prepare(self, save: Save, proposal: Proposal) {
   // The versions start out as private as the folder is.
   mode = file_details.metadata_of(proposal.current.folder).mode

@@ -1,9 +1,11 @@
 // A note may be a symbolic link. It's carried over as it is, so it may lead somewhere else once it,
 // or anything on its way, has moved.
 import io
-import ./forecast { End, Forecast }
+import ./bundle { Bundle }
+import ./forecast { Forecast }
 import ./plan { Item }
 import ./refusal { Refusal }
+import ./replacement { Proposal }
 import ./snapshot { Snapshot }
 
 fn among(items: [Item], current: Snapshot) -> List<Item> {
@@ -43,18 +45,32 @@ pub fn refuse_misleading(current: Snapshot, folder: Path, items: [Item]) {
   }
 }
 
-// Refuses a link that opens now, unless it's sure to open the same thing afterward.
-pub fn refuse_broken(current: Snapshot, folder: Path, items: [Item]) {
-  opening =
-    among(items, current).filter_map(note => present_end(folder, note.from).map(now => (note, now)))
-  (first, _) = opening.first() else return
-  future = Forecast(current, folder, items) catch _ { fail Refusal.untraceable_link(first.from) }
-  for (note, now) in opening {
-    end = future.follow(note.to) catch _ { End.unknown }
-    match end {
-      :existing(then) if then.is_same_file(now) => {}
-      :unknown => fail Refusal.untraceable_link(note.from)
-      else => fail Refusal.broken_link(note.from)
+fn refuse_broken(note: Item, now: io.Stat, future: Forecast) {
+  route = future.follow(note.to) catch _ { fail Refusal.untraceable_link(note.from) }
+  if not route.is_sure { fail Refusal.untraceable_link(note.from) }
+  if not (route.end is :existing(then) and then.is_same_file(now)) {
+    fail Refusal.broken_link(note.from)
+  }
+}
+
+// As with `present_end`, a link doesn't open if it passes something that can't be looked at.
+fn would_open_another_note(note: Item, future: Forecast) -> Bool {
+  route = future.follow(note.to) catch io.Error { reason: :denied | :invalid, .. } { return false }
+  route.meets_another_note and route.end is not :nothing
+}
+
+// Refuses a link that opens now, unless it's sure to open the same thing afterward, and one that
+// doesn't, if it would then open another note.
+pub fn refuse_redirected(proposal: Proposal, bundle: Bundle) {
+  links = among(proposal.items, proposal.current)
+  first = links.first() else return
+  future = Forecast(proposal, bundle) catch _ { fail Refusal.untraceable_link(first.from) }
+  for note in links {
+    match present_end(bundle.path, note.from) {
+      some(now) => refuse_broken(note, now, future)
+      none => if would_open_another_note(note, future) {
+        fail Refusal.misleading_link(note.from, proposal.current.link_target(note.from))
+      }
     }
   }
 }

@@ -869,9 +869,9 @@ test "a save is refused just when a linked note would mislead, however it's spel
   scenarios.run(main, autostart: false, () => {
     targets: List<Path> = [
       "../vault/1.notes",
-      "3.notes",
       "nowhere",
       "1.md/below",
+      "3.notes",
       "1.notes",
       "./1.notes",
       "../novel/1.notes",
@@ -903,8 +903,8 @@ test "a save is refused just when a linked note would mislead, however it's spel
       file_details.make_symlink(targets[choice], "novel/3.notes")
     })
 
-    // Chapter 2 becomes chapter 1, whose notes all but the first four targets lead to.
-    if is_reordered and choice >= 4 {
+    // Every note is renamed, and all but the first three targets lead to a name that another takes.
+    if is_reordered and choice >= 3 {
       expect_refusal("save novel inbox", "would then show another note")
     } else {
       expect run_command("save novel inbox").exit_code == 0
@@ -1076,13 +1076,16 @@ test "a save goes ahead just if each linked note that opens would open the same 
     }
 
     harmed = [0, 1, 2].filter(at => before[at] is not none and shown(new_paths[at]) != before[at])
+    awakened = [0, 1, 2].filter(at => before[at] is none and shown(new_paths[at]) is not none)
     if result.stderr.contains("would then show another note") {
       // A link to a name that another note takes is refused whether it opens or not.
-      expect result.exit_code == 1 and is_reordered
+      expect result.exit_code == 1
+        and (is_reordered or awakened.any(at => result.stderr.contains("{at + 1}.notes\" links")))
     } else if harmed.first() is some(at) {
       expect result.exit_code == 1 and result.stderr.contains("{at + 1}.notes")
     } else {
       expect result.exit_code == 0
+      expect awakened.all(at => shown(new_paths[at]) is some("at_top" | "outside"))
     }
   })
 }

@@ -27,6 +27,11 @@ pub fn Item.is_from_revision(self) -> Bool { @role is :new_chapter | :extra(_) }
 
 pub fn Item.leaves_out(self, path: Str) -> Bool { @role is :extra(left_out) and left_out.has(path) }
 
+// True if one of the item's paths is a note of hers, or in one, or on the shelf for them.
+pub fn Item.carries_note(self, path: Str) -> Bool {
+  @role is :note(_) or (@role is :unrecognized and path.starts_with("{notes_shelf}/"))
+}
+
 // Only the chapter's own match is reused, so that two identical chapters never become one file.
 fn chapter_item(changes: Comparison, target: Size) -> Item {
   require target < changes.after.size

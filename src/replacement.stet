@@ -43,7 +43,7 @@ pub fn build(proposal: Proposal, parent: io.Folder, name: Str, at: Str) {
   }
 }
 
-fn destination(at: Str, item: Item, entry: io.Entry) -> Text {
+pub fn destination(at: Str, item: Item, entry: io.Entry) -> Text {
   "{at}/{item.to}{entry.name[item.from.size..]}"
 }
 

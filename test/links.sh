@@ -33,6 +33,15 @@ cp novel/1.md same
 "$PROGRAM" save novel same | grep -q 'already holds'
 rm novel/plot.notes
 
+# One that dangles is followed as far as it can be, and only refused if it would open another note.
+for way in "../mine/$not_utf8" "$PWD/novel" /proc/self/cwd/novel; do
+  ln -s "$way/1-storm.notes" novel/plot.notes
+  refused 'would then show another note'
+  rm novel/plot.notes
+done
+ln -s /proc/self/cwd/nowhere novel/gone.notes
+ln -s "../mine/$(printf '%0300d' 0)" novel/too-long.notes
+
 # The longest chain that opens is 40 links.
 for link in $(seq 39); do ln -s $((link - 1)) "mine/$link"; done
 ln -s ../mine/39 novel/1.notes.long
