@@ -2123,6 +2123,53 @@ test "two commands at once act as if one ran after the other" with scenarios {
   })
 }
 
+// `series` is a book, with another inside it. Their revisions are `outer` and `inner`.
+fn with_series(book: Path, scene: fn()) {
+  scenarios.run(main, autostart: false, () => {
+    write_files([("series/1.md", boat), ("outer/1.md", ferry), ("inner/1.md", money)])
+    write_file("{book.display()}/1.md", storm)
+    scene()
+  })
+}
+
+fn expect_landed_or_untouched(book: Path, inner: Int, outer: Int) {
+  expect (inner, outer) is (0, 0) | (0, 1) | (1, 0)
+  expect tree(book) == Map.of_pairs([("1.md", if inner == 0 { money } else { storm })])
+  expect read_file("series/1.md") == if outer == 0 { ferry } else { boat }
+}
+
+table Nesting | book: Str         | given: Str {
+  next_level  | "series/book"     | "series/book"
+  deep        | "series/a/b/book" | "/here/series/a/b/book"
+  by_link     | "series/a/book"   | "alias/book"
+}
+
+test "a save lands in the folder that was named, whenever the one around it is saved"
+    with scenarios {
+  set_time_limit(120s)
+  nesting = each(Nesting.all)
+  book = system.any_path(nesting.book)
+  with_series(book, () => {
+    make_links([("alias", "series/a")])
+    var first = "save {nesting.given} inner", second = "save series outer"
+    is_outer_first = each(false, true)
+    if is_outer_first { swap(edit first, edit second) }
+
+    operation = each(1..=max_file_operations)
+    (paused, meanwhile) = sim.pause_at_file_operation(
+      operation,
+      1s,
+      () => run_command(first).exit_code,
+      _ => run_command(second).exit_code,
+    )
+
+    if operation == max_file_operations { expect meanwhile is none }
+    other = meanwhile else return
+    (inner, outer) = if is_outer_first { (other, paused) } else { (paused, other) }
+    expect_landed_or_untouched(book, inner, outer)
+  })
+}
+
 test "an unsuitable revision is refused" with scenarios {
   with_novel(() => {
     write_file("word/1.doc", "PK")
