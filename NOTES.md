@@ -31,6 +31,8 @@
     file has no size limit, so one that's larger than memory ends the program with 102, changing nothing.
 15. With `--partial`, a chapter of mine stays in my folder, byte for byte, unless it has a sure match, is
     uncertain, or was rewritten under its own name.
+16. A save that succeeds leaves the revision in the folder that I named, even if a folder around it is
+    saved meanwhile.
 
 ## Other rules
 - A name that starts like a date, `2026-11…`, isn't a chapter. Nor is a link, a folder or a hidden file.
@@ -85,7 +87,8 @@
 - If a new folder of that name appears between the renames, recovery replaces it only if it's empty.
 - Recovery doesn't separate files that an old release hard-linked between versions. The next save of a
   new revision does.
-- Commands on folders that have the same parent wait for each other.
+- Commands on folders that have the same parent wait for each other. A save or a recovery also takes turns
+  with one on any folder whose parent is further up its own path, as `a/novel` does with `poems`.
 - A note is moved whole, and its text is never rewritten.
 - Two names for one file in the folder become two files. Another user's file becomes hers if she
   can't keep its owner, but the save fails if that would change who a set-ID program runs as.

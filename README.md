@@ -68,7 +68,11 @@ permission for that, the save fails and changes nothing. Only symbolic links and
 as pipes, are shared between versions, by hard links.
 
 A save renames the old folder, so a shell that's inside it, or a program that holds one of its files
-open, is then working in the previous submission. Enter the folder or open the file again.
+open, is then working in the previous submission. Enter the folder or open the file again. From
+such a shell, `save` and `recover` refuse a book in that submission, unless you give its full path.
+
+A book may be inside another's folder, at any depth. If both are saved at once, one waits for the other.
+Each save either lands in the folder that you named, or exits with 1 and leaves its book as it was.
 
 ## A revision with only the changed chapters
 
@@ -203,7 +207,7 @@ makes of what goes in your new folder, and under which names.
 **Only tested, from end to end:** listing the folders, handing each step's answer to the next, that an
 edit to one version reaches no other, that saving a revision again changes nothing, and that one whole
 submission and the previous one are left after recovery. Tests on a simulated disk kill the save or
-cut the power at each file operation, fail the disk, run two commands at once, and edit files during a
+cut the power at each file operation, fail the disk, run two commands at once, on one book or on one inside another, and edit files during a
 save. Scripts kill the real program at both renames, and save 2,000 chapters of 3 million words in
 all, which takes about a second. Both submissions' chapters are held in memory, at about three times
 their size. A Word chapter is held both packed and as text. The worst 50 MB parts that were tried took
@@ -212,7 +216,7 @@ save has changed anything. Time grows with the square of the number of files at 
 40,000 of them take about 15 seconds.
 
 **Checked on every save:** that neither folder has changed since it was read, going by names, sizes
-and times, and by the permissions and attributes of files and folders. If one has, the save backs out,
-and you can run it again. Also that each linked note at the top will open what it does now, or if it
+and times, and by the permissions and attributes of files and folders, and that no folder around yours
+has been moved. If one has, the save backs out, and you can run it again. Also that each linked note at the top will open what it does now, or if it
 dangles, no other note. Working that out is only tested, against what the links open after a save, and
 it's done once, so it misses a link outside the folder that's changed during the save.

@@ -9,6 +9,7 @@
 import file_details
 import io
 import system
+import ./enclosure
 import ./refusal { Refusal }
 import ./replacement { Proposal }
 import ./snapshot { Snapshot }
@@ -18,7 +19,8 @@ pub type Bundle {
   pub readonly parent: io.Folder,
   pub readonly name: Text,
   pub readonly path: Path,
-  lock: io.Lock,
+  real_parent: Path,
+  locks: List<io.Lock>,
 }
 
 // The paths that one save uses, from the parent.
@@ -50,20 +52,58 @@ table stage_of(has_folder: Bool, has_previous: Bool) -> Stage {
 // The stage at which a replacement is thrown away is never one at which it may be all that she has.
 claim every has_previous: Bool { stage_of(false, has_previous) is not :building }
 
-fn Bundle.locked(take parent: io.Folder, folder: Path, is_shared: Bool) -> Bundle {
+fn Bundle.locked(
+  take parent: io.Folder,
+  real_parent: Path,
+  folder: Path,
+  take locks: List<io.Lock>,
+  is_shared: Bool,
+) -> Bundle {
   last = folder.name() else fail Refusal.indirect_name
   name = system.decode_file_name(last.bytes)
-  lock = parent.lock(shared: is_shared)
+  locks.push(parent.lock(shared: is_shared))
   if parent.stat(name)?.kind == :link { fail Refusal.indirect_name }
-  Bundle { parent, name, path: folder, lock }
+  Bundle { parent, name, path: folder, real_parent, locks }
 }
 
 pub fn Bundle.open_to_read(parent: Path, folder: Path) -> Bundle {
-  Bundle.locked(io.Folder.open_to_read(parent), folder, is_shared: true)
+  Bundle.locked(io.Folder.open_to_read(parent), enclosure.real(parent), folder, [], is_shared: true)
 }
 
+// A book may be inside another, whose save would take it away. That save needs one of these folders
+// to itself. Every command locks from the root down, so none can deadlock.
+fn lock_folders_above(real_parent: Path) -> List<io.Lock> {
+  var locks = List<io.Lock>()
+  for above in enclosure.folders_above(real_parent.display()) {
+    lock = io.Folder.open_to_read(above).lock(shared: true) catch e {
+      // Where she can't take the lock, no save of hers can either.
+      if e.reason is :denied | :unsupported { continue }
+      fail e
+    }
+
+    locks.push(lock)
+  }
+
+  locks
+}
+
+// The parent is opened after the wait, during which it may have been replaced.
 pub fn Bundle.open_to_edit(parent: Path, folder: Path) -> Bundle {
-  Bundle.locked(io.Folder.open_to_edit(parent), folder, is_shared: false)
+  real_parent = enclosure.real(parent)
+  locks = lock_folders_above(real_parent)
+  bundle =
+    Bundle.locked(io.Folder.open_to_edit(parent), real_parent, folder, locks, is_shared: false)
+  enclosure.refuse_left_behind(parent)
+  bundle.check_in_place()
+  bundle
+}
+
+// Fails if the parent is no longer where it was when the command began.
+fn Bundle.check_in_place(self) {
+  is_in_place = @parent.stat() is some(opened)
+    and io.stat(@real_parent) is some(now)
+    and now.is_same_file(opened)
+  if not is_in_place { fail @parent.error("", :changed) }
 }
 
 fn Bundle.versions(self) -> Text { "{@name}.versions" }
@@ -250,6 +290,9 @@ pub fn Bundle.replace(self, proposal: Proposal) -> Saved {
     proposal.current.check_unchanged()
     @open_gap(save)
     proposal.current.check_unchanged()
+
+    // The locks don't hold back a `mv`, or a save in a folder that she can't list.
+    @check_in_place()
     @finish(save)
   } catch cause {
     // If backing out fails too, the first failure is the one to report, and recovery does the rest.

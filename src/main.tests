@@ -2170,6 +2170,29 @@ test "a save lands in the folder that was named, whenever the one around it is s
   })
 }
 
+test "a save backs out if a folder around it is moved, though no lock could be taken"
+    with scenarios {
+  set_time_limit(120s)
+  with_series("series/book", () => {
+    on_machine(() => file_details.chmod("/here", 0o300))
+    operation = each(1..=max_file_operations)
+    (result, was_still_old) = sim.pause_at_file_operation(
+      operation,
+      1m,
+      () => run_command("save series/book inner"),
+      _ => {
+        on_machine(() => io.rename("series", "moved", durable: false))
+        read_file("moved/book/1.md") == storm
+      },
+    )
+
+    if operation == max_file_operations { expect was_still_old is none }
+    if was_still_old is none { expect result.exit_code == 0 }
+    if was_still_old == true { expect result.exit_code == 1 }
+    if result.exit_code != 0 { expect tree("moved/book") == Map.of_pairs([("1.md", storm)]) }
+  })
+}
+
 test "an unsuitable revision is refused" with scenarios {
   with_novel(() => {
     write_file("word/1.doc", "PK")

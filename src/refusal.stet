@@ -12,6 +12,7 @@ pub type Refusal =
   | broken_link(note: Text)
   | untraceable_link(note: Text)
   | indirect_name
+  | left_behind(submission: Text)
   | needs_recovery
   | folder_recreated(name: Text)
   | folder_removed(name: Text, replacement: Text)
@@ -32,6 +33,7 @@ pub Refusal is Shown {
       :untraceable_link(note) =>
         "can't tell where the link {note} would then lead: replace it with a copy"
       :indirect_name => "give the folder by its own name, and not by a link, . or .."
+      :left_behind(submission) => "you're working in an earlier submission, {submission}: enter your folder again, or give a full path"
       :needs_recovery => "a save was interrupted, so run `manuscript recover` first"
       :folder_recreated(name) =>
         "another {name} has appeared since a save was interrupted: rename it, and recover again"
