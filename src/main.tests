@@ -1299,6 +1299,29 @@ test "a Word chapter that can't be read is refused, in either folder" with scena
   })
 }
 
+test "a master document is refused in either folder, even with text of its own" with scenarios {
+  scenarios.run(main, autostart: false, () => {
+    for path in ["novel/1.docx", "inbox/1.docx", "inbox/storm.docx"] {
+      write_file(path, in_word(storm))
+    }
+
+    write_file("novel/1.notes", "Cut the rain.")
+    body = each("", paragraph("She looked up.")) + tag("p", markup.subdocument)
+    var parts = markup.parts_of(body, [])
+    parts["word/_rels/document.xml.rels"] = markup.relationships_part(
+      markup.relationship("subDocument", "storm.docx").replace("/>", ` TargetMode="External"/>`)
+    )
+    path = each("inbox/1.docx", "novel/2.docx")
+    write_file(path, markup.packed(parts))
+    before = bytes_in(".")
+    for command in ["save", "save --partial", "preview"] {
+      expect_refusal("{command} novel inbox", "can't read the chapter {path}: it has a subdocument")
+    }
+
+    expect bytes_in(".") == before
+  })
+}
+
 test "a Word chapter that was only saved again isn't revised, but replaces hers" with scenarios {
   scenarios.run(main, autostart: false, () => {
     bold = "<w:r><w:rPr><w:b/></w:rPr><w:t>came in at dawn.</w:t></w:r>"

@@ -15,6 +15,9 @@ pub fn style(id: Str) -> Text { "<w:pStyle w:val=\"{id}\"/>" }
 
 pub const deleted_break = `<w:rPr><w:del w:id="1" w:author="A"/></w:rPr>`
 
+pub const subdocument = `<w:subDoc r:id="r1" `
+  + `xmlns:r="http://schemas.openxmlformats.org/officeDocument/2006/relationships"/>`
+
 pub fn field_mark(kind: Str) -> Text { "<w:r><w:fldChar w:fldCharType=\"{kind}\"/></w:r>" }
 
 pub fn field(code: Str, shown: Str) -> Text {
