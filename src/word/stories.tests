@@ -133,6 +133,57 @@ test "tracked changes are read as if all were accepted" (keys: List<(Key, Tracki
   expect outline(typed) == accepted.join("|")
 }
 
+const compatibility = `xmlns="http://schemas.openxmlformats.org/markup-compatibility/2006"`
+
+type Holder =
+  | link
+  | control
+  | insertion
+  | cell
+  | field_code
+  | text_box
+  | choice
+  | unknown
+  | deletion
+  | move
+  | deleted_row
+
+fn held_in(holder: Holder, contents: Str) -> Text {
+  match holder {
+    :link => tag("hyperlink", contents)
+    :control => tag("sdt", tag("sdtContent", contents))
+    :insertion => tag("ins", contents)
+    :cell => table_of([tag("tc", tag("p", contents))])
+    :field_code => field(contents, run("b"))
+    :text_box => tag("r", tag("pict", tag("txbxContent", tag("p", contents))))
+    :choice => "<AlternateContent {compatibility}><Choice>{contents}</Choice></AlternateContent>"
+    :unknown => tag("other", contents)
+    :deletion => tag("del", contents)
+    :move => tag("moveFrom", contents)
+    :deleted_row => table_of([tag("trPr", "<w:del/>") + tag("tc", tag("p", contents))])
+  }
+}
+
+test "a subdocument is refused wherever it is, unless it has been deleted" (holders: List<Holder>) {
+  var contents = Text(markup.subdocument), is_deleted = false
+  for holder in holders {
+    contents = held_in(holder, contents)
+    if holder is :deletion | :move | :deleted_row { is_deleted = true }
+
+    // Changes aren't looked for in what isn't read.
+    if holder is :text_box | :choice { is_deleted = false }
+  }
+
+  is_read = {
+    _ = outline(paragraph("a") + tag("p", contents))
+    true
+  } catch _ {
+    false
+  }
+
+  expect is_read == is_deleted
+}
+
 test "a comment is its paragraphs, and may be empty" {
   part = comments_part([tag("p", run("Wh") + run("y?")) + paragraph("Cut."), "<w:p/>"])
   expect comments(part).keys() == ["Why?\nCut.", ""]
