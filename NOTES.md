@@ -48,6 +48,7 @@
 - Word's hidden text, a field's result and the characters of an equation count. A pronunciation guide
   (ruby) doesn't, nor does a deleted table row or cell. A deleted paragraph break joins nothing across the
   edge of a cell.
+- A subdocument that a tracked change deletes doesn't count. One in a text box does.
 - A comment's text is its paragraphs, read as the body's are. Its author, its place and whether it's
   resolved don't matter, and a reply is a comment too. Comments with the same text count as one.
 - A part of a Word file is malformed if it has a DOCTYPE, isn't UTF-8 or UTF-16, is there twice, or is

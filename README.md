@@ -115,7 +115,9 @@ A save or a preview is refused, naming the file and changing nothing, if a Word 
 - isn't a Word document, is cut short or needs a password
 - has a part that has to be read, and is malformed, fails its checksum or unpacks to over 50,000,000
   bytes. Those parts are the body, the comments and the two lists that lead to them
-- imports its text from another file, as some converters' output does. Save it in Word first.
+- imports its text from another file, as some converters' output does. Save it in Word first
+- has a subdocument, as a master document does, even if it has text of its own. The subdocument is never
+  opened for it. Unlink it in Word first, which brings its text in.
 
 ## Notes that are symbolic links
 

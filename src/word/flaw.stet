@@ -9,4 +9,5 @@ pub table Flaw  | explanation: LogLine {
   bad_checksum  | "a part of it fails its checksum"
   too_large     | "a part of it unpacks to over 50,000,000 bytes"
   imported_text | "it imports text from another file, so open it in Word and save it again"
+  subdocument   | "it has a subdocument, so unlink that in Word and save it again"
 }

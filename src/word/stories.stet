@@ -66,6 +66,7 @@ type Place =
   | cell
   | row_or_cell_properties(is_deleted: Bool)
   | text
+  | deleted
   | ignored
 
 fn place_of_content(element: Element) -> Place {
@@ -76,7 +77,7 @@ fn place_of_content(element: Element) -> Place {
     (:word, "tr") => :row
     (:word, "tc") => :cell
     (:word, "trPr" | "tcPr") => :row_or_cell_properties(false)
-    (:word, "del" | "moveFrom") => :ignored
+    (:word, "del" | "moveFrom") => :deleted
     (:word, "drawing" | "pict" | "object" | "txbxContent") => :ignored
     (:word, "rt") => :ignored               // a pronunciation guide
     (:compatibility, "Choice") => :ignored  // The Fallback beside it says the same more simply.
@@ -119,6 +120,8 @@ fn Story.open_content(edit self, element: Element) -> Place {
 // Among properties, only these exact paths count. Deeper ones are from before a tracked change.
 fn Story.open(edit self, element: Element, edit parent: Place) -> Place {
   match (parent, element.space, element.name) {
+    (:deleted, _, _) => return :deleted
+    (_, :word, "subDoc") => fail Flaw.subdocument
     (:story | :content | :paragraph | :row | :cell, _, _) => return @open_content(element)
     (:paragraph_properties, :word, "rPr") => return :break_properties
     (:paragraph_properties, :word, "pStyle") =>
@@ -135,7 +138,7 @@ fn Story.close(edit self, place: Place, edit parent: Place) {
   match place {
     :paragraph => if not @next_break.is_deleted { @end_paragraph() }
     :cell => @end_paragraph()
-    :row_or_cell_properties(true) if parent is :row | :cell => parent = :ignored
+    :row_or_cell_properties(true) if parent is :row | :cell => parent = :deleted
     else => {}
   }
 }
