@@ -1938,6 +1938,59 @@ test "a retitled chapter with indented dialogue isn't there twice after a partia
   })
 }
 
+test "a chapter hasn't moved if only the dash before its title has changed" with scenarios {
+  scenarios.run(main, autostart: false, () => {
+    write_files([
+      ("novel/3 Storm.md", storm),
+      ("novel/3a Calm.md", boat),
+      ("novel/3.2 Ball.md", money),
+      ("novel/3.2a Wreck.md", ferry),
+      ("inbox/3—Storm.md", storm),
+      ("inbox/3a—Calm.md", boat),
+      ("inbox/3.2–Ball.md", money),
+      ("inbox/3.2a–Wreck.md", ferry),
+    ])
+    expect run_command("preview novel inbox") == CommandResult {
+      stdout: """
+        4 chapters, 4 with unchanged text.
+
+        Renamed:
+          3 Storm.md -> 3—Storm.md
+          3a Calm.md -> 3a—Calm.md
+          3.2 Ball.md -> 3.2–Ball.md
+          3.2a Wreck.md -> 3.2a–Wreck.md
+
+        """,
+    }
+  })
+}
+
+test "a chapter that moves past its lettered sequels is listed" with scenarios {
+  scenarios.run(main, autostart: false, () => {
+    write_files([
+      ("novel/3~Storm.md", storm),
+      ("novel/3a~Calm.md", boat),
+      ("novel/3b~Ball.md", money),
+      ("inbox/3~Calm.md", boat),
+      ("inbox/3a~Ball.md", money),
+      ("inbox/4~Storm.md", storm),
+    ])
+    expect_first_save("""
+      3 chapters, 3 with unchanged text.
+
+      Moved:
+        4~Storm.md, from position 1 to 3
+
+      Renamed:
+        3~Storm.md -> 4~Storm.md
+        3a~Calm.md -> 3~Calm.md
+        3b~Ball.md -> 3a~Ball.md
+
+      """)
+    expect tree("novel") == tree("inbox")
+  })
+}
+
 test "a save that runs out of room changes nothing" with scenarios {
   with_novel(() => {
     before = tree("novel")
