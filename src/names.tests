@@ -91,3 +91,26 @@ test "numbers decide the order, whatever the titles" (a: Numbering, b: Numbering
     expect reading_order(titled(a, first)) < reading_order(titled(b, second))
   }
 }
+
+test "a number comes before the same one lettered, whatever sets off their titles" {
+  (number, letter) = (each("3", "Chapter 03", "3.2"), each("a", "Z", "б"))
+  for code in 1..0x20000 {
+    mark = Char.of(u32(code)) else continue
+    if not (mark.is_space() or unicode.is_punctuation_or_symbol(mark)) { continue }
+    lettered = reading_order("{number}{letter}{mark}Ant.md")
+    expect reading_order("{number}{mark}Zoo.md") < lettered
+    expect lettered < reading_order("{number}.1{mark}Ant.md")
+  }
+}
+
+test "so it does with a space that has no width, or a dash in Windows-1252" {
+  mark: Text = each("\u{200b}", system.decode_file_name([0x97]))
+  expect reading_order("3{mark}Zoo.md") < reading_order("3a{mark}Ant.md")
+}
+
+test "titles are in the order of their bytes, apart from their numbers" {
+  book: List<Text> = [
+    "3 Part 2a.md", "3 Part 2—b.md", "3 Part 10.md", "3—Ant.md", "3ab.md", "3a—b.md", "3½.md",
+  ]
+  expect book.reversed().sorted_by(name => reading_order(name)) == book
+}
