@@ -56,7 +56,8 @@
 - Matching ignores case, spacing, punctuation and headings. A paragraph that's in more than two
   chapters of a submission never counts as shared, but is still part of its chapter. A chapter whose
   every paragraph is reworded is cut and added.
-- Chapters are in the order of their numbers: 3, 3a, 3.2, 3.10, 4.
+- Chapters are in the order of their numbers: 3, 3a, 3.2, 3.2a, 3.10, 4, whatever space, punctuation or
+  symbol sets off their titles.
 - Two chapters are related if they share a quarter of the shorter one, by length. They match if they
   share over half of the shorter and a third of the longer, and neither is related to another.
 - Chapters with all the same paragraphs match despite lesser rivals, and an untouched file matches itself.

@@ -171,17 +171,25 @@ pub fn is_chapter(name: Str) -> Bool {
     and parse_note(name) is none
 }
 
+fn starts_with_separator(text: Str) -> Bool {
+  (first, _) = as_written(text).decode_char(0) else return false
+  first == ' ' or not unicode.is_printable(first) or unicode.is_punctuation_or_symbol(first)
+}
+
 // A key that sorts chapters into reading order. A run of digits is compared as a number, however
-// long it is, so 2 comes before 10, and 3.2 before 3.10. Both come after 3, whatever its title.
+// long it is, so 2 comes before 10, and 3.2 before 3.10. Both come after 3a, and that after 3,
+// whatever their titles.
 pub fn reading_order(name: Str) -> (Int, List<(Int, Text)>) {
   place = section(name) else panic("only a chapter has a place in the book")
   var runs = List<(Int, Text)>()
   text = label(name)
   for run in text.bytes.chunks_by(byte => byte.is_digit()) {
     number = run[run.skip(0, "0")..].utf8_lossy()
+    ends_number = runs.all(((rank, _)) => rank >= 0)
     runs.push(match run {
       ['0'..='9', ..] => (number.size, number)
       ['.'] => (0, "")
+      _ if ends_number and starts_with_separator(run.utf8_lossy()) => (-2, run.utf8_lossy())
       else => (-1, run.utf8_lossy())
     })
   }
