@@ -1,10 +1,11 @@
 # Notes
 
 ## Open questions about the spec
-- **With `--partial`, should a kept chapter's note stay if its name fits a second chapter too?** `1.notes`
-  fits a kept `1.md` and also a `1.docx`, whether that was sent or was already there. The ticket says that a
-  kept chapter's notes stay, but rule 4 says that a note in doubt is kept separately. I kept rule 4, so it goes
-  in `unplaced-notes/`, as it would beside an untouched chapter. So does `ch1.notes` beside a kept `Ch1.md`.
+- **Should links inside `unplaced-notes/` be checked too?** I took "linked note" to mean one at the top, as
+  it did before. So a dangling link that an earlier save put in `unplaced-notes/` may come to open a note
+  that a later save puts there.
+- **Is a link that loops a dangling one?** I took it for one, by rule 4. Once `3.notes -> 3.notes` is renamed,
+  it can show another chapter's note just as a dangling link can, so that save is refused.
 
 ## Rules that must always hold
 1. Whenever the power fails, after recovery my folder holds one whole submission, never a mix. With

@@ -167,3 +167,6 @@ submission.
   a second.
 
 Still not tried: files from Word itself, a real power cut, a second user, or a network or FAT disk.
+
+## Since these reviews
+Bugs 1 to 5 are mended. The owner has settled all twelve questions as the program stands.
