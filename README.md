@@ -134,7 +134,8 @@ nothing, if a note at the top of the folder is a link that:
 
 Replace the link with a copy, or point it somewhere that won't move, and save again. Any other link is
 carried over as it is. That includes a dangling one whose way passes something that can't be looked at by
-its full path, or goes through `/proc` without naming your folder. A relative link may not open from an earlier version.
+its full path, goes through `/proc` without naming your folder, or only works because the disk ignores
+case. A relative link may not open from an earlier version.
 
 ## After a crash
 
@@ -208,17 +209,18 @@ makes of what goes in your new folder, and under which names.
 
 **Only tested, from end to end:** listing the folders, handing each step's answer to the next, that an
 edit to one version reaches no other, that saving a revision again changes nothing, and that one whole
-submission and the previous one are left after recovery. Tests on a simulated disk kill the save or
-cut the power at each file operation, fail the disk, run two commands at once, on one book or on one inside another, and edit files during a
-save. Scripts kill the real program at both renames, and save 2,000 chapters of 3 million words in
-all, which takes about a second. Both submissions' chapters are held in memory, at about three times
-their size. A Word chapter is held both packed and as text. The worst 50 MB parts that were tried took
-4 seconds each, and up to 1 GB. Chapters that don't fit in memory end the program with 102, before a
-save has changed anything. Time grows with the square of the number of files at the top of the folder:
-40,000 of them take about 15 seconds.
+submission and the previous one are left after recovery. Tests on a simulated disk kill the save or cut
+the power at each file operation, fail the disk, run two commands at once, on one book or on one inside
+another, and edit files during a save. Scripts kill the real program at both renames, and save 2,000
+chapters of 3 million words in all, which takes about a second. Both submissions' chapters are held in
+memory, at about three times their size. A Word chapter is held both packed and as text. The worst 50 MB
+parts that were tried took 4 seconds each, and up to 1 GB. Chapters that don't fit in memory end the
+program with 102, before a save has changed anything. Time grows with the square of the number of files at
+the top of the folder: 40,000 of them take about 15 seconds.
 
-**Checked on every save:** that neither folder has changed since it was read, going by names, sizes
-and times, and by the permissions and attributes of files and folders, and that no folder around yours
-has been moved. If one has, the save backs out, and you can run it again. Also that each linked note at the top will open what it does now, or if it
-dangles, no other note. Working that out is only tested, against what the links open after a save, and
-it's done once, so it misses a link outside the folder that's changed during the save.
+**Checked on every save:** that neither folder has changed since it was read, going by names, sizes and
+times, and by the permissions and attributes of files and folders, and that no folder around yours has
+been moved. If one has, the save backs out, and you can run it again. Also that each linked note at the
+top will open what it does now, or if it dangles, no other note. Working that out is only tested, against
+what the links open after a save, and it's done once, so it misses a link outside the folder that's
+changed during the save.
