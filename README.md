@@ -44,7 +44,11 @@ Matching has three limits. In each case, the chapter's notes are kept separately
 | `novel.versions/1-summary.txt` | That save's summary |
 
 A note follows its chapter in the form that you used: if `1.md` becomes `2.txt`, then `1.notes` becomes
-`2.notes`, and `1.md.notes` becomes `2.txt.notes`. A note that would only fit an old or new chapter if
+`2.notes`, and `1.md.notes` becomes `2.txt.notes`. A note on no chapter keeps its name, unless a new chapter
+would inherit it. Then it's kept in `unplaced-notes/`, as is a note whose old or new name fits two chapters:
+`1.notes` fits `1.md` and `1.txt`, and `1.md.notes` fits `1.md` and `1.md.txt`.
+
+A note that would only fit an old or new chapter if
 case, in any alphabet, or the encoding of accents were ignored is kept in `unplaced-notes/`. That's so of
 `ch1.notes` beside `Ch1.md`, or of an `í` that's one character in one name and two in the other. An exact
 fit comes first, and `e` isn't `é`.
