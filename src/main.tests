@@ -10,10 +10,12 @@ import ./samples { prose }
 import ./word/archives { Packing }
 import ./word/markup { deleted_break, docx, paragraph, style, tag }
 
+fn with_machine(scene: fn()) { scenarios.run(main, autostart: false, scene) }
+
 // The author has moved the ferry to the front, revised the storm, cut the dream and added an
 // ending.
 fn with_novel(scene: fn()) {
-  scenarios.run(main, autostart: false, () => {
+  with_machine(() => {
     write_file("novel/1-arrival.md", prose("abc"))
     write_file("novel/2-storm.md", prose("def"))
     write_file("novel/2-storm.notes.md", "Too long.")
@@ -29,26 +31,59 @@ fn with_novel(scene: fn()) {
   })
 }
 
+// Works on the simulated machine's files, as the agent would.
+fn on_machine<T>(work: fn() -> T fails io.Error) -> T {
+  main_host().run_function(() => work() catch e { panic("{e}") })
+}
+
+// Returns what `look` finds in each thing below a folder, by its path from there.
+fn survey<T: Owned>(folder: Path, look: fn(io.WalkEntry) -> T fails io.Error) -> Map<Text, T> {
+  on_machine(() => Map.of(io.walk(folder, enter: _ => true), entry => (entry.name, look(entry))))
+}
+
+fn contents(entry: io.WalkEntry) -> List<u8> {
+  if entry.stat.kind is :folder { concat(["/"]) } else { io.read(entry.path) }
+}
+
 // Returns the contents of each file below a folder, and "/" for each folder.
-fn tree(path: Path) -> Map<Text, Text> {
-  main_host().run_function(() => {
-    Map.of(
-      io.walk(path, enter: _ => true),
-      entry => (
-        entry.name,
-        if entry.stat.kind is :folder { Text("/") } else { io.read_text(entry.path) },
-      ),
-    ) catch e {
-      panic("{e}")
-    }
+fn bytes_in(folder: Path) -> Map<Text, List<u8>> { survey(folder, entry => contents(entry)) }
+
+// Like `bytes_in`, where every file is text.
+fn tree(folder: Path) -> Map<Text, Text> {
+  survey(folder, entry => contents(entry).into_text() else panic("{entry.name} isn't text"))
+}
+
+// Like `tree`, without the folders.
+fn files_in(folder: Path) -> Map<Text, Text> {
+  var files = tree(folder)
+  files.retain((_, text) => text != "/")
+  files
+}
+
+fn mode(path: Path) -> Int? {
+  on_machine(() => file_details.metadata(path, follow: false)?.mode)
+}
+
+fn modes(folder: Path) -> Map<Text, Int?> {
+  survey(folder, entry => file_details.metadata(entry.path, follow: false)?.mode)
+}
+
+// Returns what she sees on opening a path, through any links.
+fn shown(path: Str) -> Text? {
+  on_machine(() => some(io.read_text(system.any_path(path))) catch e {
+    if e.reason is :missing | :not_folder | :invalid { none } else { fail e }
   })
 }
 
-// Works on the simulated machine's files, as the agent would.
-fn on_machine(work: fn() fails io.Error) {
-  main_host().run_function(() => {
-    work() catch e { panic("{e}") }
-  })
+fn write_files(files: [(Str, Str)]) {
+  for (path, text) in files { write_file(path, text) }
+}
+
+// Each link is a path and a target.
+fn make_links(links: [(Str, Str)]) {
+  for (path, target) in links {
+    on_machine(() => file_details.make_symlink(system.any_path(target), system.any_path(path)))
+  }
 }
 
 // Writes in place, as `echo text > path` does.
@@ -61,6 +96,16 @@ fn overwrite(path: Path, text: Str) {
 fn expect_refusal(arguments: Str, message: Str) {
   result = run_command(arguments)
   expect result.exit_code == 1 and result.stdout == "" and result.stderr.contains(message)
+}
+
+fn expect_first_save(summary: Str, command: Str = "save novel inbox") {
+  expect run_command(command)
+    == CommandResult { stdout: "{summary}\nThe previous submission is in novel.versions/1\n" }
+}
+
+fn expect_nothing_to_save(command: Str = "save novel inbox") {
+  expect run_command(command)
+    == CommandResult { stdout: "The folder already holds this revision.\n" }
 }
 
 const novel_summary = """
@@ -126,7 +171,7 @@ test "a save swaps the revision in, and keeps the previous submission" with scen
     expect read_file("novel.versions/1-summary.txt") == novel_summary
 
     saved = tree(".")
-    expect run_command("save novel inbox").stdout == "The folder already holds this revision.\n"
+    expect_nothing_to_save()
     expect tree(".") == saved
   })
 }
@@ -193,7 +238,7 @@ test "the author's other files arrive once, and never displace or pass for hers"
     expected["from-revision/3-gale.notes.md"] = "The author's own."
     expected["from-revision/.envrc"] = "Planted."
     expect tree("novel") == expected
-    expect run_command("save novel inbox").stdout == "The folder already holds this revision.\n"
+    expect_nothing_to_save()
 
     write_file("inbox/synopsis.txt", "Third.")
     expected["from-revision/synopsis (2).txt"] = "Third."
@@ -209,7 +254,7 @@ test "the author's file isn't added again once she has deleted an older one" wit
     }
 
     scenarios.remove_file("novel/from-revision/synopsis.txt")
-    expect run_command("save novel inbox").stdout == "The folder already holds this revision.\n"
+    expect_nothing_to_save()
   })
 }
 
@@ -247,20 +292,15 @@ test "a shelf that comes back unchanged doesn't arrive, even as the save adds to
     expect run_command("save novel inbox").exit_code == 0
     expect read_file("novel/{shelf}/7.notes") == "Earlier."
     expect not tree("novel").has("from-revision/{shelf}")
-    expect run_command("save novel inbox").stdout == "The folder already holds this revision.\n"
+    expect_nothing_to_save()
   })
 }
 
 const boat = "The boat came in at dawn.\n\nNobody was aboard.\n"
 const storm = "The storm broke over the harbour.\n\nMara lit the lamp.\n"
 
-fn expect_first_save(summary: Str, command: Str = "save novel inbox") {
-  expect run_command(command)
-    == CommandResult { stdout: "{summary}\nThe previous submission is in novel.versions/1\n" }
-}
-
 test "writing over a reused chapter leaves the previous submission alone" with scenarios {
-  scenarios.run(main, autostart: false, () => {
+  with_machine(() => {
     write_file("novel/1.md", boat)
     write_file("novel/2.md", storm)
     write_file("inbox/1.md", boat)
@@ -272,22 +312,6 @@ test "writing over a reused chapter leaves the previous submission alone" with s
     expect read_file("novel/1.md") == "mine\n"
     expect tree("novel.versions/1")["1.md"] == boat
     expect run_command("preview novel.versions/1 inbox") == CommandResult { stdout: summary }
-  })
-}
-
-fn modes(path: Path) -> List<Int?> {
-  main_host().run_function(() => {
-    io
-        .walk(path, enter: _ => true)
-        .map(entry => file_details.metadata(entry.path, follow: false)?.mode) catch e {
-      panic("{e}")
-    }
-  })
-}
-
-fn mode(path: Path) -> Int? {
-  main_host().run_function(() => {
-    file_details.metadata(path, follow: false)?.mode catch e { panic("{e}") }
   })
 }
 
@@ -391,12 +415,12 @@ test "a save keeps all her files but the chapters, and saving again changes noth
       }
     }
 
-    expect run_command("save novel inbox").stdout == "The folder already holds this revision.\n"
+    expect_nothing_to_save()
   })
 }
 
 test "a note that's named like a chapter is kept separately" with scenarios {
-  scenarios.run(main, autostart: false, () => {
+  with_machine(() => {
     write_file("novel/03-storm.md", storm)
     write_file("novel/03-storm-notes.md", "Slow start.\n")
     write_file("inbox/03-storm.md", storm)
@@ -411,13 +435,12 @@ test "a note that's named like a chapter is kept separately" with scenarios {
 
       """)
     expect read_file("novel/unplaced-notes/03-storm-notes.md") == "Slow start.\n"
-    expect run_command("save novel inbox")
-      == CommandResult { stdout: "The folder already holds this revision.\n" }
+    expect_nothing_to_save()
   })
 }
 
 test "a note that's named like a chapter is numbered and listed like the others" with scenarios {
-  scenarios.run(main, autostart: false, () => {
+  with_machine(() => {
     write_file("novel/1.md", boat)
     write_file("novel/2.md", storm)
     write_file("novel/2.notes", "Cut this?\n")
@@ -445,7 +468,7 @@ test "a note that's named like a chapter is numbered and listed like the others"
 }
 
 test "a note that's named like a chapter, and quotes one, is kept separately" with scenarios {
-  scenarios.run(main, autostart: false, () => {
+  with_machine(() => {
     note = "The storm broke over the harbour.\n\nToo plain.\n"
     write_file("novel/1.md", storm)
     write_file("novel/1_notes2.txt", note)
@@ -466,7 +489,7 @@ test "a note that's named like a chapter, and quotes one, is kept separately" wi
 }
 
 test "a chapter that's named like a note isn't kept separately if it has a match" with scenarios {
-  scenarios.run(main, autostart: false, () => {
+  with_machine(() => {
     write_file("novel/04-banknotes.md", "She counted the money twice.\n\nIt was all there.\n")
     write_file("novel/07-field-notes.md", boat)
     write_file("inbox/06-field-notes.md", boat)
@@ -502,12 +525,8 @@ test "notes of both kinds are listed by name, even if a new chapter takes the na
 
 const money = "She counted the money twice.\n\nIt was all there.\n"
 
-fn write_files(files: [(Str, Str)]) {
-  for (path, text) in files { write_file(path, text) }
-}
-
 test "a note follows its chapter with or without the extension, as she named it" with scenarios {
-  scenarios.run(main, autostart: false, () => {
+  with_machine(() => {
     write_files([
       ("novel/1.md", boat),
       ("novel/2.md", storm),
@@ -544,7 +563,7 @@ test "a note follows its chapter with or without the extension, as she named it"
 }
 
 test "a note with its chapter's extension is kept separately for the same reasons" with scenarios {
-  scenarios.run(main, autostart: false, () => {
+  with_machine(() => {
     write_files([
       ("novel/1.md", boat),
       ("novel/1.txt", storm),
@@ -591,7 +610,7 @@ test "a note with its chapter's extension is kept separately for the same reason
 }
 
 test "a note whose name differs from a chapter's in case is kept separately" with scenarios {
-  scenarios.run(main, autostart: false, () => {
+  with_machine(() => {
     write_files([
       ("novel/Ch1.md", boat),
       ("novel/Ch1.notes", "Good opening.\n"),
@@ -632,7 +651,7 @@ test "a note whose name differs from a chapter's in case is kept separately" wit
 
 test "a note that differs from its chapter in another alphabet's case is kept separately"
     with scenarios {
-  scenarios.run(main, autostart: false, () => {
+  with_machine(() => {
     write_files([
       ("novel/1-Глава.md", "Rain fell.\n"),
       ("novel/1-глава.notes", "Cut the rain."),
@@ -665,7 +684,7 @@ test "a note that differs from its chapter in another alphabet's case is kept se
 
 test "a note that differs from its chapter in an accent's encoding is kept separately"
     with scenarios {
-  scenarios.run(main, autostart: false, () => {
+  with_machine(() => {
     write_files([
       ("novel/1-capi\u{301}tulo.md", "Rain fell.\n"),
       ("novel/1-capítulo.notes", "Cut the rain."),
@@ -697,7 +716,7 @@ test "a note that differs from its chapter in an accent's encoding is kept separ
 }
 
 test "nothing is added when the author sends her whole folder back" with scenarios {
-  scenarios.run(main, autostart: false, () => {
+  with_machine(() => {
     for folder in ["novel", "inbox"] {
       write_file("{folder}/1.notes.md", "More rain.\n")
       write_file("{folder}/from-revision/1.notes.md", "More rain.\n")
@@ -723,7 +742,7 @@ test "nothing is added when the author sends her whole folder back" with scenari
 }
 
 test "her folder stays at three files, however often it comes back" with scenarios {
-  scenarios.run(main, autostart: false, () => {
+  with_machine(() => {
     write_files([("novel/1.md", storm), ("novel/1.notes.md", "More rain.\n")])
     for draft in 1..=6 {
       for path, text in files_in("novel") { write_file("inbox/{path}", text) }
@@ -735,7 +754,7 @@ test "her folder stays at three files, however often it comes back" with scenari
 }
 
 test "of a shelf that comes back, only the file that the author changed arrives" with scenarios {
-  scenarios.run(main, autostart: false, () => {
+  with_machine(() => {
     for folder in ["novel", "inbox"] {
       write_file("{folder}/1.md", boat)
       write_file("{folder}/unplaced-notes/7.notes", "Too slow.\n")
@@ -755,8 +774,7 @@ test "of a shelf that comes back, only the file that the author changed arrives"
       """)
     expect read_file("novel/unplaced-notes/2.notes") == "Cut this?\n"
     expect not tree("novel").has("from-revision")
-    no_change = CommandResult { stdout: "The folder already holds this revision.\n" }
-    expect run_command("save novel inbox") == no_change
+    expect_nothing_to_save()
 
     answer = "Who is Mara?\n\nHis sister.\n"
     write_file("inbox/unplaced-notes/8.notes", answer)
@@ -776,7 +794,7 @@ test "of a shelf that comes back, only the file that the author changed arrives"
     expect tree("novel/from-revision/unplaced-notes") == Map.of_pairs([("8.notes", answer)])
 
     write_file("inbox/unplaced-notes/2.notes", "Cut this?\n")
-    expect run_command("save novel inbox") == no_change
+    expect_nothing_to_save()
   })
 }
 
@@ -792,19 +810,13 @@ type Wording = this | that
 // Where she has a file. Only the first three are the shelf, or a returned copy of it.
 type Store = own | first_copy | third_copy | other_shelf | lookalike
 
-fn files_in(path: Path) -> Map<Text, Text> {
-  var files = tree(path)
-  files.retain((_, text) => text != "/")
-  files
-}
-
 test "a returned file arrives just if neither her shelf nor a copy of it has it at that path" (
   hers: [(Store, Leaf, Wording); 6],
   returned: [(Leaf, Wording); 3],
   is_notes_shelf: Bool,
 ) with scenarios {
   set_time_limit(120s)
-  scenarios.run(main, autostart: false, () => {
+  with_machine(() => {
     var shelf = "from-revision", other = "unplaced-notes"
     if is_notes_shelf { swap(edit shelf, edit other) }
     stores = [
@@ -835,7 +847,7 @@ test "a returned file arrives just if neither her shelf nor a copy of it has it 
     expect result.exit_code == 0 and files_in("novel") == expected
     expect result.stdout.contains("  {shelf} -> {arrival}\n") == is_any_new
     expect tree("novel").all((path, _) => expected.any((file, _) => file.starts_with(path)))
-    expect run_command("save novel inbox").stdout == "The folder already holds this revision.\n"
+    expect_nothing_to_save()
   })
 }
 
@@ -856,7 +868,7 @@ test "only files arrive from a returned shelf, even where she has a folder" with
 test "a note that links to another never comes to show the wrong chapter's" with scenarios {
   with_novel(() => {
     write_file("novel/1-arrival.notes.md", "On the arrival and the ferry.")
-    on_machine(() => file_details.make_symlink("1-arrival.notes.md", "novel/4-ferry.notes.md"))
+    make_links([("novel/4-ferry.notes.md", "1-arrival.notes.md")])
     write_file("inbox/1-arrival.md", prose("ghi"))  // The dream takes the arrival's old name.
     before = tree("novel")
     expect_refusal("{each("preview", "save")} novel inbox", "would then show another note")
@@ -866,8 +878,8 @@ test "a note that links to another never comes to show the wrong chapter's" with
 
 test "a save is refused just when a linked note would mislead, however it's spelled"
     with scenarios {
-  scenarios.run(main, autostart: false, () => {
-    targets: List<Path> = [
+  with_machine(() => {
+    targets = [
       "../vault/1.notes",
       "nowhere",
       "1.md/below",
@@ -896,12 +908,12 @@ test "a save is refused just when a linked note would mislead, however it's spel
       }
     }
 
-    on_machine(() => {
-      file_details.make_symlink("1.notes", "novel/latest")
-      file_details.make_symlink("../vault/1.notes", "novel/1.notes.link")
-      file_details.make_symlink("../vault/2.notes", "novel/2.notes.link")
-      file_details.make_symlink(targets[choice], "novel/3.notes")
-    })
+    make_links([
+      ("novel/latest", "1.notes"),
+      ("novel/1.notes.link", "../vault/1.notes"),
+      ("novel/2.notes.link", "../vault/2.notes"),
+      ("novel/3.notes", targets[choice]),
+    ])
 
     // Every note is renamed, and all but the first three targets lead to a name that another takes.
     if is_reordered and choice >= 3 {
@@ -912,17 +924,9 @@ test "a save is refused just when a linked note would mislead, however it's spel
   })
 }
 
-fn make_links(links: [(Str, Str)]) {
-  on_machine(
-    () => for (at, target) in links {
-      file_details.make_symlink(system.any_path(target), system.any_path(at))
-    }
-  )
-}
-
 // She has two chapters, and a note that she keeps outside the folder.
 fn with_outside_note(scene: fn()) {
-  scenarios.run(main, autostart: false, () => {
+  with_machine(() => {
     write_files([("novel/1.md", boat), ("novel/2.md", storm), ("mine/n.md", "Whose boat?")])
     scene()
   })
@@ -1025,15 +1029,6 @@ fn link_between(from: Site, to: Site, route: Route) -> Text {
   }
 }
 
-// Returns what she sees on opening a path, through any links.
-fn shown(path: Str) -> Text? {
-  main_host().run_function(() => {
-    some(io.read_text(system.any_path(path))) catch e {
-      if e.reason is :missing | :not_folder | :invalid { none } else { panic("{e}") }
-    }
-  })
-}
-
 type Outcome = kept | retitled | cut
 
 test "a save goes ahead just if each linked note that opens would open the same text" (
@@ -1042,7 +1037,7 @@ test "a save goes ahead just if each linked note that opens would open the same 
   is_reordered: Bool,
 ) with scenarios {
   set_time_limit(120s)
-  scenarios.run(main, autostart: false, () => {
+  with_machine(() => {
     for site in Site.all { write_file("{site.folder}/{site.file}", site.name) }
     make_links([("alias", "novel"), ("shelf", "novel/unplaced-notes")])
     for (from, to, route) in links {
@@ -1137,7 +1132,7 @@ test "a save is refused just if a dangling note would open another, whatever its
   (link, is_shelved) = each(("3.notes", false), ("2.notes.link", true))
   var would_show: Text? = none
   for is_rehearsal in [true, false] {
-    scenarios.run(main, autostart: false, () => {
+    with_machine(() => {
       write_files([("novel/1.md", boat), ("novel/2.md", storm), ("mine/n.md", "A note.")])
       write_files([("inbox/5.md", boat), ("inbox/maps/island", "A map.")])
       for path in [
@@ -1173,23 +1168,8 @@ fn in_word(text: Str, comments: [Text] = [], packing: Packing = :deflated) -> Li
   docx(text.trim().split_text("\n\n").map(line => paragraph(line)).join(""), comments, packing)
 }
 
-// Like `tree`, for files that aren't text.
-fn bytes_in(path: Path) -> Map<Text, List<u8>> {
-  main_host().run_function(() => {
-    Map.of(
-      io.walk(path, enter: _ => true),
-      entry => (
-        entry.name,
-        if entry.stat.kind is :folder { concat(["/"]) } else { io.read(entry.path) },
-      ),
-    ) catch e {
-      panic("{e}")
-    }
-  })
-}
-
 test "Word chapters match text ones, and no other Word file is opened" with scenarios {
-  scenarios.run(main, autostart: false, () => {
+  with_machine(() => {
     write_files([
       ("novel/1.md", boat),
       ("novel/2.md", storm + "\nSalt & rope.\n"),
@@ -1239,7 +1219,7 @@ test "Word chapters match text ones, and no other Word file is opened" with scen
 }
 
 test "a Word chapter is matched as if its tracked changes were accepted" with scenarios {
-  scenarios.run(main, autostart: false, () => {
+  with_machine(() => {
     box = tag("r", tag("pict", tag("txbxContent", paragraph("A map goes here."))))
     edited = markup.field(tag("r", tag("instrText", "REF heroine")), markup.run("Mara"))
       + tag("del", tag("r", tag("delText", " dropped")))
@@ -1269,7 +1249,7 @@ test "a Word chapter is matched as if its tracked changes were accepted" with sc
 }
 
 test "a Word chapter that can't be read is refused, in either folder" with scenarios {
-  scenarios.run(main, autostart: false, () => {
+  with_machine(() => {
     write_files([
       ("novel/1.md", boat),
       ("novel/2.md", storm),
@@ -1300,7 +1280,7 @@ test "a Word chapter that can't be read is refused, in either folder" with scena
 }
 
 test "a master document is refused in either folder, even with text of its own" with scenarios {
-  scenarios.run(main, autostart: false, () => {
+  with_machine(() => {
     for path in ["novel/1.docx", "inbox/1.docx", "inbox/storm.docx"] {
       write_file(path, in_word(storm))
     }
@@ -1323,7 +1303,7 @@ test "a master document is refused in either folder, even with text of its own" 
 }
 
 test "a Word chapter that was only saved again isn't revised, but replaces hers" with scenarios {
-  scenarios.run(main, autostart: false, () => {
+  with_machine(() => {
     bold = "<w:r><w:rPr><w:b/></w:rPr><w:t>came in at dawn.</w:t></w:r>"
     body = tag("p", markup.run("The boat ") + bold) + "<w:p/>" + paragraph("Nobody was aboard.")
     write_file("novel/1.docx", in_word(boat))
@@ -1348,7 +1328,7 @@ test "a Word chapter that was only saved again isn't revised, but replaces hers"
 }
 
 test "her commented chapters are kept as notes, and only once" with scenarios {
-  scenarios.run(main, autostart: false, () => {
+  with_machine(() => {
     packing = each(Packing.stored, Packing.deflated)
     write_file("novel/1.docx", in_word(boat, ["Whose boat?"], packing))
     write_file("novel/1.notes.comments.docx", "From the last round.\n")
@@ -1386,8 +1366,7 @@ test "her commented chapters are kept as notes, and only once" with scenarios {
     expected["unplaced-notes"] = "/".bytes
     expected["unplaced-notes/2.docx"] = before["2.docx"]
     expect bytes_in("novel") == expected and bytes_in("novel.versions/1") == before
-    expect run_command("save novel inbox")
-      == CommandResult { stdout: "The folder already holds this revision.\n" }
+    expect_nothing_to_save()
 
     // Afterward it's an ordinary note.
     on_machine(() => io.rename("inbox/2.docx", "inbox/3.docx"))
@@ -1397,7 +1376,7 @@ test "her commented chapters are kept as notes, and only once" with scenarios {
 }
 
 test "no note is made if her comments come back" with scenarios {
-  scenarios.run(main, autostart: false, () => {
+  with_machine(() => {
     write_file("novel/1.docx", in_word(boat, ["Whose boat?"]))
     write_file("inbox/1.docx", in_word(boat, ["Hers.", "Whose boat?"]))
     expect_first_save(
@@ -1408,7 +1387,7 @@ test "no note is made if her comments come back" with scenarios {
 }
 
 test "a linked note can't come to show a chapter's comments" with scenarios {
-  scenarios.run(main, autostart: false, () => {
+  with_machine(() => {
     write_file("novel/1.docx", in_word(boat, ["Whose boat?"]))
     write_file("inbox/2.md", boat)
     make_links([("novel/general.notes", "2.notes.comments.docx")])
@@ -1420,7 +1399,7 @@ type Edit = keep | revise | split | cut
 
 // The test plays the author, so it knows where each note belongs without matching anything.
 test "notes end up where the author's edits say" (edits: [(Edit, u8); 5]) with scenarios {
-  scenarios.run(main, autostart: false, () => {
+  with_machine(() => {
     var revision = Map<Text, Text>(), expected = Map<Text, Text>()
     for number, (change, position) in edits {
       start = "Rain {number}.\n\nWind {number}.\n\n"
@@ -1465,7 +1444,7 @@ test "each comment is in its chapter's match, in a note on that, or kept separat
   edits: [(Edit, Return, Bool); 3],
 ) with scenarios {
   set_time_limit(120s)
-  scenarios.run(main, autostart: false, () => {
+  with_machine(() => {
     var notes = Map<Text, List<u8>>(), lines = List<Text>()
     for number, (change, returned, has_earlier_round) in edits {
       (start, end) = ("Rain {number}.\n\nWind {number}.\n\n", "Calm {number}.")
@@ -1510,7 +1489,7 @@ test "each comment is in its chapter's match, in a note on that, or kept separat
     var expected = bytes_in("inbox")
     for path, bytes in notes { expected[path] = bytes }
     expect bytes_in("novel") == expected
-    expect run_command("save novel inbox").stdout == "The folder already holds this revision.\n"
+    expect_nothing_to_save()
   })
 }
 
@@ -1531,7 +1510,7 @@ const bell = "The cook told of a drowned bell.\n"
 const partial_save = "save --partial novel inbox"
 
 fn with_three_chapters(scene: fn()) {
-  scenarios.run(main, autostart: false, () => {
+  with_machine(() => {
     write_files([("novel/1.md", ferry), ("novel/2.md", sound), ("novel/3.md", island)])
     scene()
   })
@@ -1563,8 +1542,7 @@ test "a partial save keeps the chapters that weren't sent, with their notes" wit
     expect tree("novel") == expected and tree("novel.versions/1") == before
 
     saved = tree(".")
-    expect run_command(partial_save)
-      == CommandResult { stdout: "The folder already holds this revision.\n" }
+    expect_nothing_to_save(partial_save)
     expect run_command("preview novel inbox") == CommandResult {
       stdout: """
         1 chapter, 1 with unchanged text.
@@ -1665,7 +1643,7 @@ test "a rewritten chapter and an uncertain one go, even in a partial save" with 
 }
 
 test "a kept chapter doesn't become a note, whatever its name or comments" with scenarios {
-  scenarios.run(main, autostart: false, () => {
+  with_machine(() => {
     write_file("novel/1.docx", in_word(ferry, ["Start later."], :stored))
     write_file("novel/2.docx", in_word(sound, ["More fear."], :stored))
     write_files([
@@ -1724,7 +1702,7 @@ test "a partial revision is refused if the author has renumbered" with scenarios
 }
 
 test "a partial revision with no chapter is refused" with scenarios {
-  scenarios.run(main, autostart: false, () => {
+  with_machine(() => {
     write_files([
       ("novel/1.md", ferry),
       ("novel/1.notes", "Start later.\n"),
@@ -1766,7 +1744,7 @@ test "the author's folder arrives even if it's named like a kept chapter" with s
     expect run_command(partial_save).stdout.contains("  3.md -> from-revision/3.md\n")
     expect read_file("novel/3.md") == island
     expect read_file("novel/from-revision/3.md/map.png") == "PNG"
-    expect run_command(partial_save).stdout == "The folder already holds this revision.\n"
+    expect_nothing_to_save(partial_save)
   })
 }
 
@@ -1787,7 +1765,7 @@ test "a partial save is a whole one in which the unsent chapters came back untou
   sendings: [(Sending, Number); 5],
 ) with scenarios {
   set_time_limit(120s)
-  scenarios.run(main, autostart: false, () => {
+  with_machine(() => {
     var sent = Map.of_pairs([(Text("epilogue.md"), Text("The end."))])
     var matches = Set<Text>(), unrelated = List<Int>()
     for at, (drawn, number) in sendings {
@@ -1839,7 +1817,7 @@ test "a partial save is a whole one in which the unsent chapters came back untou
     expect result.stdout.replace("\nNot sent, and kept:\n{listed}", "")
       == run_command("save whole/novel whole/inbox").stdout
     expect after == tree("whole/novel") and tree("novel.versions/1") == before
-    expect run_command(partial_save).stdout == "The folder already holds this revision.\n"
+    expect_nothing_to_save(partial_save)
   })
 }
 
@@ -1866,7 +1844,7 @@ test "two partial saves at once act as if one ran after the other" with scenario
 }
 
 test "a chapter with indented dialogue is revised, and keeps its note" with scenarios {
-  scenarios.run(main, autostart: false, () => {
+  with_machine(() => {
     door = "Rain fell.\n\t\"Who is it?\"\n\t\"Only me.\"\n\t\"Come in.\"\n\t\"Thank you.\"\n"
     road = "\t\"Is it far?\"\n\t\"A mile.\"\n\t\"Then walk.\"\n\t\"In this wind?\"\n"
     letter = "    The letter came on a\n    Monday in March.\n\n"
@@ -1902,7 +1880,7 @@ test "a chapter with indented dialogue is revised, and keeps its note" with scen
 
 test "a retitled chapter with indented dialogue isn't there twice after a partial save"
     with scenarios {
-  scenarios.run(main, autostart: false, () => {
+  with_machine(() => {
     indented = "  \"Who is it?\"\n  Nobody answered, and the\nrain went on.\n"
       + "  \"Come in.\"\n  The door opened, and a\nman stood there.\n"
     spaced = "\"Who is it?\"\n\nNobody answered, and the rain went on.\n\n"
@@ -1939,7 +1917,7 @@ test "a retitled chapter with indented dialogue isn't there twice after a partia
 }
 
 test "a chapter hasn't moved if only the dash before its title has changed" with scenarios {
-  scenarios.run(main, autostart: false, () => {
+  with_machine(() => {
     write_files([
       ("novel/3 Storm.md", storm),
       ("novel/3a Calm.md", boat),
@@ -1966,7 +1944,7 @@ test "a chapter hasn't moved if only the dash before its title has changed" with
 }
 
 test "a chapter that moves past its lettered sequels is listed" with scenarios {
-  scenarios.run(main, autostart: false, () => {
+  with_machine(() => {
     write_files([
       ("novel/3~Storm.md", storm),
       ("novel/3a~Calm.md", boat),
@@ -2117,7 +2095,7 @@ test "a file that she makes private during a save stays private" with scenarios 
       expect result.stderr.contains("changed") and tree("novel.versions").is_empty()
     }
 
-    if was_changed == true { expect modes("novel/legal") == [some(0o600)] }
+    if was_changed == true { expect modes("novel/legal").values() == [some(0o600)] }
   })
 }
 
@@ -2136,7 +2114,7 @@ test "a folder that she makes private during a save stays private" with scenario
       },
     )
 
-    if was_changed == true { expect modes("novel").has(some(0o700)) }
+    if was_changed == true { expect mode("novel/legal") == 0o700 }
   })
 }
 
@@ -2144,7 +2122,7 @@ test "a link that she replaces with a file during a save isn't shared between ve
     with scenarios {
   set_time_limit(120s)
   with_novel(() => {
-    on_machine(() => file_details.make_symlink("legal", "novel/shortcut"))
+    make_links([("novel/shortcut", "legal")])
     operation = each(1..=max_file_operations)
     (result, was_replaced) = sim.pause_at_file_operation(
       operation,
@@ -2201,7 +2179,7 @@ test "two commands at once act as if one ran after the other" with scenarios {
 
 // `series` is a book, with another inside it. Their revisions are `outer` and `inner`.
 fn with_series(book: Path, scene: fn()) {
-  scenarios.run(main, autostart: false, () => {
+  with_machine(() => {
     write_files([("series/1.md", boat), ("outer/1.md", ferry), ("inner/1.md", money)])
     write_file("{book.display()}/1.md", storm)
     scene()
@@ -2277,10 +2255,7 @@ test "an unsuitable revision is refused" with scenarios {
     expect_refusal("preview nowhere inbox", "no such file or folder")
     expect_refusal("preview novel {each("novel/", "novel/legal", ".")}", "have to be apart")
 
-    main_host().run_function(() => {
-      file_details.make_symlink("/etc/passwd", "inbox/5.md") catch e { panic("{e}") }
-    })
-
+    make_links([("inbox/5.md", "/etc/passwd")])
     expect_refusal("preview novel inbox", "is a link")
   })
 }
@@ -2361,10 +2336,7 @@ test "recovery touches nothing if someone else has made or removed the folder" w
 
 test "the folder has to be given by its own name" with scenarios {
   with_novel(() => {
-    main_host().run_function(() => {
-      file_details.make_symlink("novel", "link") catch e { panic("{e}") }
-    })
-
+    make_links([("link", "novel")])
     expect_refusal("recover {each("link", "link/", ".", "novel/legal/..")}", "by its own name")
   })
 }
