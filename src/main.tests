@@ -1006,6 +1006,45 @@ test "a note may link to a chapter for as long as that's unchanged" with scenari
   })
 }
 
+// The ways in which a link can reach one file. The last five pass through another link.
+type Spelling =
+  | direct
+  | from_parent
+  | absolute
+  | by_alias
+  | by_absolute_alias
+  | up_from_link
+  | by_inner_link
+  | by_outer_link
+
+// Returns the target for a link in the folder `from` that leads to `file` in the folder `to`. If it
+// has to pass through another link, this makes that one, under the name `via`.
+fn spell_target(from: Str, to: Str, file: Str, spelling: Spelling, via: Str) -> Text {
+  up = "../".repeat(from.split('/').count())
+  direct: Text = if from == to { file } else { "{up}{to}/{file}" }
+  match spelling {
+    :direct => direct
+    :from_parent => "{up}{to}/{file}"
+    :absolute => "/here/{to}/{file}"
+    :by_alias | :by_absolute_alias => {
+      make_links([(via, "novel")])
+      "{if spelling is :by_alias { up } else { "/here/" }}{to.replace("novel", via)}/{file}"
+    }
+    :up_from_link => {
+      make_links([(via, "novel/unplaced-notes")])
+      "{up}{via}/../../{to}/{file}"
+    }
+    :by_inner_link => {
+      make_links([("{from}/{via}", direct)])
+      via
+    }
+    :by_outer_link => {
+      make_links([("mine/{via}", "../{to}/{file}")])
+      "/here/mine/{via}"
+    }
+  }
+}
+
 // Each of these is a file or a link. The first three are the notes on chapters 1 to 3.
 table Site    | folder: Str            | file: Str {
   first_note  | "novel"                | "1.notes"
@@ -1016,34 +1055,20 @@ table Site    | folder: Str            | file: Str {
   outside     | "mine"                 | "n.md"
 }
 
-type Route = direct | from_parent | absolute | by_alias | up_from_link
-
-fn link_between(from: Site, to: Site, route: Route) -> Text {
-  up = "../".repeat(from.folder.split('/').count())
-  match route {
-    :direct if from.folder == to.folder => to.file
-    :direct | :from_parent => "{up}{to.folder}/{to.file}"
-    :absolute => "/here/{to.folder}/{to.file}"
-    :by_alias => "{up}{to.folder.replace("novel", "alias")}/{to.file}"
-    :up_from_link => "{up}shelf/../../{to.folder}/{to.file}"
-  }
-}
-
 type Outcome = kept | retitled | cut
 
 test "a save goes ahead just if each linked note that opens would open the same text" (
-  links: [(Site, Site, Route); 4],
+  links: [(Site, Site, Spelling); 4],
   outcomes: [Outcome; 3],
   is_reordered: Bool,
 ) with scenarios {
   set_time_limit(120s)
   with_machine(() => {
     for site in Site.all { write_file("{site.folder}/{site.file}", site.name) }
-    make_links([("alias", "novel"), ("shelf", "novel/unplaced-notes")])
-    for (from, to, route) in links {
+    for at, (from, to, spelling) in links {
       path = "{from.folder}/{from.file}"
       on_machine(() => io.remove(system.any_path(path)))
-      make_links([(path, link_between(from, to, route))])
+      make_links([(path, spell_target(from.folder, to.folder, to.file, spelling, "via-{at}"))])
     }
 
     write_file("inbox/epilogue.md", "The end.")
@@ -1104,26 +1129,6 @@ table Aim            | path: Str {
   nowhere            | "9.notes"
 }
 
-type Spelling = plain | from_parent | absolute | by_alias | by_inner_link | by_outer_link
-
-fn make_link_to(aim: Aim, spelling: Spelling, at: Str) {
-  make_links([
-    ("alias", "novel"),
-    ("novel/latest", aim.path),
-    ("mine/latest", "../novel/{aim.path}"),
-  ])
-  target: Text = match spelling {
-    :plain => aim.path
-    :from_parent => "../novel/{aim.path}"
-    :absolute => "/here/novel/{aim.path}"
-    :by_alias => "/here/alias/{aim.path}"
-    :by_inner_link => "latest"
-    :by_outer_link => "/here/mine/latest"
-  }
-
-  make_links([(at, target)])
-}
-
 // The link is added to one save's result by hand, so the disk says what it would open.
 test "a save is refused just if a dangling note would open another, whatever its path"
     with scenarios {
@@ -1142,19 +1147,20 @@ test "a save is refused just if a dangling note would open another, whatever its
       }
 
       make_links([("novel/1.notes.link", "../mine/n.md"), ("novel/1.notes.dead", "nowhere")])
+      target = spell_target("novel", "novel", aim.path, spelling, "via")
       if is_rehearsal {
         expect run_command("save novel inbox").exit_code == 0
         moved = if is_shelved { "novel/unplaced-notes/{link}" } else { "novel/{link}" }
-        make_link_to(aim, spelling, moved)
+        make_links([(moved, target)])
         would_show = shown(moved)
         return
       }
 
-      make_link_to(aim, spelling, "novel/{link}")
+      make_links([("novel/{link}", target)])
       if shown("novel/{link}") is not none { return }
 
       // A link that gives a renamed note's new name is refused even if it wouldn't open.
-      if would_show == "A note." or (spelling is :plain and aim.path.starts_with("5.notes")) {
+      if would_show == "A note." or (spelling is :direct and aim.path.starts_with("5.notes")) {
         expect_link_refused("\"{link}\" links to")
       } else {
         expect run_command("save novel inbox").exit_code == 0
