@@ -2034,94 +2034,89 @@ test "whatever fails in a save or its recovery, one whole submission is left" wi
 // More than a save of the sample makes.
 const max_file_operations = 400
 
+// Tries `meanwhile` before each file operation of a command in turn, which waits for up to `pause`.
+// The second result is none if the command had already ended.
+fn interrupt<T: Owned>(
+  command: Str,
+  pause: Duration = 1m,
+  meanwhile: concurrent fn() -> T,
+) -> (CommandResult, T?) {
+  operation = each(1..=max_file_operations)
+  (result, outcome) =
+    sim.pause_at_file_operation(operation, pause, () => run_command(command), _ => meanwhile())
+  if operation == max_file_operations { expect outcome is none }
+  (result, outcome)
+}
+
 test "a kill or a power cut at any file operation leaves one whole submission" with scenarios {
   set_time_limit(120s)
   with_novel(() => {
     before = tree("novel")
-    operation = each(1..=max_file_operations)
     loses_power = each(false, true)
-    (_, crash) = sim.pause_at_file_operation(
-      operation,
-      1m,
-      () => run_command("save novel inbox"),
-      _ => if loses_power { power_loss() } else { scenarios.kill() },
-    )
+    _ = interrupt("save novel inbox", () => if loses_power {
+      power_loss()
+    } else {
+      scenarios.kill()
+    })
 
-    if operation == max_file_operations { expect crash is none }
     expect_recoverable(before)
   })
+}
+
+// `outcome` is none if she didn't get to make her edit.
+data EditedSave<T> { is_saved: Bool, outcome: T? }
+
+// Tries an edit of hers at each moment of a save of the novel, which either lands or backs out.
+fn edit_during_save<T: Owned>(make_edit: concurrent fn() -> T) -> EditedSave<T> {
+  (result, outcome) = interrupt("save novel inbox", () => {
+    // In the gap, her editor finds no folder to save in, and tells her so.
+    if read_file("novel/legal/contract.pdf") is none { none } else { some(make_edit()) }
+  })
+
+  if result.exit_code != 0 {
+    expect result.stderr.contains("changed") and tree("novel.versions").is_empty()
+  }
+
+  EditedSave { is_saved: result.exit_code == 0, outcome: outcome else none }
 }
 
 test "a file that she saves during a save is never left behind" with scenarios {
   set_time_limit(120s)
   with_novel(() => {
-    operation = each(1..=max_file_operations)
     path = each("novel/2-storm.notes.md", "novel/legal/offer.txt")
-    (result, expected_path) = sim.pause_at_file_operation(
-      operation,
-      1m,
-      () => run_command("save novel inbox"),
-      _ => {
-        // In the gap, her editor finds no folder to save in, and tells her so.
-        if read_file("novel/legal/contract.pdf") is none { return none }
-        write_file(path, "A second thought.")
+    save = edit_during_save(() => {
+      write_file(path, "A second thought.")
 
-        // Only a note that's saved before the swap can follow its chapter.
-        is_swapped = read_file("novel/3-gale.md") is not none
-        some(if is_swapped { Text(path) } else { path.replace("2-storm", "3-gale") })
-      },
-    )
+      // Only a note that's saved before the swap can follow its chapter.
+      is_swapped = read_file("novel/3-gale.md") is not none
+      if is_swapped { Text(path) } else { path.replace("2-storm", "3-gale") }
+    })
 
-    if operation == max_file_operations { expect expected_path is none }
-    if result.exit_code != 0 {
-      expect result.stderr.contains("changed") and tree("novel.versions").is_empty()
-      expect run_command("save novel inbox").exit_code == 0
-    }
-
-    if expected_path is some(some(place)) { expect read_file(place) == "A second thought." }
+    if not save.is_saved { expect run_command("save novel inbox").exit_code == 0 }
+    if save.outcome is some(place) { expect read_file(place) == "A second thought." }
   })
+}
+
+fn expect_stays_private(path: Path, private_mode: Int) {
+  save = edit_during_save(() => {
+    scenarios.wait(1s)
+    on_machine(() => file_details.chmod(path, private_mode))
+  })
+
+  if save.outcome is not none { expect mode(path) == private_mode }
 }
 
 test "a file that she makes private during a save stays private" with scenarios {
   set_time_limit(120s)
   with_novel(() => {
-    (result, was_changed) = sim.pause_at_file_operation(
-      each(1..=max_file_operations),
-      1m,
-      () => run_command("save novel inbox"),
-      _ => {
-        if read_file("novel/legal/contract.pdf") is none { return false }  // It's in the gap.
-        scenarios.wait(1s)
-        on_machine(() => file_details.chmod("novel/legal/contract.pdf", 0o600))
-        true
-      },
-    )
-
-    if result.exit_code != 0 {
-      expect result.stderr.contains("changed") and tree("novel.versions").is_empty()
-    }
-
-    if was_changed == true { expect modes("novel/legal").values() == [some(0o600)] }
+    expect_stays_private("novel/legal/contract.pdf", 0o600)
+    expect tree("novel/legal").keys() == ["contract.pdf"]
   })
 }
 
 test "a folder that she makes private during a save stays private" with scenarios {
   set_time_limit(120s)
-  with_novel(() => {
-    (_, was_changed) = sim.pause_at_file_operation(
-      each(1..=max_file_operations),
-      1m,
-      () => run_command("save novel inbox"),
-      _ => {
-        if read_file("novel/legal/contract.pdf") is none { return false }  // It's in the gap.
-        scenarios.wait(1s)
-        on_machine(() => file_details.chmod("novel/legal", 0o700))
-        true
-      },
-    )
-
-    if was_changed == true { expect mode("novel/legal") == 0o700 }
-  })
+  with_novel(() => expect_stays_private("novel/legal", 0o700))
 }
 
 test "a link that she replaces with a file during a save isn't shared between versions"
@@ -2129,23 +2124,12 @@ test "a link that she replaces with a file during a save isn't shared between ve
   set_time_limit(120s)
   with_novel(() => {
     make_links([("novel/shortcut", "legal")])
-    operation = each(1..=max_file_operations)
-    (result, was_replaced) = sim.pause_at_file_operation(
-      operation,
-      1m,
-      () => run_command("save novel inbox"),
-      _ => {
-        if read_file("novel/legal/contract.pdf") is none { return false }  // It's in the gap.
-        on_machine(() => io.remove("novel/shortcut"))
-        write_file("novel/shortcut", "A file now.")
-        true
-      },
-    )
+    save = edit_during_save(() => {
+      on_machine(() => io.remove("novel/shortcut"))
+      write_file("novel/shortcut", "A file now.")
+    })
 
-    if operation == max_file_operations { expect was_replaced is none }
-    if result.exit_code != 0 {
-      expect result.stderr.contains("changed") and tree("novel.versions").is_empty()
-    } else if was_replaced == true {
+    if save.is_saved and save.outcome is not none {
       on_machine(() => overwrite("novel/shortcut", "Edited."))
       expect read_file("novel.versions/1/shortcut") != "Edited."
     }
@@ -2156,12 +2140,9 @@ test "a revision that's still arriving is never saved as a mix" with scenarios {
   set_time_limit(120s)
   with_novel(() => {
     before = tree("novel")
-    (result, _) = sim.pause_at_file_operation(
-      each(1..=max_file_operations),
-      1m,
-      () => run_command("save novel inbox"),
-      _ => for name in ["1-crossing.md", "4-home.md"] { write_file("inbox/{name}", "Later.") },
-    )
+    (result, _) = interrupt("save novel inbox", () => {
+      for name in ["1-crossing.md", "4-home.md"] { write_file("inbox/{name}", "Later.") }
+    })
 
     if result.exit_code == 0 {
       expect (read_file("novel/1-crossing.md") == "Later.")
@@ -2215,16 +2196,8 @@ test "a save lands in the folder that was named, whenever the one around it is s
     is_outer_first = each(false, true)
     if is_outer_first { swap(edit first, edit second) }
 
-    operation = each(1..=max_file_operations)
-    (paused, meanwhile) = sim.pause_at_file_operation(
-      operation,
-      1s,
-      () => run_command(first).exit_code,
-      _ => run_command(second).exit_code,
-    )
-
-    if operation == max_file_operations { expect meanwhile is none }
-    other = meanwhile else return
+    (result, meanwhile) = interrupt(first, pause: 1s, () => run_command(second).exit_code)
+    (paused, other) = (result.exit_code, meanwhile else return)
     (inner, outer) = if is_outer_first { (other, paused) } else { (paused, other) }
     expect_landed_or_untouched(book, inner, outer)
   })
@@ -2235,18 +2208,11 @@ test "a save backs out if a folder around it is moved, though no lock could be t
   set_time_limit(120s)
   with_series("series/book", () => {
     on_machine(() => file_details.chmod("/here", 0o300))
-    operation = each(1..=max_file_operations)
-    (result, was_still_old) = sim.pause_at_file_operation(
-      operation,
-      1m,
-      () => run_command("save series/book inner"),
-      _ => {
-        on_machine(() => io.rename("series", "moved", durable: false))
-        read_file("moved/book/1.md") == storm
-      },
-    )
+    (result, was_still_old) = interrupt("save series/book inner", () => {
+      on_machine(() => io.rename("series", "moved", durable: false))
+      read_file("moved/book/1.md") == storm
+    })
 
-    if operation == max_file_operations { expect was_still_old is none }
     if was_still_old is none { expect result.exit_code == 0 }
     if was_still_old == true { expect result.exit_code == 1 }
     if result.exit_code != 0 { expect tree("moved/book") == Map.of_pairs([("1.md", storm)]) }
