@@ -1,162 +1,28 @@
 // These tests run the real main on a simulated machine.
-import file_details
-import sim
 import system
 import server/scenarios {
-  CommandResult, check_concurrent, power_loss, main_host, read_file, run_command, start_command,
+  CommandResult, check_concurrent, main_host, power_loss, read_file, run_command, start_command,
   write_file,
+}
+import ./end_to_end/books {
+  Edit, boat, ferry, in_word, money, novel_summary, revised_novel, storm, with_novel,
+  with_outside_note,
+}
+import ./end_to_end/machine {
+  bytes_in, expect_first_save, expect_nothing_to_save, expect_refusal, files_in, interrupt,
+  make_links, mode, modes, on_machine, overwrite, shown, tree, write_files,
 }
 import ./samples { prose }
 import ./word/archives { Packing }
 import ./word/markup { deleted_break, docx, paragraph, style, tag }
 
-fn with_machine(scene: fn()) { scenarios.run(main, autostart: false, scene) }
-
-// The author has moved the ferry to the front, revised the storm, cut the dream and added an
-// ending.
-fn with_novel(scene: fn()) {
-  with_machine(() => {
-    write_file("novel/1-arrival.md", prose("abc"))
-    write_file("novel/2-storm.md", prose("def"))
-    write_file("novel/2-storm.notes.md", "Too long.")
-    write_file("novel/3-dream.md", prose("ghi"))
-    write_file("novel/3-dream.notes.md", "Cut this?")
-    write_file("novel/4-ferry.md", prose("jkl"))
-    write_file("novel/legal/contract.pdf", "15%")
-    write_file("inbox/1-crossing.md", prose("jkl"))
-    write_file("inbox/2-arrival.md", prose("abc"))
-    write_file("inbox/3-gale.md", prose("dex"))
-    write_file("inbox/4-home.md", prose("mno"))
-    scene()
-  })
-}
-
-// Works on the simulated machine's files, as the agent would.
-fn on_machine<T>(work: fn() -> T fails io.Error) -> T {
-  main_host().run_function(() => work() catch e { panic("{e}") })
-}
-
-// Returns what `look` finds in each thing below a folder, by its path from there.
-fn survey<T: Owned>(folder: Path, look: fn(io.WalkEntry) -> T fails io.Error) -> Map<Text, T> {
-  on_machine(() => Map.of(io.walk(folder, enter: _ => true), entry => (entry.name, look(entry))))
-}
-
-fn contents(entry: io.WalkEntry) -> List<u8> {
-  if entry.stat.kind is :folder { concat(["/"]) } else { io.read(entry.path) }
-}
-
-// Returns the contents of each file below a folder, and "/" for each folder.
-fn bytes_in(folder: Path) -> Map<Text, List<u8>> { survey(folder, entry => contents(entry)) }
-
-// Like `bytes_in`, where every file is text.
-fn tree(folder: Path) -> Map<Text, Text> {
-  survey(folder, entry => contents(entry).into_text() else panic("{entry.name} isn't text"))
-}
-
-// Like `tree`, without the folders.
-fn files_in(folder: Path) -> Map<Text, Text> {
-  var files = tree(folder)
-  files.retain((_, text) => text != "/")
-  files
-}
-
-fn mode(path: Path) -> Int? {
-  on_machine(() => file_details.metadata(path, follow: false)?.mode)
-}
-
-fn modes(folder: Path) -> Map<Text, Int?> {
-  survey(folder, entry => file_details.metadata(entry.path, follow: false)?.mode)
-}
-
-// Returns what she sees on opening a path, through any links.
-fn shown(path: Str) -> Text? {
-  on_machine(() => some(io.read_text(system.any_path(path))) catch e {
-    if e.reason is :missing | :not_folder | :invalid { none } else { fail e }
-  })
-}
-
-fn write_files(files: [(Str, Str)]) {
-  for (path, text) in files { write_file(path, text) }
-}
-
-// Each link is a path and a target.
-fn make_links(links: [(Str, Str)]) {
-  for (path, target) in links {
-    on_machine(() => file_details.make_symlink(system.any_path(target), system.any_path(path)))
-  }
-}
-
-// Writes in place, as `echo text > path` does.
-fn overwrite(path: Path, text: Str) {
-  file = io.open_to_write(path)
-  file.resize(0)
-  file.add(text)
-}
-
-fn expect_refusal(arguments: Str, message: Str) {
-  result = run_command(arguments)
-  expect result.exit_code == 1 and result.stdout == "" and result.stderr.contains(message)
-}
-
-fn expect_first_save(summary: Str, command: Str = "save novel inbox") {
-  expect run_command(command)
-    == CommandResult { stdout: "{summary}\nThe previous submission is in novel.versions/1\n" }
-}
-
-fn expect_nothing_to_save(command: Str = "save novel inbox") {
-  expect run_command(command)
-    == CommandResult { stdout: "The folder already holds this revision.\n" }
-}
-
-const novel_summary = """
-  4 chapters, 2 with unchanged text.
-
-  Added:
-    4-home.md
-
-  Cut:
-    3-dream.md
-
-  Moved:
-    1-crossing.md, from position 4 to 1
-
-  Revised:
-    3-gale.md (1 paragraph new, 1 gone)
-
-  Renamed:
-    1-arrival.md -> 2-arrival.md
-    2-storm.md -> 3-gale.md
-    4-ferry.md -> 1-crossing.md
-
-  Notes that followed their chapters:
-    2-storm.notes.md -> 3-gale.notes.md
-
-  Notes kept separately:
-    3-dream.notes.md -> unplaced-notes/3-dream.notes.md (its chapter was cut)
-
-  Carried over unchanged:
-    legal
-
-  """
+// Only this file can name `main`.
+pub fn with_machine(scene: fn()) { scenarios.run(main, autostart: false, scene) }
 
 test "a preview prints the summary" with scenarios {
   with_novel(() => {
     expect run_command("preview novel inbox") == CommandResult { stdout: novel_summary }
   })
-}
-
-fn revised_novel() -> Map<Text, Text> {
-  Map.of_pairs([
-    ("1-crossing.md", prose("jkl")),
-    ("2-arrival.md", prose("abc")),
-    ("3-gale.md", prose("dex")),
-    ("3-gale.notes.md", "Too long."),
-    ("4-home.md", prose("mno")),
-    ("legal", "/"),
-    ("legal/contract.pdf", "15%"),
-    ("unplaced-notes", "/"),
-    ("unplaced-notes/3-dream.notes.md", "Cut this?"),
-  ])
 }
 
 test "a save swaps the revision in, and keeps the previous submission" with scenarios {
@@ -295,9 +161,6 @@ test "a shelf that comes back unchanged doesn't arrive, even as the save adds to
     expect_nothing_to_save()
   })
 }
-
-const boat = "The boat came in at dawn.\n\nNobody was aboard.\n"
-const storm = "The storm broke over the harbour.\n\nMara lit the lamp.\n"
 
 test "writing over a reused chapter leaves the previous submission alone" with scenarios {
   with_machine(() => {
@@ -522,8 +385,6 @@ test "notes of both kinds are listed by name, even if a new chapter takes the na
     expect read_file("novel/unplaced-notes/2-notes.md") == "Mine."
   })
 }
-
-const money = "She counted the money twice.\n\nIt was all there.\n"
 
 test "a note follows its chapter with or without the extension, as she named it" with scenarios {
   with_machine(() => {
@@ -924,14 +785,6 @@ test "a save is refused just when a linked note would mislead, however it's spel
   })
 }
 
-// She has two chapters, and a note that she keeps outside the folder.
-fn with_outside_note(scene: fn()) {
-  with_machine(() => {
-    write_files([("novel/1.md", boat), ("novel/2.md", storm), ("mine/n.md", "Whose boat?")])
-    scene()
-  })
-}
-
 fn expect_link_refused(message: Str) {
   expect_refusal("preview novel inbox", message)
   expect_refusal("save novel inbox", message)
@@ -1169,11 +1022,6 @@ test "a save is refused just if a dangling note would open another, whatever its
   }
 }
 
-// Returns a Word file that has the paragraphs of a text.
-fn in_word(text: Str, comments: [Text] = [], packing: Packing = :deflated) -> List<u8> {
-  docx(text.trim().split_text("\n\n").map(line => paragraph(line)).join(""), comments, packing)
-}
-
 test "Word chapters match text ones, and no other Word file is opened" with scenarios {
   with_machine(() => {
     write_files([
@@ -1401,8 +1249,6 @@ test "a linked note can't come to show a chapter's comments" with scenarios {
   })
 }
 
-type Edit = keep | revise | split | cut
-
 // The test plays the author, so it knows where each note belongs without matching anything.
 test "notes end up where the author's edits say" (edits: [(Edit, u8); 5]) with scenarios {
   with_machine(() => {
@@ -1498,9 +1344,6 @@ test "each comment is in its chapter's match, in a note on that, or kept separat
     expect_nothing_to_save()
   })
 }
-
-const ferry = "The ferry left before dawn.\n\nMara counted the lamps on the quay.\n\n"
-  + "Nobody came to see her off.\n"
 
 const sound = "The storm broke over the sound.\n\nWater stood in the bilge.\n\n"
   + "The mate would not turn back.\n"
@@ -2029,23 +1872,6 @@ test "whatever fails in a save or its recovery, one whole submission is left" wi
     if exit_code == 0 { expect tree("novel") == revised_novel() }
     expect_recoverable(before)
   })
-}
-
-// More than a save of the sample makes.
-const max_file_operations = 400
-
-// Tries `meanwhile` before each file operation of a command in turn, which waits for up to `pause`.
-// The second result is none if the command had already ended.
-fn interrupt<T: Owned>(
-  command: Str,
-  pause: Duration = 1m,
-  meanwhile: concurrent fn() -> T,
-) -> (CommandResult, T?) {
-  operation = each(1..=max_file_operations)
-  (result, outcome) =
-    sim.pause_at_file_operation(operation, pause, () => run_command(command), _ => meanwhile())
-  if operation == max_file_operations { expect outcome is none }
-  (result, outcome)
 }
 
 test "a kill or a power cut at any file operation leaves one whole submission" with scenarios {
