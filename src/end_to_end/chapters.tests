@@ -1,0 +1,103 @@
+// How text chapters are recognized, matched and put in order.
+import server/scenarios { CommandResult, read_file, run_command, write_file }
+import ../main { with_machine }
+import ../samples { prose }
+import ./books { boat, ferry, money, storm, with_novel }
+import ./machine { expect_first_save, tree, write_files }
+
+test "a prologue with a subtitle is replaced like any other chapter" with scenarios {
+  with_novel(() => {
+    write_file("novel/Prologue: Before.md", prose("pqr"))
+    write_file("inbox/Prologue: Before.md", prose("pqs"))
+    expect run_command("save novel inbox").exit_code == 0
+    expect read_file("novel/Prologue: Before.md") == prose("pqs")
+  })
+}
+
+test "a chapter with indented dialogue is revised, and keeps its note" with scenarios {
+  with_machine(() => {
+    door = "Rain fell.\n\t\"Who is it?\"\n\t\"Only me.\"\n\t\"Come in.\"\n\t\"Thank you.\"\n"
+    road = "\t\"Is it far?\"\n\t\"A mile.\"\n\t\"Then walk.\"\n\t\"In this wind?\"\n"
+    letter = "    The letter came on a\n    Monday in March.\n\n"
+      + "    She read it twice, and\n    put it in the stove.\n"
+    unwrapped =
+      "The letter came on a Monday in March.\n\nShe read it twice, and put it in the stove.\n"
+    write_files([
+      ("novel/1.txt", door),
+      ("novel/2.txt", road),
+      ("novel/3.txt", letter),
+      ("inbox/1.txt", door.replace("Only", "Just")),
+      ("inbox/2.txt", "The Road\n{road}"),
+      ("inbox/3.txt", unwrapped),
+    ])
+    var expected = tree("inbox")
+    for number in 1..=3 {
+      write_file("novel/{number}.notes", "On {number}.")
+      expected["{number}.notes"] = "On {number}."
+    }
+
+    expect_first_save("""
+      3 chapters, 0 with unchanged text.
+
+      Revised:
+        1.txt (1 paragraph new, 1 gone)
+        2.txt (1 paragraph new, 0 gone)
+        3.txt (no paragraph reworded)
+
+      """)
+    expect tree("novel") == expected
+  })
+}
+
+test "a chapter hasn't moved if only the dash before its title has changed" with scenarios {
+  with_machine(() => {
+    write_files([
+      ("novel/3 Storm.md", storm),
+      ("novel/3a Calm.md", boat),
+      ("novel/3.2 Ball.md", money),
+      ("novel/3.2a Wreck.md", ferry),
+      ("inbox/3—Storm.md", storm),
+      ("inbox/3a—Calm.md", boat),
+      ("inbox/3.2–Ball.md", money),
+      ("inbox/3.2a–Wreck.md", ferry),
+    ])
+    expect run_command("preview novel inbox") == CommandResult {
+      stdout: """
+        4 chapters, 4 with unchanged text.
+
+        Renamed:
+          3 Storm.md -> 3—Storm.md
+          3a Calm.md -> 3a—Calm.md
+          3.2 Ball.md -> 3.2–Ball.md
+          3.2a Wreck.md -> 3.2a–Wreck.md
+
+        """,
+    }
+  })
+}
+
+test "a chapter that moves past its lettered sequels is listed" with scenarios {
+  with_machine(() => {
+    write_files([
+      ("novel/3~Storm.md", storm),
+      ("novel/3a~Calm.md", boat),
+      ("novel/3b~Ball.md", money),
+      ("inbox/3~Calm.md", boat),
+      ("inbox/3a~Ball.md", money),
+      ("inbox/4~Storm.md", storm),
+    ])
+    expect_first_save("""
+      3 chapters, 3 with unchanged text.
+
+      Moved:
+        4~Storm.md, from position 1 to 3
+
+      Renamed:
+        3~Storm.md -> 4~Storm.md
+        3a~Calm.md -> 3~Calm.md
+        3b~Ball.md -> 3a~Ball.md
+
+      """)
+    expect tree("novel") == tree("inbox")
+  })
+}
