@@ -4,7 +4,6 @@ import ../main { with_machine }
 import ../samples { prose }
 import ../word/archives { Packing }
 import ../word/markup { docx, paragraph }
-import ./machine { write_files }
 
 pub const boat = "The boat came in at dawn.\n\nNobody was aboard.\n"
 pub const storm = "The storm broke over the harbour.\n\nMara lit the lamp.\n"
@@ -82,14 +81,6 @@ pub fn revised_novel() -> Map<Text, Text> {
     ("unplaced-notes", "/"),
     ("unplaced-notes/3-dream.notes.md", "Cut this?"),
   ])
-}
-
-// She has two chapters, and a note that she keeps outside the folder.
-pub fn with_outside_note(scene: fn()) {
-  with_machine(() => {
-    write_files([("novel/1.md", boat), ("novel/2.md", storm), ("mine/n.md", "Whose boat?")])
-    scene()
-  })
 }
 
 // What the author does to a chapter, in the tests that play the author.
