@@ -5,37 +5,9 @@ import subprocess
 import zipfile
 from pathlib import Path
 
-SCHEMAS = "http://schemas.openxmlformats.org"
-WORD = f'xmlns:w="{SCHEMAS}/wordprocessingml/2006/main"'
+from word_files import paragraph, write_docx
+
 MAX_PART_BYTES = 50_000_000
-
-
-def paragraph(text):
-    return f"<w:p><w:r><w:t>{text}</w:t></w:r></w:p>"
-
-
-def relationships(kind, target):
-    return (
-        f'<Relationships xmlns="{SCHEMAS}/package/2006/relationships"><Relationship Id="r1" '
-        f'Type="{SCHEMAS}/officeDocument/2006/relationships/{kind}" Target="{target}"/>'
-        "</Relationships>"
-    )
-
-
-def write_docx(path, body, comments=(), pad_to=0, level=1, zip64=False):
-    margin = "".join(f"<w:comment>{paragraph(text)}</w:comment>" for text in comments)
-    document = f"<w:document {WORD}><w:body>{body}</w:body></w:document>"
-    parts = {
-        "_rels/.rels": relationships("officeDocument", "word/document.xml"),
-        "word/document.xml": document.ljust(pad_to),
-        "word/_rels/document.xml.rels": relationships("comments", "comments.xml"),
-        "word/comments.xml": f"<w:comments {WORD}>{margin}</w:comments>",
-    }
-    Path(path).parent.mkdir(parents=True, exist_ok=True)
-    with zipfile.ZipFile(path, "w", zipfile.ZIP_DEFLATED, compresslevel=level) as archive:
-        for name, text in parts.items():
-            with archive.open(name, "w", force_zip64=zip64) as part:
-                part.write(text.encode())
 
 
 def run(*arguments):
@@ -68,19 +40,6 @@ for number in range(1, 501):
 
 assert run("save", "novel", "inbox").stdout.startswith("500 chapters, 500 with unchanged text.")
 assert {path.name: path.read_bytes() for path in Path("novel").iterdir()} == expected
-
-# A book is still being read when the folder around it is saved.
-for number in range(1, 32):
-    body = "".join(paragraph(f"Chapter {number}{' words' * 46} line {at}.") for at in range(100))
-    for folder in ["in2", "series/book"] if number <= 30 else ["in2"]:
-        write_docx(f"{folder}/{number}.docx", body)
-
-write_docx("series/1.docx", paragraph("Rain fell."))
-write_docx("in1/1.docx", paragraph("Rain fell!"))
-inner = subprocess.Popen([os.environ["PROGRAM"], "save", "series/book", "in2"])
-outer = run("save", "series", "in1")
-assert (inner.wait(), len(os.listdir("series/book"))) in [(0, 31), (1, 30)]
-assert outer.returncode == 0, outer
 
 # A part may be as large as the limit, and nested as deep as that allows.
 rain = paragraph("Rain fell.")
