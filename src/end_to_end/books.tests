@@ -8,6 +8,8 @@ import ../word/markup { docx, paragraph }
 pub const boat = "The boat came in at dawn.\n\nNobody was aboard.\n"
 pub const storm = "The storm broke over the harbour.\n\nMara lit the lamp.\n"
 pub const money = "She counted the money twice.\n\nIt was all there.\n"
+pub const crossing = "The ferry left before dawn.\n\nMara counted the lamps on the quay.\n"
+pub const bilge = "The storm broke over the sound.\n\nWater stood in the bilge.\n"
 
 pub const ferry = "The ferry left before dawn.\n\nMara counted the lamps on the quay.\n\n"
   + "Nobody came to see her off.\n"

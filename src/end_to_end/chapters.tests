@@ -2,7 +2,7 @@
 import server/scenarios { CommandResult, read_file, run_command, write_file }
 import ../main { with_machine }
 import ../samples { prose }
-import ./books { boat, ferry, money, storm, with_novel }
+import ./books { bilge, boat, crossing, ferry, money, storm, with_novel }
 import ./machine { expect_first_save, tree, write_files }
 
 test "a prologue with a subtitle is replaced like any other chapter" with scenarios {
@@ -99,5 +99,64 @@ test "a chapter that moves past its lettered sequels is listed" with scenarios {
 
       """)
     expect tree("novel") == tree("inbox")
+  })
+}
+
+test "the epilogue can become the prologue, and a renamed page of headings is cut and added"
+    with scenarios {
+  with_machine(() => {
+    island = "The island smelled of tar.\n\nHer brother had sold the house.\n"
+    winter = "Winter closed the harbour.\n\nA letter came with no stamp.\n"
+    write_files([
+      ("novel/Prologue.md", crossing),
+      ("novel/Chapter 2.md", bilge),
+      ("novel/5.md", "# Part Two\n"),
+      ("novel/ch10.md", island),
+      ("novel/Epilogue.md", winter),
+      ("novel/Epilogue.notes", "Open with this?\n"),
+      ("novel/2026-11-03 call.txt", "She agrees.\n"),
+      ("novel.versions/9/1.md", "Draft nine.\n"),
+      ("novel.versions/10/1.md", "Draft ten.\n"),
+      ("inbox/Prologue.md", winter),
+      ("inbox/Chapter 2.md", crossing),
+      ("inbox/6.md", "# Part Two\n"),
+      ("inbox/ch10.md", bilge),
+      ("inbox/Epilogue.md", island),
+    ])
+    before = tree("novel")
+    expect run_command("save novel inbox") == CommandResult {
+      stdout: """
+        5 chapters, 4 with unchanged text.
+
+        Added:
+          6.md
+
+        Cut:
+          5.md
+
+        Moved:
+          Prologue.md, from position 5 to 1
+
+        Renamed:
+          Prologue.md -> Chapter 2.md
+          Chapter 2.md -> ch10.md
+          ch10.md -> Epilogue.md
+          Epilogue.md -> Prologue.md
+
+        Notes that followed their chapters:
+          Epilogue.notes -> Prologue.notes
+
+        Carried over unchanged:
+          2026-11-03 call.txt
+
+        The previous submission is in novel.versions/11
+
+        """,
+    }
+
+    var expected = tree("inbox")
+    expected["Prologue.notes"] = "Open with this?\n"
+    expected["2026-11-03 call.txt"] = "She agrees.\n"
+    expect tree("novel") == expected and tree("novel.versions/11") == before
   })
 }

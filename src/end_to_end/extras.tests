@@ -2,7 +2,7 @@
 import io
 import server/scenarios { CommandResult, read_file, run_command, write_file }
 import ../main { with_machine }
-import ./books { boat, revised_novel, storm, with_novel }
+import ./books { boat, crossing, revised_novel, storm, with_novel }
 import ./machine {
   expect_first_save, expect_nothing_to_save, files_in, on_machine, tree, write_files,
 }
@@ -32,6 +32,43 @@ test "the author's other files arrive once, and never displace or pass for hers"
     write_file("inbox/synopsis.txt", "Third.")
     expected["from-revision/synopsis (2).txt"] = "Third."
     expect run_command("save novel inbox").exit_code == 0 and tree("novel") == expected
+  })
+}
+
+test "the summary says where each of the author's other files went" with scenarios {
+  with_machine(() => {
+    write_files([
+      ("novel/1.md", crossing),
+      ("novel/synopsis.txt", "First.\n"),
+      ("novel/from-revision/synopsis.txt", "Second.\n"),
+      ("novel/contract.pdf", "Signed.\n"),
+      ("inbox/1.md", crossing),
+      ("inbox/synopsis.txt", "Third.\n"),
+      ("inbox/1.notes", "The author's own.\n"),
+      ("inbox/.settings", "wide\n"),
+      ("inbox/contract.pdf", "Signed.\n"),
+      ("inbox/letter.txt", "Here it is.\n"),
+    ])
+    var expected = tree("novel")
+    expect_first_save("""
+      1 chapter, 1 with unchanged text.
+
+      Other files from the revision:
+        .settings -> from-revision/.settings
+        1.notes -> from-revision/1.notes
+        letter.txt
+        synopsis.txt -> from-revision/synopsis (2).txt
+
+      Carried over unchanged:
+        contract.pdf
+        synopsis.txt
+
+      """)
+    expected["from-revision/.settings"] = "wide\n"
+    expected["from-revision/1.notes"] = "The author's own.\n"
+    expected["letter.txt"] = "Here it is.\n"
+    expected["from-revision/synopsis (2).txt"] = "Third.\n"
+    expect tree("novel") == expected
   })
 }
 

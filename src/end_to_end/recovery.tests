@@ -1,8 +1,9 @@
 // Saves that fail or are cut off, and what recovery makes of them.
 import file_details
 import server/scenarios { CommandResult, main_host, power_loss, read_file, run_command, write_file }
-import ./books { novel_summary, revised_novel, with_novel }
-import ./machine { expect_refusal, interrupt, on_machine, tree }
+import ../main { with_machine }
+import ./books { bilge, crossing, novel_summary, revised_novel, with_novel }
+import ./machine { expect_refusal, interrupt, on_machine, tree, write_files }
 
 test "a save that runs out of room changes nothing" with scenarios {
   with_novel(() => {
@@ -86,6 +87,23 @@ test "recovery undoes a save that was still building" with scenarios {
   })
 }
 
+test "recovery says that a half-built replacement hadn't changed the folder" with scenarios {
+  with_machine(() => {
+    write_files([
+      ("novel/1.md", crossing),
+      ("novel/1.notes", "Start later.\n"),
+      ("novel.versions/1-replacement/1.md", "The ferry le"),
+    ])
+    before = tree("novel")
+    expect run_command("recover novel") == CommandResult {
+      stdout: "Cleared away an interrupted save, which hadn't changed the folder.\n",
+    }
+
+    expect run_command("recover novel") == CommandResult { stdout: "There's nothing to recover.\n" }
+    expect tree("novel") == before and tree("novel.versions").is_empty()
+  })
+}
+
 fn leave_gap() {
   write_file("poems.versions/7/1.md", "Old.")
   write_file("poems.versions/7-replacement/1.md", "New.")
@@ -115,6 +133,73 @@ test "a save first finishes the one that was interrupted, and keeps both earlier
     expect tree("poems") == tree("inbox")
     expect read_file("poems.versions/7/1.md") == "Old."
     expect read_file("poems.versions/8/1.md") == "New."
+  })
+}
+
+// Save 7 stopped between its renames, and its revision had added a paragraph.
+fn with_novel_in_gap(scene: fn()) {
+  with_machine(() => {
+    write_files([
+      ("novel.versions/7/1.md", crossing),
+      ("novel.versions/7/1.notes", "Start later.\n"),
+      ("novel.versions/7-replacement/1.md", "{crossing}\nA gull followed them out.\n"),
+      ("novel.versions/7-replacement/1.notes", "Start later.\n"),
+      (
+        "novel.versions/7-summary.txt",
+        "1 chapter, 0 with unchanged text.\n\nRevised:\n  1.md (1 paragraph new, 0 gone)\n",
+      ),
+    ])
+    scene()
+  })
+}
+
+test "in the gap, a preview is refused, and a save prints both summaries" with scenarios {
+  with_novel_in_gap(() => {
+    (seventh, eighth) = (tree("novel.versions/7"), tree("novel.versions/7-replacement"))
+    write_files([("inbox/1.md", bilge), ("inbox/2.md", eighth["1.md"])])
+    before = tree(".")
+    expect_refusal("preview novel inbox", "interrupted")
+    expect tree(".") == before
+
+    expect run_command("save novel inbox") == CommandResult {
+      stdout: """
+        Finished an interrupted save.
+        1 chapter, 0 with unchanged text.
+
+        Revised:
+          1.md (1 paragraph new, 0 gone)
+
+        The previous submission is in novel.versions/7
+
+        2 chapters, 1 with unchanged text.
+
+        Added:
+          1.md
+
+        Renamed:
+          1.md -> 2.md
+
+        Notes that followed their chapters:
+          1.notes -> 2.notes
+
+        The previous submission is in novel.versions/8
+
+        """,
+    }
+
+    var expected = tree("inbox")
+    expected["2.notes"] = "Start later.\n"
+    expect tree("novel") == expected
+    expect tree("novel.versions/7") == seventh and tree("novel.versions/8") == eighth
+  })
+}
+
+test "recovery leaves the gap open if her editor has saved a note there" with scenarios {
+  with_novel_in_gap(() => {
+    write_file("novel/1.notes", "Saved by an editor meanwhile.\n")
+    before = tree(".")
+    expect_refusal("recover novel", "appeared")
+    expect tree(".") == before
   })
 }
 

@@ -3,10 +3,10 @@ import file_details
 import io
 import server/scenarios { CommandResult, read_file, run_command, write_file }
 import ../main { with_machine }
-import ./books { boat, novel_summary, revised_novel, storm, with_novel }
+import ./books { bilge, boat, crossing, novel_summary, revised_novel, storm, with_novel }
 import ./machine {
   expect_first_save, expect_nothing_to_save, expect_refusal, make_links, mode, modes, on_machine,
-  overwrite, tree,
+  overwrite, tree, write_files,
 }
 
 test "a preview prints the summary" with scenarios {
@@ -194,6 +194,21 @@ test "a save that needs the name of one of her files changes nothing" with scena
     write_file(each("novel/unplaced-notes", "novel/4-home.md/map.png"), "Mine.")
     before = tree(".")
     expect_refusal("save novel inbox", "the save needs the name")
+    expect tree(".") == before
+  })
+}
+
+test "the refusal names the shelf that one of her files is in the way of" with scenarios {
+  with_machine(() => {
+    write_files([
+      ("novel/1.md", crossing),
+      ("novel/2.md", bilge),
+      ("novel/2.notes", "More fear.\n"),
+      ("novel/unplaced-notes", "A file of mine.\n"),
+      ("inbox/1.md", crossing),
+    ])
+    before = tree(".")
+    expect_refusal("save novel inbox", "the save needs the name unplaced-notes")
     expect tree(".") == before
   })
 }
