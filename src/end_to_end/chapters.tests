@@ -160,3 +160,18 @@ test "the epilogue can become the prologue, and a renamed page of headings is cu
     expect tree("novel") == expected and tree("novel.versions/11") == before
   })
 }
+
+test "a chapter with only headings matches just if its name and bytes are unchanged"
+    with scenarios {
+  with_machine(() => {
+    (name, text) = (each("5.md", "6.md"), each("# Part Two\n", "# Part Two\n\n"))
+    write_files([("novel/5.md", "# Part Two\n"), ("inbox/{name}", text)])
+    is_untouched = name == "5.md" and text == "# Part Two\n"
+    expect run_command("preview novel inbox").stdout
+      == if is_untouched {
+        "1 chapter, 1 with unchanged text.\n"
+      } else {
+        "1 chapter, 0 with unchanged text.\n\nAdded:\n  {name}\n\nCut:\n  5.md\n"
+      }
+  })
+}

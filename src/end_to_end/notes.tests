@@ -3,7 +3,9 @@ import server/scenarios { read_file, run_command, write_file }
 import ../main { with_machine }
 import ../samples { prose }
 import ./books { Edit, boat, money, storm, with_novel }
-import ./machine { expect_first_save, expect_nothing_to_save, files_in, tree, write_files }
+import ./machine {
+  expect_first_save, expect_nothing_to_save, expect_refusal, files_in, tree, write_files,
+}
 
 // The test plays the author, so it knows where each note belongs without matching anything.
 test "notes end up where the author's edits say" (edits: [(Edit, u8); 5]) with scenarios {
@@ -80,6 +82,17 @@ test "a note follows its chapter with or without the extension, as she named it"
       ("2.txt", boat),
       ("2.txt.notes", "Whose boat?\n"),
     ])
+  })
+}
+
+test "a save fails, changing nothing, if a note's new name would be too long" with scenarios {
+  with_machine(() => {
+    longest_name = "1-{"a".repeat(250)}.md"
+    write_files([("novel/1.md", boat), ("novel/1.notes", "Whose boat?")])
+    write_file("inbox/{longest_name}", boat)
+    before = tree("novel")
+    expect_refusal("save novel inbox", "a.notes")
+    expect tree("novel") == before and tree("novel.versions").is_empty()
   })
 }
 

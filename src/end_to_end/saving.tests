@@ -56,6 +56,13 @@ test "versions are numbered past 9" with scenarios {
   })
 }
 
+test "a save's number follows the highest that starts a name among the versions" with scenarios {
+  with_novel(() => {
+    write_file("novel.versions/2026-notes.txt", "A stray.")
+    expect run_command("save novel inbox").stdout.ends_with(" is in novel.versions/2027\n")
+  })
+}
+
 test "a summary is private once she has made the folder private" with scenarios {
   with_novel(() => {
     expect run_command("save novel inbox").exit_code == 0

@@ -89,6 +89,15 @@ test "a Word chapter is matched as if its tracked changes were accepted" with sc
   })
 }
 
+test "a heading whose style has a translated ID counts as prose" with scenarios {
+  with_machine(() => {
+    (id, change) = each(("Heading1", "no paragraph reworded"), ("berschrift1", "1 paragraph new"))
+    write_file("novel/1.docx", docx(paragraph("Rain fell.")))
+    write_file("inbox/1.docx", docx(paragraph("Eins", style(id)) + paragraph("Rain fell.")))
+    expect run_command("preview novel inbox").stdout.contains("Revised:\n  1.docx ({change}")
+  })
+}
+
 test "a Word chapter that was only saved again isn't revised, but replaces hers" with scenarios {
   with_machine(() => {
     bold = "<w:r><w:rPr><w:b/></w:rPr><w:t>came in at dawn.</w:t></w:r>"
