@@ -31,7 +31,7 @@ fn propose(bundle: Bundle, revision_path: Path, is_partial: Bool) -> Proposal {
   hers = current.read_chapters()
   changes = if is_partial { Comparison.partial(hers, chapters) } else { Comparison(hers, chapters) }
   listing = current.listing()
-  items = plan.whole(
+  items = plan.make(
     changes,
     listing,
     revision.listing(),

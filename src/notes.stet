@@ -176,17 +176,17 @@ fn has_comments(chapter: Chapter) -> Bool {
   chapter.word is some(word) and not word.comments.is_empty()
 }
 
-fn keeps_comments(before: Chapter, after: Chapter) -> Bool {
+fn has_every_comment(before: Chapter, after: Chapter) -> Bool {
   hers = before.word else return true
   hers.comments.all(text => after.word is some(theirs) and theirs.comments.has(text))
 }
 
-// Whether an old chapter's own file is kept as a note. `beside` holds a position in the revision.
-pub type Keeping = not_needed | beside(Size) | separately(Reason)
+// Whether an old chapter's own file becomes a note. `beside` holds a position in the revision.
+pub type ChapterNote = not_needed | beside(Size) | separately(Reason)
 
-// A name can't tell "03-storm-notes.md" from "07-field-notes.md", so either is kept unless the
-// revision surely replaces it.
-pub fn keeping(source: Size, changes: Comparison) -> Keeping {
+// A name can't tell "03-storm-notes.md" from "07-field-notes.md", so either becomes a note
+// unless the revision surely replaces it.
+pub fn note_from_chapter(source: Size, changes: Comparison) -> ChapterNote {
   require source < changes.before.size
   spec fate = changes.fates[source]
   spec may_be_a_note = fate is not :matched(_) and names.mentions_notes(changes.before[source].name)
@@ -200,7 +200,7 @@ pub fn keeping(source: Size, changes: Comparison) -> Keeping {
 
   chapter = changes.before[source]
   match changes.fates[source] {
-    :matched(target) if keeps_comments(chapter, changes.after[target]) => :not_needed
+    :matched(target) if has_every_comment(chapter, changes.after[target]) => :not_needed
     :matched(target) => {
       owner = only_owner(changes.after, changes.after[target].stem)
       if owner == target { :beside(target) } else { :separately(:shared_stem) }

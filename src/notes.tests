@@ -121,37 +121,37 @@ fn commented(name: Str, letters: Str, comments: [Text]) -> Chapter {
 
 test "a chapter is kept beside its match, unless that has exactly the text of each comment" {
   hers = [commented("1.docx", "abc", ["Why?", "Cut."])]
-  expect keeping(0, Comparison(hers, [commented("2.docx", "abx", ["Cut.", "No.", "Why?"])]))
-    == :not_needed
+  answered = commented("2.docx", "abx", ["Cut.", "No.", "Why?"])
+  expect note_from_chapter(0, Comparison(hers, [answered])) == :not_needed
   altered = commented("2.docx", "abc", ["Why?", each("cut.", "Cut", "Cut. ", "Cut. No.")])
-  expect keeping(0, Comparison(hers, [altered])) == :beside(0)
+  expect note_from_chapter(0, Comparison(hers, [altered])) == :beside(0)
 
   // It's no help that another chapter has them.
   elsewhere = [commented("0.docx", "xyz", ["Why?", "Cut."])] + book("abc")
-  expect keeping(0, Comparison(hers, elsewhere)) == :beside(1)
+  expect note_from_chapter(0, Comparison(hers, elsewhere)) == :beside(1)
 }
 
 test "a commented chapter is kept separately for the usual reasons" {
   hers = [commented("1.docx", "abcd", [each("Why?", "")])]
-  expect keeping(0, Comparison(hers, book("xyz"))) == :separately(:cut)
+  expect note_from_chapter(0, Comparison(hers, book("xyz"))) == :separately(:cut)
   halves = [commented("1.docx", "ab", ["Why?"]), commented("2.docx", "cd", ["Why?"])]
-  expect keeping(0, Comparison(hers, halves)) == :separately(:uncertain)
+  expect note_from_chapter(0, Comparison(hers, halves)) == :separately(:uncertain)
   twins = book("abcd") + [Chapter("1.txt", [])]
-  expect keeping(0, Comparison(hers, twins)) == :separately(:shared_stem)
+  expect note_from_chapter(0, Comparison(hers, twins)) == :separately(:shared_stem)
 }
 
 test "there's no doubt whose the comments are, even if another old chapter has the same stem" {
   twins = [commented("1.docx", "abc", ["Why?"])] + book("def")
-  expect keeping(0, Comparison(twins, book("def abc"))) == :beside(1)
+  expect note_from_chapter(0, Comparison(twins, book("def abc"))) == :beside(1)
 }
 
 test "a commented chapter that's named like a note is kept for its name, if it has no match" {
   hers = [commented("7-field-notes.docx", "abc", ["Why?"])]
-  expect keeping(0, Comparison(hers, book("xyz"))) == :separately(:named_as_note)
-  expect keeping(0, Comparison(hers, book("abc"))) == :beside(0)
+  expect note_from_chapter(0, Comparison(hers, book("xyz"))) == :separately(:named_as_note)
+  expect note_from_chapter(0, Comparison(hers, book("abc"))) == :beside(0)
 }
 
 test "tracked changes alone don't make a note" {
   hers = Chapter("1.docx", markup.docx(markup.tag("p", markup.tag("ins", markup.run(prose("a"))))))
-  expect keeping(0, Comparison([hers], book(each("a", "x")))) == :not_needed
+  expect note_from_chapter(0, Comparison([hers], book(each("a", "x")))) == :not_needed
 }

@@ -110,21 +110,21 @@ fn carried_item(name: Str, changes: Comparison, edit taken: Listing) -> Item {
   Item { role: :note(verdict), from: name, to }
 }
 
-// Plans for a file that was read as a chapter, if it's to be kept separately.
+// Plans for a file that was read as a chapter, if it's to be set aside as a note.
 fn shelved_chapter_item(source: Size, changes: Comparison, edit taken: Listing) -> Item? {
   require source < changes.before.size
   proved require matching.are_well_named(changes.before)
   claim if succeeds and result is some(item) { is_in_its_place(item, changes) }
 
-  :separately(reason) = notes.keeping(source, changes) else return none
+  :separately(reason) = notes.note_from_chapter(source, changes) else return none
   name = changes.before[source].name
   to = reserve_on_shelf(notes_shelf, name, edit taken)
   Item { role: :note(:set_aside(reason)), from: name, to }
 }
 
-// Plans for anything at the top of the agent's folder. Returns none for a chapter that isn't kept
-// separately.
-fn kept_item(name: Str, changes: Comparison, edit taken: Listing) -> Item? {
+// Plans for anything at the top of the agent's folder. Returns none for a chapter that isn't set
+// aside as a note.
+fn own_file_item(name: Str, changes: Comparison, edit taken: Listing) -> Item? {
   proved require matching.are_well_named(changes.before), matching.are_well_named(changes.after)
   proved require not name.has('/')
   claim if succeeds {
@@ -222,7 +222,8 @@ spec fn is_in_its_place(item: Item, changes: Comparison) -> Bool {
     }
     (:note(:set_aside(reason)), none) => is_on_shelf(item.to, notes_shelf)
       and any source, chapter in changes.before {
-        chapter.name == item.from and notes.keeping(source, changes) == :separately(reason)
+        chapter.name == item.from
+          and notes.note_from_chapter(source, changes) == :separately(reason)
       }
     (:unrecognized, none) => item.to == item.from
       and every chapter in changes.after { chapter.name != item.to }
@@ -263,7 +264,7 @@ spec fn stays_if_on_kept_chapter(item: Item, changes: Comparison) -> Bool {
 }
 
 // Plans for the revision's chapters and the agent's files.
-fn make(changes: Comparison, listing: Listing) -> List<Item> {
+fn chapters_and_own_files(changes: Comparison, listing: Listing) -> List<Item> {
   proved require matching.are_well_named(changes.before), matching.are_well_named(changes.after)
   proved require matching.have_distinct_names(changes.after)
 
@@ -324,7 +325,7 @@ fn make(changes: Comparison, listing: Listing) -> List<Item> {
     }
   }
 
-  // Whatever has "note" or "notes" in its name is kept, unless the revision surely replaces it.
+  // Whatever has "note" or "notes" in its name is carried, unless the revision surely replaces it.
   claim if succeeds {
     every name, _ in listing {
       if not name.has('/') and names.mentions_notes(name) {
@@ -361,7 +362,7 @@ fn make(changes: Comparison, listing: Listing) -> List<Item> {
 
     if name.has('/') { continue }
     spec was_taken = taken
-    item = kept_item(name, changes, edit taken) else continue
+    item = own_file_item(name, changes, edit taken) else continue
     proof one_more_file(items, item, changes, was_taken, taken)
     items.push(item)
   }
@@ -384,7 +385,7 @@ spec fn makes_a_note(item: Item, before: Chapter, after: Chapter) -> Bool {
     and not item.to.has('/')
 }
 
-// Keeps a commented chapter as a note on its match, under the first name that's free.
+// Makes a commented chapter a note on its match, under the first name that's free.
 fn comments_item(source: Size, target: Size, changes: Comparison, planned: [Item]) -> Item {
   require source < changes.before.size, target < changes.after.size
   proved require matching.are_well_named(changes.after)
@@ -429,7 +430,7 @@ fn with_comments_notes(planned: [Item], changes: Comparison) -> List<Item> {
 
   var items = copy planned
   for source in 0..changes.before.size {
-    :beside(target) = notes.keeping(source, changes) else continue
+    :beside(target) = notes.note_from_chapter(source, changes) else continue
     items.push(comments_item(source, target, changes, items))
   }
 
@@ -559,8 +560,8 @@ pub spec fn is_harmless(items: [Item], changes: Comparison, listing: Listing) ->
   }
 }
 
-// A comment on an old chapter is in its match, in a note on that match, or kept separately.
-spec fn keeps_comment(
+// A comment on an old chapter is in its match, in a note on that match, or on the shelf.
+spec fn preserves_comment(
   items: [Item],
   text: Text,
   chapter: Chapter,
@@ -578,7 +579,7 @@ spec fn keeps_comment(
 }
 
 // `is_copy` says whether a name in the revision has the same contents as a path in the folder.
-pub fn whole<E>(
+pub fn make<E>(
   changes: Comparison,
   listing: Listing,
   revision: Listing,
@@ -588,7 +589,10 @@ pub fn whole<E>(
   proved require matching.have_distinct_names(changes.after)
   proved require matching.have_distinct_names(changes.before)
   proved require every chapter in changes.before { listing.has(chapter.name) }
-  claim if succeeds { make(changes, listing).is_prefix_of(result) }
+  claim if succeeds {
+    chapters_and_own_files(changes, listing).is_prefix_of(result)
+  }
+
   claim if succeeds { is_harmless(result, changes, listing) }
 
   // No margin comment is lost.
@@ -596,14 +600,14 @@ pub fn whole<E>(
     every source, chapter in changes.before {
       every text: Text {
         if notes.has_comment(chapter, text) {
-          keeps_comment(result, text, chapter, changes.fates[source], changes)
+          preserves_comment(result, text, chapter, changes.fates[source], changes)
         }
       }
     }
   }
 
   others = extras(changes, listing, revision, is_copy)
-  items = make(changes, listing)
+  items = chapters_and_own_files(changes, listing)
   proof extras_are_harmless(items, others, changes, listing)
   with_comments_notes(items + others, changes)
 }

@@ -13,7 +13,7 @@ fn listing_of(paths: [Text]) -> Listing {
 fn moves(before: Str, after: Str, paths: [Text]) -> List<Text> {
   changes = Comparison(book(before), book(after))
   listing = listing_of(changes.before.map(chapter => chapter.name) + paths)
-  make(changes, listing)
+  chapters_and_own_files(changes, listing)
     .map(item => if item.is_from_revision() { "new {item.to}" } else { "{item.from}>{item.to}" })
 }
 
@@ -40,7 +40,7 @@ test "a note that's set aside doesn't take the number that another was just give
   paths: List<Text> = ["1 (2).notes", "1.notes", "unplaced-notes/", "unplaced-notes/1.notes"]
   listing = listing_of(paths)
   changes = Comparison([Chapter("1 (2).md", []), Chapter("1.md", [])], [])
-  expect make(changes, listing).map(item => item.to)
+  expect chapters_and_own_files(changes, listing).map(item => item.to)
     == ["unplaced-notes/1 (2).notes", "unplaced-notes/1 (3).notes", "unplaced-notes"]
 }
 
@@ -64,7 +64,8 @@ test "however a note names its chapter, it ends up on that one alone or is kept 
     [Chapter(now[0][0], prose("abc").bytes), Chapter(now[1][0], prose("xyz").bytes)],
   )
   subjects = spellings.flat_map(forms => [forms[0], forms[1]]) + ["CH1.TXT", "ch2.md", "ch1.doc"]
-  items = make(changes, listing_of(subjects.map(subject => "{subject}.notes.rtf")))
+  items =
+    chapters_and_own_files(changes, listing_of(subjects.map(subject => "{subject}.notes.rtf")))
   for subject in subjects {
     name = "{subject}.notes.rtf"
     var expected = "unplaced-notes/{name}"
