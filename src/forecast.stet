@@ -37,7 +37,7 @@ pub fn Forecast.new(proposal: Proposal, bundle: Bundle) -> Forecast {
   var planned = Map<Text, Node>(), notes = Set<Text>()
   planned[previous] = :end(:other_folder)
   for item in proposal.items {
-    if item.to.cut('/') is (shelf, some(_)) { planned["{folder}/{shelf}"] = :end(:other_folder) }
+    if item.shelf() is some(shelf) { planned["{folder}/{shelf}"] = :end(:other_folder) }
   }
 
   hers = by_source(proposal.items.filter(item => not item.is_from_revision()))

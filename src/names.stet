@@ -21,6 +21,9 @@ pub fn stem(name: Str) -> Str {
   if before.is_empty() { name } else { before }
 }
 
+// A listing has paths at every depth. Only those at the top of the folder are chapters or notes.
+pub fn is_at_top(path: Str) -> Bool { not path.has('/') }
+
 pub fn is_hidden(name: Str) -> Bool { name.starts_with(".") }
 
 // True if ".notes" is at `at`, in any case, and a dot or nothing comes after it.

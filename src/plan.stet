@@ -25,6 +25,11 @@ pub data Item { role: Role, from: Text, to: Text }
 
 pub fn Item.is_from_revision(self) -> Bool { @role is :new_chapter | :extra(_) }
 
+// Returns the shelf that the item goes on, or none if it goes at the top.
+pub fn Item.shelf(self) -> Str? {
+  if @to.cut('/') is (shelf, some(_)) { shelf } else { none }
+}
+
 pub fn Item.leaves_out(self, path: Str) -> Bool { @role is :extra(left_out) and left_out.has(path) }
 
 // True if one of the item's paths is a note of hers, or in one, or on the shelf for them.
@@ -54,6 +59,11 @@ fn chapter_item(changes: Comparison, target: Size) -> Item {
   Item { role: :new_chapter, from: chapter.name, to: chapter.name }
 }
 
+spec fn is_below_top(path: Str) -> Bool { path.has('/') }
+
+// A shelf is the only folder that the plan puts an item in.
+spec fn goes_on_a_shelf(item: Item) -> Bool { is_below_top(item.to) }
+
 spec fn is_on_shelf(path: [u8], shelf: [u8]) -> Bool { path.starts_with(shelf + "/") }
 
 // Returns the path of an entry on a shelf. Later attempts are numbered, as in "map (2).png".
@@ -69,7 +79,7 @@ spec fn is_blocked(shelf: Str, listing: Listing) -> Bool {
 }
 
 fn reserve_on_shelf(shelf: Str, name: Str, edit taken: Listing) -> Text {
-  claim if succeeds { is_on_shelf(result, shelf) and result.has('/') }
+  claim if succeeds { is_on_shelf(result, shelf) and is_below_top(result) }
   claim fails == is_blocked(shelf, old taken)
   claim taken.get(shelf) == (old taken).get(shelf)
 
@@ -126,7 +136,7 @@ fn shelved_chapter_item(source: Size, changes: Comparison, edit taken: Listing) 
 // aside as a note.
 fn own_file_item(name: Str, changes: Comparison, edit taken: Listing) -> Item? {
   proved require matching.are_well_named(changes.before), matching.are_well_named(changes.after)
-  proved require not name.has('/')
+  proved require not is_below_top(name)
   claim if succeeds {
     match result {
       some(item) => carries(item, name)
@@ -159,7 +169,7 @@ fn own_file_item(name: Str, changes: Comparison, edit taken: Listing) -> Item? {
 }
 
 spec fn is_reserved_for(item: Item, was_taken: Listing, taken: Listing) -> Bool {
-  if item.to.has('/') { taken.has(item.to) and not was_taken.has(item.to) } else { true }
+  if goes_on_a_shelf(item) { taken.has(item.to) and not was_taken.has(item.to) } else { true }
 }
 
 spec fn is_in_a_chapters_way(name: Str, changes: Comparison) -> Bool {
@@ -200,7 +210,7 @@ spec fn keeps_chapter(item: Item, name: Str) -> Bool {
 }
 
 spec fn has_a_source(item: Item, changes: Comparison, listing: Listing) -> Bool {
-  (carries(item, item.from) and listing.has(item.from) and not item.from.has('/'))
+  (carries(item, item.from) and listing.has(item.from) and not is_below_top(item.from))
     or any chapter in changes.after { supplies(item, chapter, changes.before) }
 }
 
@@ -282,7 +292,7 @@ fn chapters_and_own_files(changes: Comparison, listing: Listing) -> List<Item> {
   // Nothing overwrites anything else, or a note that was already on the shelf.
   claim if succeeds { have_distinct_paths(result) }
   claim if succeeds {
-    every item in result { not (item.to.has('/') and listing.has(item.to)) }
+    every item in result { not (goes_on_a_shelf(item) and listing.has(item.to)) }
   }
 
   // Nothing is made up.
@@ -319,7 +329,7 @@ fn chapters_and_own_files(changes: Comparison, listing: Listing) -> List<Item> {
   // Nothing but the old chapters is left behind, and only a note can change its name.
   claim if succeeds {
     every name, _ in listing {
-      name.has('/')
+      is_below_top(name)
         or changes.before.any(chapter => chapter.name == name)
         or any item in result { carries(item, name) }
     }
@@ -328,7 +338,7 @@ fn chapters_and_own_files(changes: Comparison, listing: Listing) -> List<Item> {
   // Whatever has "note" or "notes" in its name is carried, unless the revision surely replaces it.
   claim if succeeds {
     every name, _ in listing {
-      if not name.has('/') and names.mentions_notes(name) {
+      if not is_below_top(name) and names.mentions_notes(name) {
         is_surely_replaced(name, changes) or any item in result { carries(item, name) }
       }
     }
@@ -349,7 +359,7 @@ fn chapters_and_own_files(changes: Comparison, listing: Listing) -> List<Item> {
     invariant is_partial_plan(items, changes, taken)
     invariant every item in items { has_a_source(item, changes, listing) }
     invariant every item in items { not (carries(item, item.from) and _rest.has(item.from)) }
-    invariant every item in items { not (item.to.has('/') and listing.has(item.to)) }
+    invariant every item in items { not (goes_on_a_shelf(item) and listing.has(item.to)) }
     invariant every path, _ in listing { taken.has(path) }
     invariant taken.get(notes_shelf) == listing.get(notes_shelf)
     invariant if matching.have_distinct_names(changes.before) {
@@ -360,7 +370,7 @@ fn chapters_and_own_files(changes: Comparison, listing: Listing) -> List<Item> {
       }
     }
 
-    if name.has('/') { continue }
+    if not names.is_at_top(name) { continue }
     spec was_taken = taken
     item = own_file_item(name, changes, edit taken) else continue
     proof one_more_file(items, item, changes, was_taken, taken)
@@ -382,7 +392,7 @@ spec fn makes_a_note(item: Item, before: Chapter, after: Chapter) -> Bool {
   item.role is :note(_)
     and item.from == before.name
     and is_note_on(item.to, after)
-    and not item.to.has('/')
+    and not goes_on_a_shelf(item)
 }
 
 // Makes a commented chapter a note on its match, under the first name that's free.
@@ -423,7 +433,7 @@ fn with_comments_notes(planned: [Item], changes: Comparison) -> List<Item> {
   claim planned.is_prefix_of(result)
   claim if have_distinct_paths(planned) { have_distinct_paths(result) }
   claim every at in planned.size..result.size {
-    is_on_no_wrong_chapter(result[at], changes) and not result[at].to.has('/')
+    is_on_no_wrong_chapter(result[at], changes) and not goes_on_a_shelf(result[at])
   }
 
   claim every source in 0..changes.before.size { has_note_if_needed(source, result, changes) }
@@ -498,7 +508,7 @@ fn redundant_paths<E>(
 spec fn is_out_of_the_way(item: Item, changes: Comparison) -> Bool {
   item.role is :extra(_)
     and (is_on_shelf(item.to, extras_shelf)
-      or (not item.to.has('/')
+      or (not goes_on_a_shelf(item)
         and names.note_stem(item.to) is none
         and item.to != notes_shelf
         and item.to != extras_shelf
@@ -527,12 +537,12 @@ fn extras<E>(
   var items = List<Item>(), taken = copy listing
   for name, kind in revision {
     invariant every item in items {
-      if item.to.has('/') { taken.has(item.to) } else { not _rest.has(item.to) }
+      if goes_on_a_shelf(item) { taken.has(item.to) } else { not _rest.has(item.to) }
     }
 
     invariant every path, _ in listing { taken.has(path) }
 
-    if name.has('/') or changes.has_sent_chapter(name) { continue }
+    if not names.is_at_top(name) or changes.has_sent_chapter(name) { continue }
     var left_out = Set<Text>()
     if is_shelf(name) and kind is :folder {
       left_out = redundant_paths(name, listing, revision, is_copy)
@@ -556,7 +566,7 @@ fn extras<E>(
 // Nothing overwrites anything else, or will be read as a note on the wrong chapter.
 pub spec fn is_harmless(items: [Item], changes: Comparison, listing: Listing) -> Bool {
   have_distinct_paths(items) and every item in items {
-    is_on_no_wrong_chapter(item, changes) and not (item.to.has('/') and listing.has(item.to))
+    is_on_no_wrong_chapter(item, changes) and not (goes_on_a_shelf(item) and listing.has(item.to))
   }
 }
 

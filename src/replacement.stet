@@ -2,6 +2,7 @@
 import file_details
 import io
 import ./copying
+import ./names
 import ./plan { Item }
 import ./snapshot { Snapshot }
 
@@ -10,7 +11,7 @@ pub data Proposal { current: Snapshot, revision: Snapshot, items: List<Item>, su
 
 // True if the replacement would be the same as the folder.
 pub fn Proposal.changes_nothing(self) -> Bool {
-  @items.size == @current.entries.count(entry => not entry.name.has('/'))
+  @items.size == @current.entries.count(entry => names.is_at_top(entry.name))
     and @items.all(item => not item.is_from_revision() and item.from == item.to)
 }
 
@@ -33,8 +34,8 @@ pub fn build(proposal: Proposal, parent: io.Folder, name: Str, at: Str) {
   copying.copy_folder_details(parent, name, at)
 
   // An existing shelf is carried over before anything is added to it.
-  for item in proposal.items.sorted_by(item => item.to.has('/')) {
-    if item.to.cut('/') is (shelf, some(_)) { parent.make_folders("{at}/{shelf}", durable: false) }
+  for item in proposal.items.sorted_by(item => item.shelf() is not none) {
+    if item.shelf() is some(shelf) { parent.make_folders("{at}/{shelf}", durable: false) }
     if item.is_from_revision() {
       receive(proposal.revision, item, parent, at)
     } else {

@@ -65,7 +65,7 @@ fn chapter_names(listing: Listing) -> List<Text> {
   }
 
   listing.keys()
-    .filter(name => listing[name] is :file and not name.has('/') and names.is_chapter(name))
+    .filter(name => listing[name] is :file and names.is_at_top(name) and names.is_chapter(name))
     .sorted_by(name => names.reading_order(name))
 }
 

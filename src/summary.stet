@@ -227,8 +227,7 @@ fn of_chapters(changes: Comparison) -> Text {
 fn of_other_files(items: [Item]) -> Text {
   var followed = List<Text>(), set_aside = List<Text>(), unrecognized = List<Text>()
   var extras = List<Text>()
-  shelves_in_use =
-    Set.of(items.filter(item => item.to.has('/')).map(item => Text(item.to.cut('/').0)))
+  shelves_in_use = Set.of(items.filter_map(item => item.shelf().map(shelf => Text(shelf))))
   for item in items.sorted_by(item => item.from[..]) {
     move = "{item.from} -> {item.to}"
     match item.role {

@@ -18,7 +18,7 @@ proof fn stays_beside_kept_chapter(item: Item, changes: Comparison) {
 // What an item's name at the top of the replacement is read as.
 proof fn name_shows_role(item: Item, changes: Comparison) {
   require is_in_its_place(item, changes), matching.are_well_named(changes.after)
-  require not item.to.has('/')
+  require not goes_on_a_shelf(item)
   claim match item.role {
     :note(:follows(target, form)) =>
       names.note_stem(item.to) == some(notes.stem_for(changes.after[target], form).bytes)
@@ -38,11 +38,11 @@ proof fn name_shows_role(item: Item, changes: Comparison) {
 proof fn stay_apart(a: Item, b: Item, changes: Comparison) {
   require is_in_its_place(a, changes), is_in_its_place(b, changes)
   require matching.are_well_named(changes.after)
-  claim if carries(a, a.from) and carries(b, b.from) and a.to == b.to and not a.to.has('/') {
+  claim if carries(a, a.from) and carries(b, b.from) and a.to == b.to and not goes_on_a_shelf(a) {
     a.from == b.from
   }
 
-  if a.to == b.to and not a.to.has('/') {
+  if a.to == b.to and not goes_on_a_shelf(a) {
     name_shows_role(a, changes)
     name_shows_role(b, changes)
     if a.role is :note(:follows(target, form))
@@ -65,7 +65,7 @@ proof fn avoids_chapters(item: Item, changes: Comparison) {
     matching.are_well_named(changes.after)
   claim every chapter in changes.after { chapter.name != item.to }
 
-  if not item.to.has('/') { name_shows_role(item, changes) }
+  if not goes_on_a_shelf(item) { name_shows_role(item, changes) }
 }
 
 // The revision's chapters, and then some of the agent's files, whose paths on a shelf are `taken`.
@@ -74,7 +74,7 @@ spec fn is_partial_plan(items: [Item], changes: Comparison, taken: Listing) -> B
   have_distinct_paths(items) and every item in items {
     is_in_its_place(item, changes)
       and (carries(item, item.from) or any chapter in changes.after { chapter.name == item.to })
-      and (taken.has(item.to) or not item.to.has('/'))
+      and (taken.has(item.to) or not goes_on_a_shelf(item))
   }
 }
 
@@ -103,7 +103,7 @@ proof fn extra_stays_apart(extra: Item, item: Item, changes: Comparison, listing
   require matching.are_well_named(changes.after)
   claim extra.to != item.to
 
-  if not item.to.has('/') { name_shows_role(item, changes) }
+  if not goes_on_a_shelf(item) { name_shows_role(item, changes) }
 }
 
 proof fn extras_are_harmless(items: [Item], others: [Item], changes: Comparison, listing: Listing) {
