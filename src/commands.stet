@@ -38,11 +38,7 @@ fn propose(bundle: Bundle, revision_path: Path, is_partial: Bool) -> Proposal {
     (name, path) => revision.is_copy_of(name, current, path),
   )
   proposal = Proposal { summary: summary.of_plan(changes, items), current, revision, items }
-  if not proposal.changes_nothing() {
-    linked_notes.refuse_misleading(proposal.current, bundle.path, proposal.items)
-    linked_notes.refuse_redirected(proposal, bundle)
-  }
-
+  if not proposal.changes_nothing() { linked_notes.check(proposal, bundle) }
   proposal
 }
 

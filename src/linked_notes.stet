@@ -1,5 +1,14 @@
 // A note may be a symbolic link. It's carried over as it is, so it may lead somewhere else once it,
-// or anything on its way, has moved.
+// or anything on its way, has moved. README.md lists four refusals, which are found in two ways:
+//
+//     by names       :link_to_taken_name  it points to a name that another note would take
+//     by a Forecast  :broken_link         it opens now, and would open something else or nothing
+//                    :untraceable_link    it opens now, and there's no telling what it would open
+//                    :link_would_open     it dangles now, and would open another note
+//
+// Neither way covers the other. Names can't follow a link through folders that don't exist yet. A
+// forecast only says what a link would open, so it passes one that has come to name another note
+// but would still dangle, or would reach the same file through that note.
 import io
 import ./bundle { Bundle }
 import ./forecast { Forecast }
@@ -8,9 +17,15 @@ import ./refusal { Refusal }
 import ./replacement { Proposal }
 import ./snapshot { Snapshot }
 
-fn among(items: [Item], current: Snapshot) -> List<Item> {
-  listing = current.listing()
-  items.filter(item => item.role is :note(_) and listing[item.from] is :link)
+// Fails if the proposal would make one of her linked notes mislead.
+pub fn check(proposal: Proposal, bundle: Bundle) {
+  listing = proposal.current.listing()
+  links = proposal.items.filter(item => item.role is :note(_) and listing[item.from] is :link)
+  if links.is_empty() { return }
+
+  // A link may fail both checks. The first can tell her which name is the trouble.
+  check_by_names(links, proposal, bundle)
+  check_by_forecast(links, proposal, bundle)
 }
 
 // The link is her own, and all that's read through it is which file it ends at.
@@ -33,19 +48,20 @@ fn names_reached(current: Snapshot, folder: Path, link: Str) -> List<Text> {
   reached
 }
 
-// Refuses a link to a name that another note takes, whether or not it opens now. `current` is a
-// snapshot of `folder`.
-pub fn refuse_misleading(current: Snapshot, folder: Path, items: [Item]) {
-  renamed = items.filter(item => item.role is :note(_) and item.to != item.from)
+// Refuses a link to a name that another note takes, whether or not it opens now.
+fn check_by_names(links: [Item], proposal: Proposal, bundle: Bundle) {
+  renamed = proposal.items.filter(item => item.role is :note(_) and item.to != item.from)
   new_names = Set.of(renamed.map(note => note.to))
-  for note in among(items, current) {
-    for name in names_reached(current, folder, note.from) {
-      if name != note.from and new_names.has(name) { fail Refusal.misleading_link(note.from, name) }
+  for note in links {
+    for name in names_reached(proposal.current, bundle.path, note.from) {
+      if name != note.from and new_names.has(name) {
+        fail Refusal.link_to_taken_name(note.from, name)
+      }
     }
   }
 }
 
-fn refuse_broken(note: Item, now: io.Stat, future: Forecast) {
+fn check_opens_the_same(note: Item, now: io.Stat, future: Forecast) {
   route = future.follow(note.to) catch _ { fail Refusal.untraceable_link(note.from) }
   if not route.is_sure { fail Refusal.untraceable_link(note.from) }
   if not (route.end is :existing(then) and then.is_same_file(now)) {
@@ -60,16 +76,16 @@ fn would_open_another_note(note: Item, future: Forecast) -> Bool {
 }
 
 // Refuses a link that opens now, unless it's sure to open the same thing afterward, and one that
-// doesn't, if it would then open another note.
-pub fn refuse_redirected(proposal: Proposal, bundle: Bundle) {
-  links = among(proposal.items, proposal.current)
-  first = links.first() else return
-  future = Forecast(proposal, bundle) catch _ { fail Refusal.untraceable_link(first.from) }
+// dangles, if it would then open another note.
+fn check_by_forecast(links: [Item], proposal: Proposal, bundle: Bundle) {
+  require not links.is_empty()
+
+  future = Forecast(proposal, bundle) catch _ { fail Refusal.untraceable_link(links[0].from) }
   for note in links {
     match present_end(bundle.path, note.from) {
-      some(now) => refuse_broken(note, now, future)
+      some(now) => check_opens_the_same(note, now, future)
       none => if would_open_another_note(note, future) {
-        fail Refusal.misleading_link(note.from, proposal.current.link_target(note.from))
+        fail Refusal.link_would_open(note.from, proposal.current.link_target(note.from))
       }
     }
   }

@@ -8,7 +8,8 @@ pub type Refusal =
   | unreadable(path: Text, Flaw)
   | renumbered(name: Text)
   | in_the_way(name: Text)
-  | misleading_link(note: Text, target: Text)
+  | link_to_taken_name(note: Text, name: Text)
+  | link_would_open(note: Text, target: Text)
   | broken_link(note: Text)
   | untraceable_link(note: Text)
   | indirect_name
@@ -26,8 +27,8 @@ pub Refusal is Shown {
       :unreadable(path, reason) => "can't read the chapter {path}: {reason.explanation}"
       :renumbered(name) => "the author has renumbered: the revision's {name} is another of your chapters, so yours can't be kept"
       :in_the_way(name) => "the save needs the name {name} in your folder, so rename what has it"
-      :misleading_link(note, target) =>
-        "{note} links to {target}, which would then show another note: replace the link with a copy"
+      :link_to_taken_name(note, shown) | :link_would_open(note, shown) =>
+        "{note} links to {shown}, which would then show another note: replace the link with a copy"
       :broken_link(note) =>
         "the link {note} would then open something else, or nothing: replace it with a copy"
       :untraceable_link(note) =>

@@ -148,6 +148,19 @@ test "a save is refused if a dangling note would open one that's kept separately
   })
 }
 
+test "the refusal gives the name that's taken, or else the dangling link's whole target"
+    with scenarios {
+  with_outside_note(() => {
+    write_files([("novel/1.notes", "On the boat."), ("inbox/5.md", boat), ("inbox/2.md", storm)])
+    (target, given) = each(("./5.notes", "5.notes"), ("../novel/5.notes", "../novel/5.notes"))
+    make_links([("novel/general.notes", target)])
+    expect_link_refused(
+      "manuscript: \"general.notes\" links to {given}, which would then show another note: "
+        + "replace the link with a copy\n"
+    )
+  })
+}
+
 test "a linked note can't come to show a chapter's comments" with scenarios {
   with_machine(() => {
     write_file("novel/1.docx", in_word(boat, ["Whose boat?"]))
