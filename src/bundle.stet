@@ -9,18 +9,21 @@
 import file_details
 import io
 import system
-import ./enclosure
+import ./enclosure { Enclosure }
 import ./refusal { Refusal }
 import ./replacement { Proposal }
 import ./snapshot { Snapshot }
+
+const versions_suffix: Literal = ".versions"
+const summary_suffix: Literal = "-summary.txt"
 
 // The lock is on the parent, since the folder itself is replaced.
 pub type Bundle {
   pub readonly parent: io.Folder,
   pub readonly name: Text,
   pub readonly path: Path,
-  real_parent: Path,
-  locks: List<io.Lock>,
+  lock: io.Lock,
+  enclosure: Enclosure?,  // none if it was opened to read
 }
 
 // The paths that one save uses, from the parent.
@@ -52,61 +55,34 @@ table stage_of(has_folder: Bool, has_previous: Bool) -> Stage {
 // The stage at which a replacement is thrown away is never one at which it may be all that she has.
 claim every has_previous: Bool { stage_of(false, has_previous) is not :building }
 
-fn Bundle.locked(
-  take parent: io.Folder,
-  real_parent: Path,
-  folder: Path,
-  take locks: List<io.Lock>,
-  is_shared: Bool,
-) -> Bundle {
+// Only a command that edits has an enclosure, and it needs the parent to itself.
+fn Bundle.locked(take parent: io.Folder, folder: Path, take around: Enclosure?) -> Bundle {
   last = folder.name() else fail Refusal.indirect_name
   name = system.decode_file_name(last.bytes)
-  locks.push(parent.lock(shared: is_shared))
+  lock = parent.lock(shared: around is none)
   if parent.stat(name)?.kind == :link { fail Refusal.indirect_name }
-  Bundle { parent, name, path: folder, real_parent, locks }
+  Bundle { parent, name, path: folder, lock, enclosure: around }
 }
 
 pub fn Bundle.open_to_read(parent: Path, folder: Path) -> Bundle {
-  Bundle.locked(io.Folder.open_to_read(parent), enclosure.real(parent), folder, [], is_shared: true)
-}
-
-// A book may be inside another, whose save would take it away. That save needs one of these folders
-// to itself. Every command locks from the root down, so none can deadlock.
-fn lock_folders_above(real_parent: Path) -> List<io.Lock> {
-  var locks = List<io.Lock>()
-  for above in enclosure.folders_above(real_parent.display()) {
-    lock = io.Folder.open_to_read(above).lock(shared: true) catch e {
-      // Where she can't take the lock, no save of hers can either.
-      if e.reason is :denied | :unsupported { continue }
-      fail e
-    }
-
-    locks.push(lock)
-  }
-
-  locks
+  Bundle.locked(io.Folder.open_to_read(parent), folder, around: none)
 }
 
 // The parent is opened after the wait, during which it may have been replaced.
 pub fn Bundle.open_to_edit(parent: Path, folder: Path) -> Bundle {
-  real_parent = enclosure.real(parent)
-  locks = lock_folders_above(real_parent)
-  bundle =
-    Bundle.locked(io.Folder.open_to_edit(parent), real_parent, folder, locks, is_shared: false)
-  enclosure.refuse_left_behind(parent)
+  around = Enclosure.lock(parent, above => io.Folder.open_to_read(above).lock(shared: true))
+  bundle = Bundle.locked(io.Folder.open_to_edit(parent), folder, around)
+  enclosure.refuse_left_behind(parent, path => is_earlier_submission(path))
   bundle.check_in_place()
   bundle
 }
 
-// Fails if the parent is no longer where it was when the command began.
 fn Bundle.check_in_place(self) {
-  is_in_place = @parent.stat() is some(opened)
-    and io.stat(@real_parent) is some(now)
-    and now.is_same_file(opened)
-  if not is_in_place { fail @parent.error("", :changed) }
+  around = @enclosure else panic("a bundle that was opened to read is never changed")
+  around.check_in_place(@parent)
 }
 
-fn Bundle.versions(self) -> Text { "{@name}.versions" }
+fn Bundle.versions(self) -> Text { @name + versions_suffix }
 
 fn Bundle.version_names(self) -> List<Text> {
   @parent.list_names(@versions()) catch io.Error { reason: :missing, .. } { [] }
@@ -114,7 +90,13 @@ fn Bundle.version_names(self) -> List<Text> {
 
 fn Bundle.numbered_save(self, number: Int) -> Save {
   previous = "{@versions()}/{number}"
-  Save { replacement: "{previous}-replacement", summary: "{previous}-summary.txt", previous }
+  Save { replacement: "{previous}-replacement", summary: previous + summary_suffix, previous }
+}
+
+// True if a folder is where a save keeps the previous submission, of this book or any other.
+fn is_earlier_submission(real_path: Path) -> Bool {
+  real_path.display().cut_last('/').0.ends_with(versions_suffix)
+    and io.exists("{real_path}{summary_suffix}")
 }
 
 fn number_of(name: Str) -> Int? { name.cut('-').0.to_int() }

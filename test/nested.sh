@@ -37,6 +37,12 @@ for moment in 2:../series/saved 2:1 1:1-summary.txt; do
   grep -qx 'Old book.' "$top/series.versions/1/book/1.md"
 done
 
+# A shell that's been left behind is refused, at the top of the earlier submission or below it.
+for place in .:book book:../book; do
+  cd "$top/series.versions/1/${place%:*}"
+  "$PROGRAM" recover "${place#*:}" 2>&1 | grep -q 'working in an earlier submission'
+done
+
 # It works once she has entered the folder again, or if she names the earlier submission.
 cd "$top/series"
 "$PROGRAM" save book ../inner > /dev/null
