@@ -179,6 +179,13 @@ fn starts_with_separator(text: Str) -> Bool {
   first == ' ' or not unicode.is_printable(first) or unicode.is_punctuation_or_symbol(first)
 }
 
+// A name is compared run by run, first by each run's rank and then by its text. A number's rank is
+// its count of digits without leading zeros, so a longer one comes later. Any other run has one of
+// these ranks, which put "3 Storm" before "3a", and that before "3.2".
+const title_rank = -2  // what sets off the title, straight after the chapter's number
+const text_rank = -1   // a letter after the number, or any later text
+const point_rank = 0   // a lone dot, which may lead to another part of the number
+
 // A key that sorts chapters into reading order. A run of digits is compared as a number, however
 // long it is, so 2 comes before 10, and 3.2 before 3.10. Both come after 3a, and that after 3,
 // whatever their titles.
@@ -187,13 +194,16 @@ pub fn reading_order(name: Str) -> (Int, List<(Int, Text)>) {
   var runs = List<(Int, Text)>()
   text = label(name)
   for run in text.bytes.chunks_by(byte => byte.is_digit()) {
-    number = run[run.skip(0, "0")..].utf8_lossy()
-    ends_number = runs.all(((rank, _)) => rank >= 0)
+    is_first_text = not runs.any(((rank, _)) => rank == title_rank or rank == text_rank)
     runs.push(match run {
-      ['0'..='9', ..] => (number.size, number)
-      ['.'] => (0, "")
-      _ if ends_number and starts_with_separator(run.utf8_lossy()) => (-2, run.utf8_lossy())
-      else => (-1, run.utf8_lossy())
+      ['0'..='9', ..] => {
+        number = run[run.skip(0, "0")..].utf8_lossy()
+        (number.size, number)
+      }
+      ['.'] => (point_rank, "")
+      _ if is_first_text and starts_with_separator(run.utf8_lossy()) =>
+        (title_rank, run.utf8_lossy())
+      else => (text_rank, run.utf8_lossy())
     })
   }
 
