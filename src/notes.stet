@@ -88,6 +88,24 @@ pub spec fn is_right(verdict: Verdict, stem: [u8], changes: Comparison) -> Bool 
   }
 }
 
+// Returns how a note's name differs from a chapter's, old or new, if it nearly fits one.
+fn near_fit(stem: Str, changes: Comparison) -> Reason? {
+  key = names.loose_key(stem)
+  if not any_chapter(changes, chapter => fits_loosely(key, chapter)) { return none }
+  is_case = any_chapter(
+    changes,
+    chapter => fits_loosely(key, chapter) and fits_in_other_case(stem, chapter),
+  )
+  if is_case { :other_case } else { :other_encoding }
+}
+
+// A stray note fits no old chapter. It stays, unless it could be mistaken for a note on a chapter.
+fn place_stray(stem: Str, changes: Comparison) -> Verdict {
+  if changes.after.any(chapter => fits(stem, chapter)) { return :set_aside(:stem_taken) }
+  if near_fit(stem, changes) is some(reason) { :set_aside(reason) } else { :stays }
+}
+
+// A note follows its chapter's match. It's set aside if there's no match, or doubt whose it is.
 pub fn place(stem: Str, changes: Comparison) -> Verdict {
   proved require matching.are_well_named(changes.before)
   claim is_right(result, stem, changes)
@@ -125,17 +143,7 @@ pub fn place(stem: Str, changes: Comparison) -> Verdict {
       and names.loose_key(stem) != chapter.loose_name
   }
 
-  if not changes.before.any(chapter => fits(stem, chapter)) {
-    if changes.after.any(chapter => fits(stem, chapter)) { return :set_aside(:stem_taken) }
-    key = names.loose_key(stem)
-    if not any_chapter(changes, chapter => fits_loosely(key, chapter)) { return :stays }
-    is_case = any_chapter(
-      changes,
-      chapter => fits_loosely(key, chapter) and fits_in_other_case(stem, chapter),
-    )
-    return :set_aside(if is_case { :other_case } else { :other_encoding })
-  }
-
+  if not changes.before.any(chapter => fits(stem, chapter)) { return place_stray(stem, changes) }
   source = only_owner(changes.before, stem) else return :set_aside(:shared_stem)
   form: Form = if stem == changes.before[source].name {
     :with_extension
