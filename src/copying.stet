@@ -2,15 +2,11 @@
 import file_details
 import io
 import unix { FileControl, FileInfo, Metadata }
+import ./attributes
 
 // What a folder passes on to all that's made in it. Setting it to an empty ACL removes it.
 const default_acl = "system.posix_acl_default"
 const empty_acl: [u8; 4] = [2, 0, 0, 0]
-
-fn attribute_names(file: io.File) -> List<Text> {
-  raw_names = file_details.attributes(file) catch io.Error { reason: :unsupported, .. } { [] }
-  raw_names.map(raw_name => Text(raw_name.utf8() else fail file.error(:not_utf8)))
-}
 
 fn copy_attribute(from: io.File, to: io.File, name: Str) {
   value = match FileInfo.get_attribute(from.handle, name) {
@@ -26,7 +22,7 @@ fn copy_attribute(from: io.File, to: io.File, name: Str) {
 }
 
 fn remove_default_acl(folder: io.File) {
-  if not attribute_names(folder).has(default_acl) { return }
+  if not attributes.list(folder, reason => folder.error(reason)).has(default_acl) { return }
   if FileControl.set_attribute(folder.handle, default_acl, empty_acl) is :failed(reason) {
     fail folder.error(reason)
   }
@@ -44,19 +40,19 @@ fn check_same_identity(from: io.File, details: Metadata, to: io.File) {
 // Copies the extended attributes, owner, permissions and times.
 fn copy_details(from: io.File, to: io.File) {
   details = file_details.metadata_of(from)
-  attributes = attribute_names(from)
+  attribute_names = attributes.list(from, reason => from.error(reason))
 
   // A user's attributes can only be set while the copy is writable. The rest come after its owner,
   // since a change of owner clears a file's capabilities.
-  for name in attributes {
+  for name in attribute_names {
     if name.starts_with("user.") { copy_attribute(from, to, name) }
   }
 
   // Under another group, the same mode would let other people in.
   if not file_details.copy_permissions(from, to) { fail from.error(:denied) }
   if details.kind is :file { check_same_identity(from, details, to) }
-  if details.kind is :folder and not attributes.has(default_acl) { remove_default_acl(to) }
-  for name in attributes {
+  if details.kind is :folder and not attribute_names.has(default_acl) { remove_default_acl(to) }
+  for name in attribute_names {
     if not name.starts_with("user.") { copy_attribute(from, to, name) }
   }
 

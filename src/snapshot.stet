@@ -4,6 +4,7 @@ import io
 import sha256
 import system { FileTime }
 import unix { FileInfo, Metadata }
+import ./attributes
 import ./matching { Chapter }
 import ./names
 import ./plan { Listing }
@@ -29,18 +30,16 @@ fn read_change_times(folder: io.Folder, entries: [io.Entry]) -> List<FileTime?> 
 type Details { mode: Int, user: Int, group: Int, attributes: Map<Text, List<u8>> }
 
 fn read_details(folder: io.Folder) -> Details {
-  raw_names = file_details.attributes(folder) catch io.Error { reason: :unsupported, .. } { [] }
-  var attributes = Map<Text, List<u8>>()
-  for raw_name in raw_names {
-    name = raw_name.utf8() else fail folder.error("", :not_utf8)
+  var values = Map<Text, List<u8>>()
+  for name in attributes.list(folder, reason => folder.error("", reason)) {
     match FileInfo.get_attribute(folder.handle, name) {
-      :ok(value) => attributes[name] = value
+      :ok(value) => values[name] = value
       :failed(reason) => fail folder.error("", reason)
     }
   }
 
   Metadata { mode, user, group, .. } = file_details.metadata_of(folder)
-  Details { mode, user, group, attributes }
+  Details { mode, user, group, attributes: values }
 }
 
 pub fn Snapshot.new(take folder: io.Folder) -> Snapshot {
