@@ -98,9 +98,31 @@ fn moved_lines(changes: Comparison) -> List<Text> {
   lines
 }
 
-// Word changes a file's bytes at every save.
-fn have_same_word_text(before: Chapter, after: Chapter) -> Bool {
-  before.word is some(was) and after.word is some(now) and was.paragraphs == now.paragraphs
+// How a chapter differs from its match. Word changes a file's bytes at every save.
+type Difference = same_bytes | saved_again | revised
+
+fn difference(before: Chapter, after: Chapter) -> Difference {
+  if before.bytes == after.bytes { return :same_bytes }
+  has_same_text =
+    before.word is some(was) and after.word is some(now) and was.paragraphs == now.paragraphs
+  if has_same_text { :saved_again } else { :revised }
+}
+
+// Returns a line for each matched chapter that differs in the wanted way.
+fn lines_for(
+  wanted: Difference,
+  changes: Comparison,
+  describe: fn(Chapter, Chapter) -> Text,
+) -> List<Text> {
+  var lines = List<Text>()
+  for source, fate in changes.fates {
+    :matched(target) = fate else continue
+    before = changes.before[source]
+    after = changes.after[target]
+    if difference(before, after) == wanted { lines.push(describe(before, after)) }
+  }
+
+  lines
 }
 
 spec fn is_saved_again(source: Int, changes: Comparison) -> Bool {
@@ -126,17 +148,11 @@ fn revised_lines(changes: Comparison) -> List<Text> {
     }
   }
 
-  var lines = List<Text>()
-  for source, fate in changes.fates {
-    :matched(target) = fate else continue
-    before = changes.before[source]
-    after = changes.after[target]
-    if before.bytes != after.bytes and not have_same_word_text(before, after) {
-      lines.push("{after.name} ({describe_revision(before, after)})")
-    }
-  }
-
-  lines
+  lines_for(
+    :revised,
+    changes,
+    (before, after) => "{after.name} ({describe_revision(before, after)})",
+  )
 }
 
 fn saved_again_lines(changes: Comparison) -> List<Text> {
@@ -148,15 +164,7 @@ fn saved_again_lines(changes: Comparison) -> List<Text> {
     }
   }
 
-  var lines = List<Text>()
-  for source, fate in changes.fates {
-    :matched(target) = fate else continue
-    before = changes.before[source]
-    after = changes.after[target]
-    if before.bytes != after.bytes and have_same_word_text(before, after) { lines.push(after.name) }
-  }
-
-  lines
+  lines_for(:saved_again, changes, (_, after) => after.name)
 }
 
 fn renamed_lines(changes: Comparison) -> List<Text> {
