@@ -8,15 +8,17 @@ import ./word/document { Document }
 // nothing about which chapter is which.
 const max_chapters_per_paragraph = 2
 
-pub data Chapter {
-  name: Text,
-  stem: Text,
-  loose_name: Text,  // Every note that fits no chapter is compared with these two keys.
-  loose_stem: Text,
-  bytes: List<u8>,
-  paragraphs: Set<Text>,
-  word: Document?,  // none for a text file
+pub type Chapter {
+  pub readonly name: Text,
+  pub readonly stem: Text,
+  pub readonly loose_name: Text,
+  pub readonly loose_stem: Text,
+  pub readonly bytes: List<u8>,
+  pub readonly paragraphs: Set<Text>,
+  pub readonly word: Document?,  // none for a text file
 }
+  // Every stray note is compared with these two keys, so they're worked out once.
+  claim @loose_name == names.loose_key(@name) and @loose_stem == names.loose_key(@stem)
 
 pub fn Chapter.new(name: Str, take bytes: List<u8>) -> Chapter {
   claim if succeeds {

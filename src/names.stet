@@ -123,10 +123,19 @@ fn without_case(name: Str) -> Text {
   unicode.fold_full(name).replace("ı", "i").replace("i\u{307}", "i")
 }
 
-// A key that ignores case and how accents are encoded, and nothing else. `unicode.name_key` would
-// ignore spaces at the ends too, and miss Turkish capitals.
-pub fn loose_key(name: [u8]) -> Text {
+// `unicode.name_key` would ignore spaces at the ends too, and miss Turkish capitals.
+fn unicode_key(name: [u8]) -> Text {
   unicode.nfd(without_case(unicode.nfd(as_written(name.utf8_lossy()))))
+}
+
+// A key that ignores case and how accents are encoded, and nothing else. Lowering ASCII first makes
+// no difference to the key, but lets that much be proved without Unicode's tables.
+pub fn loose_key(name: [u8]) -> Text { unicode_key(name.lower_ascii()) }
+
+pub proof fn loose_key_ignores_ascii_case(a: [u8], b: [u8]) {
+  claim if a.equals_no_case_ascii(b) { loose_key(a) == loose_key(b) }
+
+  prove if a.equals_no_case_ascii(b) { a.lower_ascii() == b.lower_ascii() }
 }
 
 // Folding takes a few accented letters apart, so it can hide a difference that's only of encoding.

@@ -50,6 +50,11 @@ test "every letter has one key, in either case and either encoding" {
   }
 }
 
+test "lowering ASCII first makes no difference to a key" (start: List<u8>, end: Text) {
+  name = system.decode_file_name(start) + each("I", "I\u{307}", "E\u{301}", "J\u{30c}", "SS") + end
+  expect loose_key(name) == unicode_key(name)
+}
+
 test "any name can be read, and a note's parts make up its name" (start: Text, end: Text) {
   name = start + each("", ".notes.", "1.md") + end
   if parse_note(name) is some(note) { expect note.stem + note.suffix == name }

@@ -77,6 +77,33 @@ spec fn is_on_no_chapter(stem: [u8], changes: Comparison) -> Bool {
     and every chapter in changes.after { not could_be_on(stem, chapter) }
 }
 
+spec fn fits_in_any_ascii_case(stem: [u8], chapter: Chapter) -> Bool {
+  stem.equals_no_case_ascii(chapter.stem) or stem.equals_no_case_ascii(chapter.name)
+}
+
+pub spec fn fits_one_in_any_ascii_case(stem: [u8], changes: Comparison) -> Bool {
+  any chapter in changes.before { fits_in_any_ascii_case(stem, chapter) }
+    or any chapter in changes.after { fits_in_any_ascii_case(stem, chapter) }
+}
+
+pub proof fn ascii_case_is_covered(stem: [u8], changes: Comparison) {
+  claim if fits_one_in_any_ascii_case(stem, changes) { not is_on_no_chapter(stem, changes) }
+
+  prove every chapter in changes.before {
+    if fits_in_any_ascii_case(stem, chapter) { could_be_on(stem, chapter) }
+  } by {
+    names.loose_key_ignores_ascii_case(stem, chapter.stem)
+    names.loose_key_ignores_ascii_case(stem, chapter.name)
+  }
+
+  prove every chapter in changes.after {
+    if fits_in_any_ascii_case(stem, chapter) { could_be_on(stem, chapter) }
+  } by {
+    names.loose_key_ignores_ascii_case(stem, chapter.stem)
+    names.loose_key_ignores_ascii_case(stem, chapter.name)
+  }
+}
+
 pub spec fn is_right(verdict: Verdict, stem: [u8], changes: Comparison) -> Bool {
   opaque
   match verdict {
@@ -141,6 +168,11 @@ pub fn place(stem: Str, changes: Comparison) -> Verdict {
       and stem != chapter.name
       and names.loose_key(stem) != chapter.loose_stem
       and names.loose_key(stem) != chapter.loose_name
+  }
+
+  // So it never stays if it fits one when ASCII case is ignored, whatever else the key does.
+  claim if fits_one_in_any_ascii_case(stem, changes) { result is not :stays } by {
+    ascii_case_is_covered(stem, changes)
   }
 
   if not changes.before.any(chapter => fits(stem, chapter)) { return place_stray(stem, changes) }

@@ -107,6 +107,11 @@ fn chapters_and_own_files(changes: Comparison, listing: Listing) -> List<Item> {
     every item in result { is_on_no_wrong_chapter(item, changes) }
   }
 
+  // A note on no old chapter goes on the shelf if it fits any chapter when ASCII case is ignored.
+  claim if succeeds {
+    every item in result { is_shelved_if_in_other_case(item, changes) }
+  }
+
   // Nothing overwrites anything else, or a note that was already on the shelf.
   claim if succeeds { have_distinct_paths(result) }
   claim if succeeds {
@@ -197,6 +202,10 @@ fn chapters_and_own_files(changes: Comparison, listing: Listing) -> List<Item> {
 
   prove every item in items { is_on_no_wrong_chapter(item, changes) } by {
     lands_on_no_wrong_chapter(item, changes)
+  }
+
+  prove every item in items { is_shelved_if_in_other_case(item, changes) } by {
+    other_case_is_shelved(item, changes)
   }
 
   prove every item in items { stays_if_on_kept_chapter(item, changes) } by {

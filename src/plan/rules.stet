@@ -1,5 +1,4 @@
-// The terms in which the plan's claims are stated. None of this is built, and the code doesn't use
-// it.
+// The terms in which the plan's claims are stated. The code doesn't use them.
 part of plan
 
 // Paths and shelves.
@@ -113,6 +112,16 @@ spec fn is_on_no_wrong_chapter(item: Item, changes: Comparison) -> Bool {
           and fate == :matched(target)
       }
     }
+  }
+}
+
+spec fn is_shelved_if_in_other_case(item: Item, changes: Comparison) -> Bool {
+  if names.note_stem(item.from) is some(stem)
+      and notes.fits_one_in_any_ascii_case(stem, changes)
+      and every chapter in changes.before { not notes.fits(stem, chapter) } {
+    is_on_shelf(item.to, notes_shelf)
+  } else {
+    true
   }
 }
 

@@ -10,6 +10,13 @@ proof fn lands_on_no_wrong_chapter(item: Item, changes: Comparison) {
   }
 }
 
+proof fn other_case_is_shelved(item: Item, changes: Comparison) {
+  require is_in_its_place(item, changes)
+  claim is_shelved_if_in_other_case(item, changes)
+
+  if names.note_stem(item.from) is some(stem) { notes.ascii_case_is_covered(stem, changes) }
+}
+
 proof fn stays_beside_kept_chapter(item: Item, changes: Comparison) {
   require is_in_its_place(item, changes), matching.have_distinct_names(changes.after)
   claim stays_if_on_kept_chapter(item, changes)
