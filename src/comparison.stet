@@ -158,6 +158,11 @@ fn Comparison.unsent(self) -> List<Chapter> {
 
   var unsent = List<Chapter>()
   for source, chapter in @before {
+    invariant matching.have_distinct_names(unsent)
+    invariant every found in unsent {
+      every later in source..@before.size { found.name != @before[later].name }
+    }
+
     if @fates[source] is not :cut { continue }
     match @after.find_where(sent => sent.name == chapter.name) {
       none => unsent.push(chapter)
