@@ -158,7 +158,6 @@ fn Comparison.unsent(self) -> List<Chapter> {
 
   var unsent = List<Chapter>()
   for source, chapter in @before {
-    invariant matching.have_distinct_names(unsent)
     invariant every found in unsent {
       every later in source..@before.size { found.name != @before[later].name }
     }

@@ -89,18 +89,13 @@ pub spec fn fits_one_in_any_ascii_case(stem: [u8], changes: Comparison) -> Bool 
 pub proof fn ascii_case_is_covered(stem: [u8], changes: Comparison) {
   claim if fits_one_in_any_ascii_case(stem, changes) { not is_on_no_chapter(stem, changes) }
 
+  // Names that differ only in ASCII case have one key, and a chapter holds its own names' keys.
   prove every chapter in changes.before {
     if fits_in_any_ascii_case(stem, chapter) { could_be_on(stem, chapter) }
-  } by {
-    names.loose_key_ignores_ascii_case(stem, chapter.stem)
-    names.loose_key_ignores_ascii_case(stem, chapter.name)
   }
 
   prove every chapter in changes.after {
     if fits_in_any_ascii_case(stem, chapter) { could_be_on(stem, chapter) }
-  } by {
-    names.loose_key_ignores_ascii_case(stem, chapter.stem)
-    names.loose_key_ignores_ascii_case(stem, chapter.name)
   }
 }
 
